@@ -1,0 +1,52 @@
+// What the confirmed requests add up to: the roster, the voters, and the answer to each request.
+// Every node works out its own book, by applying the same requests in the same order.
+import ./roster { Outcome, Roster }
+import ./voters { Change, NodeId }
+
+pub type Order =
+  | assign(ship: Text)
+  | finish(ship: Text)
+  | set_duty(pilot: Text, is_on_duty: Bool)
+  | change_voters(Change)
+
+// Whoever makes a request gives it an id of its own, and uses that id again to repeat it.
+pub data Request { id: Size, order: Order }
+
+pub type Answer = roster(Outcome) | voters(List<NodeId>) | no_voters_left
+
+pub type Book {
+  pub readonly roster: Roster,
+  pub readonly voters: List<NodeId>,
+  pub readonly answers: Map<Size, Answer> = Map(),
+}
+
+pub fn Book.new(pilots: [Text], founders: [NodeId]) -> Book {
+  Book { roster: Roster.new(pilots), voters: founders }
+}
+
+pub fn Book.apply(edit self, request: Request) -> Answer {
+  // A repeated request gets its first answer, and changes nothing.
+  claim if (old @answers).get(request.id) is some(first) {
+    result == first and identical(self, old self)
+  }
+
+  // Each answer is remembered for good.
+  claim @answers.get(request.id) == result
+  claim every id, answer in old @answers { @answers.get(id) == answer }
+
+  if @answers.get(request.id) is some(first) { return first }
+  answer: Answer = match request.order {
+    :assign(ship) => :roster(@roster.assign(ship))
+    :finish(ship) => :roster(@roster.finish(ship))
+    :set_duty(pilot, is_on_duty) => :roster(@roster.set_duty(pilot, is_on_duty))
+    :change_voters(change) => @change_voters(change)
+  }
+
+  @answers[request.id] = answer
+  answer
+}
+
+fn Book.change_voters(edit self, change: Change) -> Answer {
+  @voters = change.applied_to(@voters) else return :no_voters_left
+  :voters(@voters)
+}

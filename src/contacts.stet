@@ -1,0 +1,52 @@
+// What a node has lately heard from the others. It guides who leads and whom to ask for entries. It
+// may be stale or wrong, which can delay an answer but can't make nodes disagree.
+import ./ballots { Ballot }
+import ./voters { NodeId }
+
+// A node is out of contact after this many ticks of silence.
+pub const timeout_ticks = 10
+
+pub type Stance = leading | following | adrift
+
+// Each node sends this to every node, itself included, at each tick.
+pub data Status { stance: Stance, log_size: Size, promised: Ballot }
+
+data Contact { heard_at: Size, status: Status }
+
+pub type Contacts {
+  now: Size = 0,                         // In ticks since this node started.
+  latest: Map<NodeId, Contact> = Map(),  // Only those who are in contact.
+  leader_heard_at: Size = 0,
+  pub readonly highest_ballot: Ballot = Ballot { round: 0, owner: 0 },
+}
+
+pub fn Contacts.new() -> Contacts { Contacts {} }
+
+pub fn Contacts.tick(edit self) {
+  @now += 1
+  now = @now
+  @latest.retain((_, contact) => now - contact.heard_at < timeout_ticks)
+}
+
+pub fn Contacts.note(edit self, from: NodeId, status: Status) {
+  @latest[from] = Contact { heard_at: @now, status }
+  @highest_ballot = max(@highest_ballot, status.promised)
+  if status.stance is :leading { @leader_heard_at = @now }
+}
+
+pub fn Contacts.ticks_without_leader(self) -> Int { @now - @leader_heard_at }
+
+pub fn Contacts.all(self) -> List<NodeId> { @latest.keys() }
+
+pub fn Contacts.with_stance(self, stance: Stance) -> List<NodeId> {
+  @all().filter(node => @latest[node].status.stance == stance)
+}
+
+pub fn Contacts.with_log_of(self, least_size: Int) -> List<NodeId> {
+  @all().filter(node => @latest[node].status.log_size >= least_size)
+}
+
+// Of those who have confirmed this slot, the one that was heard from last.
+pub fn Contacts.source_for(self, slot: Size) -> NodeId? {
+  @with_log_of(slot + 1).max_by(node => @latest[node].heard_at)
+}

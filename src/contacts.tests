@@ -1,0 +1,24 @@
+fn status(stance: Stance, log_size: Size = 0, round: Size = 0) -> Status {
+  Status { stance, log_size, promised: Ballot { round, owner: 0 } }
+}
+
+test "a silent node drops out of contact, but its ballot is remembered" {
+  var contacts = Contacts.new()
+  contacts.note(1, status(:leading, round: 4))
+  for _ in 1..timeout_ticks { contacts.tick() }
+  contacts.note(2, status(:following, round: 3))
+  expect contacts.all() == [1, 2] and contacts.with_stance(:leading) == [1]
+  contacts.tick()
+  expect contacts.all() == [2] and contacts.ticks_without_leader() == timeout_ticks
+  expect contacts.highest_ballot.round == 4
+}
+
+test "entries are fetched from a node that has them and was heard lately" {
+  var contacts = Contacts.new()
+  contacts.note(1, status(:following, log_size: 9))
+  contacts.tick()
+  contacts.note(2, status(:following, log_size: 5))
+  expect contacts.source_for(4) == 2
+  expect contacts.source_for(5) == 1
+  expect contacts.source_for(9) is none
+}

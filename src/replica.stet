@@ -165,14 +165,16 @@ pub fn Campaign.unfinished(self, slot: Size) -> Proposal? {
   latest
 }
 
-// Proposes an entry for the open slot, if a majority has promised and this ballot hasn't proposed
-// one yet. An unfinished proposal takes the place of the entry that's wanted.
-pub fn Replica.propose(edit self, wanted: Entry) -> Proposal? {
-  edit campaign = @campaign else return none
-  if campaign.tally is not none or not is_majority(campaign.backers(), @saved.voters()) {
-    return none
-  }
+// True if a majority has promised, and this ballot has yet to propose anything for the open slot.
+pub fn Replica.can_propose(self) -> Bool {
+  campaign = @campaign else return false
+  campaign.tally is none and is_majority(campaign.backers(), @saved.voters())
+}
 
+// An unfinished proposal takes the place of the entry that's wanted.
+pub fn Replica.propose(edit self, wanted: Entry) -> Proposal? {
+  if not @can_propose() { return none }
+  edit campaign = @campaign else panic("it can propose, so it has a campaign")
   slot = @saved.log.size
   unfinished = campaign.unfinished(slot)
   spec grounds = Grounds { promises: campaign.promises, unfinished }

@@ -1,0 +1,219 @@
+// One station or cutter. It decides when to stand, propose, retry and catch up, and leaves what may
+// be promised or confirmed to its replica. It has no clock, disk or network: whoever runs it passes
+// it ticks, messages and requests, saves `replica.saved`, and then sends what it has to say.
+import ./ballots { Ballot, Entry, Promise, Proposal, Tally, Vote }
+import ./book { Answer, Book, Request }
+import ./contacts { Contacts, Stance, Status, timeout_ticks }
+import ./replica { Replica, Saved }
+import ./voters { NodeId, is_majority }
+
+// A node that's behind is sent this many entries at a time.
+const page_size = 32
+
+pub type Message =
+  | status(Status)
+  | requests(List<Request>)
+  | prepare(Ballot)
+  | promise(Promise)
+  | propose(Proposal, previous: Tally?)  // It may overtake the news of the previous slot.
+  | vote(Vote)
+  | fetch(slot: Size)
+  | confirmed(List<Tally>)
+
+pub data Envelope { from: NodeId, to: NodeId, message: Message }
+
+pub data Reply { id: Size, answer: Answer }
+
+// What every node is set up with.
+pub data Harbor { node_count: Size, founders: List<NodeId>, pilots: List<Text> }
+
+pub type Node {
+  pub readonly replica: Replica,
+  pub readonly book: Book,
+  node_count: Size,
+  applied: Size = 0,  // How many of the log's entries are in the book.
+  contacts: Contacts = Contacts.new(),
+  waiting: Map<Size, Request> = Map(),  // Not yet confirmed, oldest first.
+  asked_here: Set<Size> = Set(),        // Those of them that this node owes a reply.
+  outbox: List<Envelope> = [],
+  replies: List<Reply> = [],
+}
+
+pub fn Node.start(harbor: Harbor, take saved: Saved) -> Node {
+  var node = Node {
+    replica: Replica.start(saved),
+    book: Book.new(harbor.pilots, harbor.founders),
+    node_count: harbor.node_count,
+  }
+
+  node.apply_confirmed()
+  node
+}
+
+pub fn Node.id(self) -> NodeId { @replica.saved.id }
+
+pub fn Node.take_outbox(edit self) -> List<Envelope> { replace(edit @outbox, []) }
+
+pub fn Node.take_replies(edit self) -> List<Reply> { replace(edit @replies, []) }
+
+// Any node may be asked, whether or not it votes. It replies once the request is confirmed.
+pub fn Node.submit(edit self, request: Request) {
+  if @book.answers.get(request.id) is some(answer) {
+    @replies.push(Reply { id: request.id, answer })
+    return
+  }
+
+  @asked_here.add(request.id)
+  @waiting[request.id] = request
+  @advance()
+}
+
+// Anything may have been lost, so each tick repeats all that's still unanswered.
+pub fn Node.tick(edit self) {
+  @contacts.tick()
+  if @should_stand() { @replica.stand(@contacts.highest_ballot) }
+  @advance()
+  saved = @replica.saved
+  status = Status { stance: @stance(), log_size: saved.log.size, promised: saved.promised }
+  @broadcast(:status(status))
+  if @contacts.source_for(@applied) is some(source) { @send([source], :fetch(@applied)) }
+  if @replica.campaign is none { @forward_waiting() } else { @canvass() }
+}
+
+pub fn Node.receive(edit self, from: NodeId, message: Message) {
+  match message {
+    :status(status) => @contacts.note(from, status)
+    :requests(requests) => @hold(requests)
+    :prepare(ballot) => if @replica.promise(ballot) is some(promise) {
+      @send([from], :promise(promise))
+    }
+    :promise(promise) => @replica.count_promise(promise)
+    :propose(proposal, previous) => {
+      if previous is some(tally) { @replica.confirm(tally) }
+      if @replica.vote(proposal) is some(vote) { @send([from], :vote(vote)) }
+    }
+    :vote(vote) => if @replica.count_vote(vote) { @broadcast(@page(@replica.saved.log.size - 1)) }
+    :fetch(slot) => if slot < @replica.saved.log.size { @send([from], @page(slot)) }
+    :confirmed(page) => @catch_up(from, page)
+  }
+
+  @apply_confirmed()
+  @advance()
+}
+
+fn Node.send(edit self, recipients: [NodeId], message: Message) {
+  for to in recipients { @outbox.push(Envelope { from: @id(), to, message }) }
+}
+
+fn Node.broadcast(edit self, message: Message) {
+  @send(List.filled_by(@node_count, node => node), message)
+}
+
+fn Node.stance(self) -> Stance {
+  if @replica.campaign is not none { return :leading }
+  if @contacts.ticks_without_leader() < timeout_ticks { :following } else { :adrift }
+}
+
+// A voter only stands if a majority has lost its leader, so one that was cut off doesn't unseat a
+// working leader. Each waits a little longer than the one before it, so that they seldom clash.
+fn Node.should_stand(self) -> Bool {
+  voters = @replica.saved.voters()
+  rank = voters.find(@id()) else return false
+  @replica.campaign is none
+    and @contacts.ticks_without_leader() >= timeout_ticks + 2 * rank
+    and is_majority(@contacts.with_stance(:adrift), voters)
+}
+
+fn Node.can_lead(self, ballot: Ballot) -> Bool {
+  voters = @replica.saved.voters()
+  voters.has(@id()) and ballot >= @contacts.highest_ballot and is_majority(@contacts.all(), voters)
+}
+
+// If this node is leading, it stands down or makes its next proposal, when either is due.
+fn Node.advance(edit self) {
+  campaign = @replica.campaign else return
+  if not @can_lead(campaign.ballot) {
+    @replica.stand_down()
+    return
+  }
+
+  if not @replica.can_propose() { return }
+  entry = @next_entry()
+  if entry.requests.is_empty() and campaign.unfinished(@applied) is none { return }
+  if @replica.propose(entry) is not none { @canvass() }
+}
+
+// All that's waiting, apart from changes of voters that the new group isn't ready for.
+fn Node.next_entry(self) -> Entry {
+  var entry = Entry { requests: [], next_voters: @replica.saved.voters() }
+  for _, request in @waiting {
+    if request.order is :change_voters(change)
+        and change.applied_to(entry.next_voters) is some(group) {
+      if not @is_ready(group, entry.next_voters) { continue }
+      entry.next_voters = group
+    }
+
+    entry.requests.push(request)
+  }
+
+  entry
+}
+
+// Each newcomer, and a majority of the new group, has to be in contact and at most a page behind.
+// Otherwise the roster would stall as soon as they took over.
+fn Node.is_ready(self, group: [NodeId], voters: [NodeId]) -> Bool {
+  ready = @contacts.with_log_of(@applied - page_size)
+  is_majority(ready, group) and group.all(node => voters.has(node) or ready.has(node))
+}
+
+// Asks the voters for the votes or promises that the campaign still lacks.
+fn Node.canvass(edit self) {
+  campaign = @replica.campaign else return
+  voters = @replica.saved.voters()
+  if campaign.tally is some(tally) {
+    message = Message.propose(tally.proposal, @replica.saved.log.last())
+    @send(voters.filter(voter => not tally.ayes.has(voter)), message)
+  } else if not @replica.can_propose() {
+    backers = campaign.backers()
+    @send(voters.filter(voter => not backers.has(voter)), :prepare(campaign.ballot))
+  }
+}
+
+// With no leader in reach, it tells everyone who is, since one of them may be able to pass it on.
+fn Node.forward_waiting(edit self) {
+  if @waiting.is_empty() { return }
+  leaders = @contacts.with_stance(:leading)
+  recipients = if leaders.is_empty() { @contacts.all() } else { leaders }
+  @send(recipients.filter(node => node != @id()), :requests(@waiting.values()))
+}
+
+fn Node.hold(edit self, requests: [Request]) {
+  for request in requests {
+    if not @book.answers.has(request.id) { @waiting[request.id] = request }
+  }
+}
+
+fn Node.page(self, slot: Int) -> Message {
+  :confirmed(@replica.saved.log[slot..].first_items(page_size))
+}
+
+// A full page suggests that there's more, so it asks for that without waiting for a tick.
+fn Node.catch_up(edit self, source: NodeId, page: [Tally]) {
+  for tally in page { @replica.confirm(tally) }
+  size = @replica.saved.log.size
+  if page.size == page_size and size > @applied { @send([source], :fetch(size)) }
+}
+
+// Brings the book up to date with the log, and replies to those who asked here.
+fn Node.apply_confirmed(edit self) {
+  if @applied == @replica.saved.log.size { return }
+  for tally in @replica.saved.log[@applied..] {
+    for request in tally.proposal.entry.requests {
+      answer = @book.apply(request)
+      if @asked_here.swap_remove(request.id) { @replies.push(Reply { id: request.id, answer }) }
+    }
+  }
+
+  @applied = @replica.saved.log.size
+  @waiting.retain((id, _) => not @book.answers.has(id))
+}

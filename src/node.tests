@@ -1,0 +1,106 @@
+import ./book { Order }
+import ./voters { Change }
+
+// Nodes on a network with no delay, where only the links that are cut lose anything.
+type Bench {
+  nodes: List<Node>,
+  cut: List<(NodeId, NodeId)> = [],
+  answers: Map<Size, Answer> = Map(),
+}
+
+fn Bench.new(node_count: Size, founders: [NodeId]) -> Bench {
+  harbor = Harbor { node_count, founders, pilots: ["Ada", "Bo", "Cy"] }
+  var bench = Bench {
+    nodes: List.filled_by(node_count, id => Node.start(harbor, Saved.blank(id, founders))),
+  }
+
+  bench.run(20)
+  bench
+}
+
+fn Bench.run(edit self, ticks: Int) {
+  for _ in 0..ticks {
+    for edit node in @nodes { node.tick() }
+    while @deliver() {}
+  }
+}
+
+// Returns false if there was nothing to deliver.
+fn Bench.deliver(edit self) -> Bool {
+  var sent = List<Envelope>()
+  for edit node in @nodes {
+    sent.append(node.take_outbox())
+    for reply in node.take_replies() { @answers[reply.id] = reply.answer }
+  }
+
+  for envelope in sent {
+    (from, to) = (envelope.from, envelope.to)
+    if not @cut.has((from, to)) and not @cut.has((to, from)) {
+      @nodes[to].receive(from, envelope.message)
+    }
+  }
+
+  not sent.is_empty()
+}
+
+fn Bench.ask(edit self, node: NodeId, id: Size, order: Order) -> Answer? {
+  @nodes[node].submit(Request { id, order })
+  @run(4)
+  @answers.get(id)
+}
+
+fn Bench.leaders(self) -> List<NodeId> {
+  @nodes.filter(node => node.stance() is :leading).map(node => node.id())
+}
+
+test "voters and others can both ask, and all keep the same roster" {
+  var bench = Bench(4, [0, 1, 2])
+  expect bench.leaders() == [0]
+  expect bench.ask(1, 1, :assign("Aurora")) == :roster(:assigned("Ada"))
+  expect bench.ask(3, 2, :assign("Borealis")) == :roster(:assigned("Bo"))
+  expect bench.nodes.all(
+    node => node.book.roster.rotation.map(it => it.name) == ["Cy", "Ada", "Bo"]
+  )
+}
+
+test "a leader that's cut off is replaced, and its request is answered once it's back" {
+  var bench = Bench(3, [0, 1, 2])
+  bench.cut = [(0, 1), (0, 2)]
+  expect bench.ask(0, 1, :assign("Aurora")) is none
+  bench.run(20)
+  expect bench.leaders() == [1]
+  expect bench.ask(2, 2, :assign("Borealis")) == :roster(:assigned("Ada"))
+  bench.cut = []
+  bench.run(4)
+  expect bench.answers.get(1) == :roster(:assigned("Bo")) and bench.leaders() == [1]
+}
+
+test "a node that can't reach the leader asks through another, and doesn't unseat it" {
+  var bench = Bench(3, [0, 1, 2])
+  bench.cut = [(0, 2)]
+  bench.run(40)
+  expect bench.ask(2, 1, :assign("Aurora")) == :roster(:assigned("Ada"))
+  expect bench.nodes.all(node => node.replica.saved.promised == Ballot { round: 1, owner: 0 })
+}
+
+test "a newcomer only becomes a voter once it has caught up, and holds up nothing else" {
+  var bench = Bench(2, [0])
+  bench.cut = [(0, 1)]
+  bench.run(timeout_ticks)
+  expect bench.ask(0, 0, :change_voters(Change { join: [1], leave: [0] })) is none
+  for id in 1..=100 { expect bench.ask(0, id, :finish("Aurora")) is not none }
+  bench.cut = []
+  bench.run(1)
+  expect not bench.answers.has(0)
+  bench.run(20)
+  expect bench.answers.get(0) == :voters([1]) and bench.leaders() == [1]
+  expect bench.ask(0, 101, :assign("Aurora")) == :roster(:assigned("Ada"))
+}
+
+test "a voter can't leave while too few of the rest are in contact" {
+  var bench = Bench(3, [0, 1, 2])
+  bench.cut = [(0, 2), (1, 2)]
+  bench.run(timeout_ticks)
+  expect bench.ask(0, 1, :change_voters(Change { leave: [1] })) is none
+  expect bench.ask(0, 2, :change_voters(Change { leave: [2] })) == :voters([0, 1])
+}

@@ -1,5 +1,6 @@
 // All the nodes, and the messages on their way between them. The caller chooses what happens next,
 // so what's proved here holds however messages are lost, delayed or repeated, and whoever crashes.
+import ./agreement { is_honest, was_said }
 import ./book { Request }
 import ./node { Envelope, Harbor, Node, Reply }
 import ./replica { Saved }
@@ -15,6 +16,30 @@ pub type Cluster {
   pub readonly nodes: List<Node>,
   pub readonly packets: Map<PacketId, Envelope> = Map(),
   next_packet: PacketId = 0,
+}
+  // Whatever a node has heard, or a packet reports, was really said.
+  claim is_honest(saved_by(@nodes))
+  claim every _, envelope in @packets {
+    every fact in envelope.message.facts() { was_said(fact, saved_by(@nodes)) }
+  }
+  // What a node has confirmed stays in its log, through crashes and changes of voters.
+  claim every method {
+    @nodes.size == old @nodes.size and every id, node in old @nodes {
+      node.replica.saved.log.is_prefix_of(@nodes[id].replica.saved.log)
+    }
+  }
+
+spec fn saved_by(nodes: [Node]) -> [Saved] { nodes.map(node => node.replica.saved) }
+
+// No two nodes ever confirm different entries for the same slot.
+pub proof fn no_rival_logs(cluster: Cluster, a: NodeId, b: NodeId, slot: Size) {
+  require a < cluster.nodes.size, b < cluster.nodes.size
+  claim if cluster.nodes[a].replica.saved.log.get(slot) is some(ours)
+      and cluster.nodes[b].replica.saved.log.get(slot) is some(theirs) {
+    ours.proposal.entry == theirs.proposal.entry
+  }
+
+  agreement.honest_nodes_agree(saved_by(cluster.nodes), slot)
 }
 
 pub fn Cluster.new(harbor: Harbor) -> Cluster {
@@ -36,6 +61,7 @@ pub fn Cluster.submit(edit self, id: NodeId, request: Request) -> Step {
 // The packet is kept, and may be delivered again until it's discarded.
 pub fn Cluster.deliver(edit self, packet: PacketId) -> Step {
   Envelope { from, to, message } = @packets[packet]
+  @nodes[to].hear(message)
   @nodes[to].receive(from, message)
   @collect(to)
 }
@@ -44,7 +70,7 @@ pub fn Cluster.discard(edit self, packet: PacketId) { _ = @packets.swap_remove(p
 
 // Replaces the node with a new one that knows only what the old one saved.
 pub fn Cluster.crash(edit self, id: NodeId) {
-  @nodes[id] = Node.start(@harbor, @nodes[id].replica.saved)
+  @nodes[id] = Node.start(@harbor, copy @nodes[id].replica.saved)
 }
 
 fn Cluster.collect(edit self, id: NodeId) -> Step {

@@ -53,6 +53,14 @@ pub spec fn voters_for(slot: Int, founders: [NodeId], log: [Tally]) -> [NodeId] 
   if 0 < slot <= log.size { log[slot - 1].proposal.entry.next_voters } else { founders }
 }
 
+pub spec fn facts_in(tally: Tally) -> [Fact] {
+  [Fact.proposed(tally.proposal)] + tally.ayes.map(from => Fact.voted(Vote {
+    from,
+    slot: tally.proposal.slot,
+    ballot: tally.proposal.ballot,
+  }))
+}
+
 // The node has heard the proposal, and each vote that the tally counts.
 pub spec fn Diary.vouches_for(self, tally: Tally) -> Bool {
   @heard.has(:proposed(tally.proposal)) and every from in tally.ayes {

@@ -4,6 +4,7 @@
 import ./ballots { Ballot, Entry, Promise, Proposal, Tally, Vote }
 import ./book { Answer, Book, Request }
 import ./contacts { Contacts, Stance, Status, timeout_ticks }
+import ./diary { Diary, Fact, facts_in }
 import ./replica { Replica, Saved }
 import ./voters { NodeId, is_majority }
 
@@ -19,6 +20,22 @@ pub type Message =
   | vote(Vote)
   | fetch(slot: Size)
   | confirmed(List<Tally>)
+
+// The promises, proposals and votes that a message reports.
+pub spec fn Message.facts(self) -> [Fact] {
+  match self {
+    :promise(promise) => [Fact.promised(promise)]
+    :propose(proposal, none) => [Fact.proposed(proposal)]
+    :propose(proposal, some(previous)) => [Fact.proposed(proposal)] + facts_in(previous)
+    :vote(vote) => [Fact.voted(vote)]
+    :confirmed(page) => page.flat_map(tally => facts_in(tally))
+    :status(_) | :requests(_) | :prepare(_) | :fetch(_) => []
+  }
+}
+
+pub spec fn Message.is_in(self, diary: Diary) -> Bool {
+  every fact in @facts() { diary.heard.has(fact) }
+}
 
 pub data Envelope { from: NodeId, to: NodeId, message: Message }
 
@@ -38,8 +55,13 @@ pub type Node {
   outbox: List<Envelope> = [],
   replies: List<Reply> = [],
 }
+  // A node makes nothing up. It only sends what it has said itself or has heard.
+  claim every envelope in @outbox { envelope.message.is_in(@replica.saved.diary) }
+  claim every method except [hear] { @replica.saved.follows(old @replica.saved) }
 
 pub fn Node.start(harbor: Harbor, take saved: Saved) -> Node {
+  claim result.replica.saved.follows(old saved)
+
   var node = Node {
     replica: Replica.start(saved),
     book: Book.new(harbor.pilots, harbor.founders),
@@ -52,7 +74,11 @@ pub fn Node.start(harbor: Harbor, take saved: Saved) -> Node {
 
 pub fn Node.id(self) -> NodeId { @replica.saved.id }
 
-pub fn Node.take_outbox(edit self) -> List<Envelope> { replace(edit @outbox, []) }
+pub fn Node.take_outbox(edit self) -> List<Envelope> {
+  claim every envelope in result { envelope.message.is_in(@replica.saved.diary) }
+
+  replace(edit @outbox, [])
+}
 
 pub fn Node.take_replies(edit self) -> List<Reply> { replace(edit @replies, []) }
 
@@ -80,7 +106,16 @@ pub fn Node.tick(edit self) {
   if @replica.campaign is none { @forward_waiting() } else { @canvass() }
 }
 
+// Writes a message in the diary, before it's received. It does nothing at run time.
+pub fn Node.hear(edit self, message: Message) {
+  claim message.is_in(@replica.saved.diary)
+
+  @replica.hear(proof_only(SpecSet.of(message.facts())))
+}
+
 pub fn Node.receive(edit self, from: NodeId, message: Message) {
+  proved require message.is_in(@replica.saved.diary)
+
   match message {
     :status(status) => @contacts.note(from, status)
     :requests(requests) => @hold(requests)
@@ -102,10 +137,14 @@ pub fn Node.receive(edit self, from: NodeId, message: Message) {
 }
 
 fn Node.send(edit self, recipients: [NodeId], message: Message) {
+  proved require message.is_in(@replica.saved.diary)
+
   for to in recipients { @outbox.push(Envelope { from: @id(), to, message }) }
 }
 
 fn Node.broadcast(edit self, message: Message) {
+  proved require message.is_in(@replica.saved.diary)
+
   @send(List.filled_by(@node_count, node => node), message)
 }
 
@@ -194,11 +233,15 @@ fn Node.hold(edit self, requests: [Request]) {
 }
 
 fn Node.page(self, slot: Int) -> Message {
+  claim result.is_in(@replica.saved.diary)
+
   :confirmed(@replica.saved.log[slot..].first_items(page_size))
 }
 
 // A full page suggests that there's more, so it asks for that without waiting for a tick.
 fn Node.catch_up(edit self, source: NodeId, page: [Tally]) {
+  proved require every tally in page { @replica.saved.diary.vouches_for(tally) }
+
   for tally in page { @replica.confirm(tally) }
   size = @replica.saved.log.size
   if page.size == page_size and size > @applied { @send([source], :fetch(size)) }

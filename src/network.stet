@@ -1,0 +1,47 @@
+// Decides what becomes of each message. The same seed always gives the same decisions.
+import random
+import ./voters { NodeId }
+
+pub type Percent = Int where 0 <= it <= 100
+
+pub data Conditions {
+  loss: Percent = 0,
+  repeats: Percent = 0,
+  least_delay: Duration = 5ms,
+  most_delay: Duration = 25ms,
+} where 0s <= least_delay <= most_delay
+
+// A repeat may come long after the original, when leaders and voters have changed.
+const most_repeat_delay = 3s
+
+pub type Network {
+  pub conditions: Conditions = Conditions {},
+  rng: random.Rng,
+  cut_links: Set<(NodeId, NodeId)> = Set(),
+}
+
+pub fn Network.new(seed: Int) -> Network { Network { rng: random.new(seed) } }
+
+// How long each copy of a message takes, shortest first. There are none if it's lost.
+pub fn Network.delays(edit self, from: NodeId, to: NodeId) -> List<Duration> {
+  if from == to { return [0s] }
+  if @rng.below(100) < @conditions.loss { return [] }
+  delay = @between(@conditions.least_delay, @conditions.most_delay)
+  if @rng.below(100) >= @conditions.repeats { return [delay] }
+  [delay, delay + @between(0s, most_repeat_delay)]
+}
+
+pub fn Network.between(edit self, least: Duration, most: Duration) -> Duration {
+  @rng.between(least.micros(), most.micros()) * 1us
+}
+
+// This is asked as a message arrives, so a cut also loses those that were on their way.
+pub fn Network.connects(self, a: NodeId, b: NodeId) -> Bool { not @cut_links.has(link(a, b)) }
+
+pub fn Network.cut(edit self, a: NodeId, b: NodeId) {
+  if a != b { @cut_links.add(link(a, b)) }
+}
+
+pub fn Network.heal(edit self) { @cut_links.clear() }
+
+fn link(a: NodeId, b: NodeId) -> (NodeId, NodeId) { (min(a, b), max(a, b)) }

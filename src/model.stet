@@ -1,0 +1,89 @@
+// A second, plain version of the harbor's rules, which the audit checks the nodes against. It
+// shares their types but none of their logic, and should stay that way: one slip mustn't change
+// both.
+//
+// Where the roster keeps a queue, this gives out numbered tickets, and the lowest is next in turn.
+import ./book { Answer, Request }
+import ./roster { Outcome, Pilot }
+import ./voters { Change, NodeId }
+
+data Holder { pilot: Pilot, ticket: Int }
+
+pub type Model {
+  holders: List<Holder>,
+  next_ticket: Int,
+  served: Map<Text, Text> = Map(),
+  pub readonly voters: List<NodeId>,
+  pub readonly answers: Map<Size, Answer> = Map(),
+}
+
+pub fn Model.new(pilots: [Text], voters: [NodeId]) -> Model {
+  holders =
+    List.filled_by(pilots.size, ticket => Holder { pilot: Pilot { name: pilots[ticket] }, ticket })
+  Model { holders, next_ticket: pilots.size, voters }
+}
+
+pub fn Model.rotation(self) -> List<Pilot> {
+  @holders.sorted_by(holder => holder.ticket).map(holder => holder.pilot)
+}
+
+pub fn Model.apply(edit self, request: Request) {
+  if @answers.has(request.id) { return }
+  answer: Answer = match request.order {
+    :assign(ship) => :roster(@assign(ship))
+    :finish(ship) => :roster(@finish(ship))
+    :set_duty(name, is_on_duty) => :roster(@set_duty(name, is_on_duty))
+    :change_voters(change) => @change_voters(change)
+  }
+
+  @answers[request.id] = answer
+}
+
+fn Model.assign(edit self, ship: Text) -> Outcome {
+  if @served.get(ship) is some(name) { return :already_assigned(name) }
+  free = @holders.filter(holder => holder.pilot.is_on_duty and holder.pilot.aboard is none)
+  next = free.min_by(holder => holder.ticket) else return :no_pilot_available
+  for edit holder in @holders {
+    if holder.ticket == next.ticket {
+      holder.pilot.aboard = ship
+      holder.ticket = @next_ticket
+    }
+  }
+
+  @next_ticket += 1
+  @served[ship] = next.pilot.name
+  :assigned(next.pilot.name)
+}
+
+fn Model.finish(edit self, ship: Text) -> Outcome {
+  for edit holder in @holders {
+    if holder.pilot.aboard == ship {
+      holder.pilot.aboard = none
+      return :released(holder.pilot.name)
+    }
+  }
+
+  :no_pilot_aboard
+}
+
+fn Model.set_duty(edit self, name: Text, is_on_duty: Bool) -> Outcome {
+  for edit holder in @holders {
+    if holder.pilot.name == name {
+      holder.pilot.is_on_duty = is_on_duty
+      return :duty_set
+    }
+  }
+
+  :unknown_pilot
+}
+
+fn Model.change_voters(edit self, change: Change) -> Answer {
+  var group = List<NodeId>()
+  for node in @voters + change.join {
+    if not group.has(node) and not change.leave.has(node) { group.push(node) }
+  }
+
+  if group.is_empty() { return :no_voters_left }
+  @voters = group
+  :voters(@voters)
+}

@@ -1,0 +1,24 @@
+import ./book { Book, Order }
+
+// With few names and ids, requests often collide.
+type Few = Int where 0 <= it <= 3
+type Move = assign(Few) | finish(Few) | set_duty(Few, Bool) | change(join: Few, leave: Few, Few)
+type RequestId = Int where 0 <= it <= 40
+
+test "the book agrees with the model" (moves: List<(RequestId, Move)>) {
+  pilots: List<Text> = ["P0", "P1", "P2"]
+  var book = Book(pilots, [0, 1]), model = Model(pilots, [0, 1])
+  for (id, move) in moves {
+    order: Order = match move {
+      :assign(ship) => :assign("S{ship}")
+      :finish(ship) => :finish("S{ship}")
+      :set_duty(pilot, is_on_duty) => :set_duty("P{pilot}", is_on_duty)
+      :change(join, first, second) =>
+        :change_voters(Change { join: [join], leave: [first, second] })
+    }
+
+    model.apply(Request { id, order })
+    expect book.apply(Request { id, order }) == model.answers[id]
+    expect book.roster.rotation == model.rotation() and book.voters == model.voters
+  }
+}

@@ -1,0 +1,74 @@
+import ./voters { Change }
+
+// Five nodes are running, and the first three vote.
+fn five_nodes(seed: Int) -> Simulation {
+  harbor = Harbor { node_count: 5, founders: [0, 1, 2], pilots: ["Ada", "Bo", "Cy"] }
+  var simulation = Simulation(harbor, seed)
+  simulation.play([:start(3), :start(4), :wait(1s)])
+  simulation
+}
+
+fn Simulation.play(edit self, actions: [Action]) {
+  for action in actions { @perform(action) }
+}
+
+fn Simulation.jobs(self, node: NodeId) -> List<Text> {
+  @cluster.nodes[node].book.roster.jobs.map((ship, pilot) => "{pilot} {ship}")
+}
+
+test "an assignment survives everyone crashing, and then every voter being replaced" {
+  var simulation = five_nodes(each(0..3))
+  simulation.play([:ask(1, :assign("Aurora")), :wait(300ms)])
+  expect simulation.unanswered() == []
+  for node in 0..5 { simulation.play([:crash(node), :start(node)]) }
+  simulation.play([:ask(3, :change_voters(Change { join: [3, 4], leave: [0, 1, 2] })), :wait(2s)])
+  simulation.play([:crash(0), :crash(1), :crash(2), :ask(4, :assign("Borealis")), :wait(2s)])
+  expect simulation.jobs(3) == ["Ada Aurora", "Bo Borealis"]
+}
+
+test "only one side confirms anything, wherever the network splits during a change of voters" {
+  side = each(1..16)
+  group = List.filled_by(4, node => NodeId(node)).filter(node => ((side >> node) & 1) == 1)
+  var simulation = five_nodes(side)
+  simulation.play([
+    :ask(0, :change_voters(Change { join: [3, 4], leave: [0, 1] })),
+    :wait_until(each(Milestone.all)),
+    :split(group),
+    :ask(group[0], :assign("Aurora")),
+    :ask(4, :assign("Borealis")),
+    :wait(2s),
+  ])
+
+  expect simulation.audit.model.answers.count((id, _) => id > 1) <= 1
+  simulation.perform(:settle)
+  expect simulation.jobs(0).size == 2 and simulation.audit.model.voters == [2, 3, 4]
+}
+
+test "every node asks for the same ship at once, twice, and only one turn is used" {
+  var simulation = five_nodes(each(0..3))
+  simulation.perform(:network(Conditions { loss: 30, repeats: 50, most_delay: 200ms }))
+  for node in 0..5 {
+    simulation.play([:ask(node, :assign("Aurora")), :repeat(node + 1, (node + 1) % 5)])
+  }
+
+  simulation.play([:wait(2s), :settle, :ask(0, :assign("Borealis")), :settle])
+  for node in 0..5 {
+    expect simulation.jobs(node) == ["Ada Aurora", "Bo Borealis"]
+  }
+}
+
+test "nothing is confirmed while a majority is down" {
+  var simulation = five_nodes(1)
+  simulation.play([:crash(1), :crash(2), :ask(0, :assign("Aurora")), :wait(3s)])
+  expect simulation.unanswered() == [1] and simulation.audit.agreed == []
+  simulation.play([:start(2), :wait(2s)])
+  expect simulation.unanswered() == []
+}
+
+test "settling fails if the cluster can't make progress" {
+  var simulation = Simulation(Harbor { node_count: 1, founders: [], pilots: ["Ada"] }, 1)
+  expect simulation.play([:ask(0, :assign("Aurora")), :settle]) fails Violation {
+    node: 0,
+    fault: :stalled,
+  }
+}

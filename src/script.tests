@@ -1,0 +1,59 @@
+const every_line = """
+  pilots Ada Bo
+  voters Head Quay
+  newcomers Tern
+  seed -7
+  network loss 10% repeats 5% delay 1ms..1.5s
+  ask Head assign Aurora
+  ask Quay finish Aurora
+  ask Quay off Ada
+  ask Tern on Ada
+  ask Head voters +Tern -Head
+  repeat 5 at Quay
+  crash Head
+  start Tern
+  split Head Tern
+  cut Head Quay
+  heal
+  wait 250ms
+  wait until change proposed
+  wait until change confirmed
+  settle
+  show
+
+  """
+
+expect parse(every_line).text() == every_line
+
+test "comments and blank lines are skipped, and the network's settings have defaults" {
+  script = parse("# A test\n\nnewcomers B\npilots Ada # one\nvoters A\nnetwork delay 2s\ncrash A")
+  expect script.harbor == Harbor { node_count: 2, founders: [1], pilots: ["Ada"] }
+  expect script.commands
+    == [:act(:network(Conditions { least_delay: 2s, most_delay: 2s })), :act(:crash(1))]
+}
+
+// What's wrong with these lines, after a valid setup.
+fn problem_with(lines: Str) -> Text? {
+  _ = parse("pilots Ada\nvoters A B\n{lines}") catch e { return "{e.line_number}: {e.reason}" }
+  none
+}
+
+test problem_with {
+  "newcomers A"                  => "3: A is listed twice"
+  "pilots Ada"                   => "3: Ada is listed twice"
+  "heal\nvoters C"               => "4: voters has to come before any action"
+  "seed x"                       => "3: x isn't a seed"
+  "crash C"                      => "3: there's no node called C"
+  "ask A sink Aurora"            => "3: can't understand: sink Aurora"
+  "ask A voters B"               => "3: expected +B to join or -B to leave"
+  "ask A voters +B -B"           => "3: B is listed twice"
+  "ask A off Ada\nrepeat 2 at A" => "4: there's no request 2 yet"
+  "network loss 101%"            => "3: 101% isn't a share from 0% to 100%"
+  "network delay 2s..1s"         => "3: 2s..1s is backward"
+  "network loss"                 => "3: can't understand: loss"
+  "wait -1s"                     => "3: -1s isn't a length of time, such as 250ms or 2s"
+  "ask A assign \u{1b}[2J"       => "3: the line has a control character"
+}
+
+expect parse("") fails Invalid { line_number: 1, reason: "expected a line such as: pilots Ada Bo" }
+expect parse("pilots Ada\nheal") fails Invalid { line_number: 2, .. }

@@ -9,8 +9,10 @@ import ./voters { NodeId, is_majority }
 
 const tick_period = 50ms
 
-// How long `wait_until` waits for its milestone, and `settle` for any sign of progress.
-pub const patience = 30s
+pub const milestone_patience = 5s
+
+// How long `settle` waits for any sign of progress.
+const patience = 30s
 
 // The two moments that are halfway through a change of voters: when only the leader knows that it's
 // proposed, and when only the leader knows that it's confirmed.
@@ -48,6 +50,7 @@ pub data Totals {
   elections: Size = 0,
   changes_proposed: Size = 0,
   changes_confirmed: Size = 0,
+  requests_confirmed: Size = 0,
 }
 
 type Task = tick(NodeId) | arrive(PacketId, is_last_copy: Bool)
@@ -94,6 +97,8 @@ pub fn Simulation.new(harbor: Harbor, seed: Int) -> Simulation {
 pub fn Simulation.take_events(edit self) -> List<(Duration, Event)> { replace(edit @events, []) }
 
 pub fn Simulation.request_count(self) -> Size { @calls.size }
+
+pub fn Simulation.request(self, id: Size) -> read Request { @calls[id - 1].request }
 
 pub fn Simulation.unanswered(self) -> List<Size> {
   @calls.filter(call => not call.is_answered).map(call => call.request.id)
@@ -147,7 +152,7 @@ fn Simulation.wait(edit self, duration: Duration) {
 }
 
 fn Simulation.wait_until(edit self, milestone: Milestone) {
-  (before, deadline) = (@times_reached(milestone), @now + patience)
+  (before, deadline) = (@times_reached(milestone), @now + milestone_patience)
   while @times_reached(milestone) == before {
     if not @run_next(deadline) {
       @note(:gave_up_waiting)
@@ -255,6 +260,7 @@ fn Simulation.watch_log(edit self, id: NodeId) {
   first_new_slot = @audit.agreed.size
   voters = @audit.model.voters
   @audit.check_node(id, @cluster.nodes[id].replica.saved.log, @cluster.nodes[id].book)
+  @totals.requests_confirmed = @audit.model.answers.size
   if @audit.model.voters != voters { @totals.changes_confirmed += 1 }
   for slot in first_new_slot..@audit.agreed.size {
     @note(:confirmed(@cluster.nodes[id].replica.saved.log[slot]))

@@ -1,0 +1,131 @@
+// Plays a script, and tells what happened.
+import unicode
+import ./audit { Violation }
+import ./book { Answer, Order }
+import ./roster { Pilot }
+import ./script { Script }
+import ./simulation { Event, Simulation, Totals, milestone_patience }
+import ./voters { NodeId }
+
+// Passes each line of the story to `print`. Returns false if a promise was broken.
+pub fn play(script: Script, print: fn(Str)) -> Bool {
+  var simulation = Simulation(script.harbor, script.seed)
+  for command in script.commands {
+    :act(action) = command else {
+      print("\n{copies(script, simulation)}")
+      continue
+    }
+
+    number = if action is :ask(_, _) { "  (#{simulation.request_count() + 1})" } else { "" }
+    print("{clock(simulation.now)} > {script.action_text(action)}{number}")
+    simulation.perform(action) catch violation {
+      tell_events(script, edit simulation, print)
+      print(broken(script, simulation.now, violation))
+      return false
+    }
+
+    tell_events(script, edit simulation, print)
+  }
+
+  if script.commands.last() != :show { print("") }
+  print(summary(simulation.totals))
+  unanswered = simulation.unanswered().map(id => "#{id}")
+  if not unanswered.is_empty() { print("Not answered yet: {unanswered.join(", ")}.") }
+  print("No promise was broken.")
+  true
+}
+
+pub fn broken(script: Script, now: Duration, violation: Violation) -> Text {
+  "BROKEN PROMISE at {clock(now).trim()}: {script.names[violation.node]} {violation.fault.message}."
+}
+
+pub fn summary(totals: Totals) -> Text {
+  counts = [
+    totals.requests_confirmed.with_noun("request", "requests") + " confirmed",
+    totals.changes_confirmed.with_noun("change of voters", "changes of voters"),
+    totals.elections.with_noun("election", "elections"),
+    totals.crashes.with_noun("crash", "crashes"),
+  ]
+
+  "{counts.join(", ")}.\n{totals.messages.with_noun("message", "messages")} sent, "
+    + "{totals.lost.with_commas()} lost, {totals.repeated.with_commas()} repeated."
+}
+
+fn clock(now: Duration) -> Text { "{now.float_seconds().to_fixed(3)}s".pad_start(8) }
+
+fn tell_events(script: Script, edit simulation: Simulation, print: fn(Str)) {
+  for (at, event) in simulation.take_events() {
+    for line in describe(script, simulation, event) { print("{clock(at)}     {line}") }
+  }
+}
+
+fn describe(script: Script, simulation: Simulation, event: Event) -> List<Text> {
+  match event {
+    :unheard(node, id) => ["{script.names[node]} is down, and doesn't hear #{id}"]
+    :elected(ballot) => ["{script.names[ballot.owner]} leads, in round {ballot.round}"]
+    :change_proposed(proposal) => {
+      leader = script.names[proposal.ballot.owner]
+      ["{leader} proposes new voters: {script.spell(proposal.entry.next_voters)}"]
+    }
+    :confirmed(tally) => tally.proposal.entry.requests.map(request => {
+      answer = answer_text(script, request.order, simulation.audit.model.answers[request.id])
+      "#{request.id} is confirmed by {script.spell(tally.ayes.sorted())}: {answer}"
+    })
+    :answered(node, reply) => {
+      answer = answer_text(script, simulation.request(reply.id).order, reply.answer)
+      ["{script.names[node]} answers #{reply.id}: {answer}"]
+    }
+    :gave_up_waiting => ["that didn't happen within {milestone_patience}"]
+    :settled => ["every request is answered, and every node has caught up"]
+  }
+}
+
+fn answer_text(script: Script, order: Order, answer: Answer) -> Text {
+  subject: Str = match order {
+    :assign(name) | :finish(name) | :set_duty(name, _) => name
+    :change_voters(_) => "the voters"
+  }
+
+  match answer {
+    :roster(:assigned(pilot)) => "{pilot} takes {subject}"
+    :roster(:already_assigned(pilot)) => "{subject} was already given to {pilot}"
+    :roster(:no_pilot_available) => "no pilot is available for {subject}"
+    :roster(:released(pilot)) => "{pilot} is back from {subject}"
+    :roster(:no_pilot_aboard) => "no pilot is aboard {subject}"
+    :roster(:duty_set) =>
+      "{subject} is {if order is :set_duty(_, true) { "on" } else { "off" }} duty"
+    :roster(:unknown_pilot) => "there's no pilot called {subject}"
+    :voters(group) => "{subject} are {script.spell(group)}"
+    :no_voters_left => "{subject} can't all leave"
+  }
+}
+
+// A table of each node's own copy. For a node that's down, it's what that node has saved.
+fn copies(script: Script, simulation: Simulation) -> Text {
+  var rows: List<List<Text>> = [["  node", "state", "entries", "voters", "pilots in turn"]]
+  for id, node in simulation.cluster.nodes {
+    rows.push([
+      "  {script.names[id]}",
+      state(simulation, id),
+      "{node.replica.saved.log.size}",
+      script.spell(node.book.voters),
+      node.book.roster.rotation.map(pilot_text).join(", "),
+    ])
+  }
+
+  unicode.format_table(rows, [:left, :left, :right])
+}
+
+fn state(simulation: Simulation, id: NodeId) -> Str {
+  node = simulation.cluster.nodes[id]
+  if not simulation.is_up[id] { return "down" }
+  if node.replica.campaign is not none { return "leading" }
+  if node.book.voters.has(id) { "voting" } else { "listening" }
+}
+
+fn pilot_text(pilot: Pilot) -> Text {
+  var text = copy pilot.name
+  if pilot.aboard is some(ship) { text.add(" (aboard {ship})") }
+  if not pilot.is_on_duty { text.add(" (off)") }
+  text
+}

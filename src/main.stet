@@ -4,12 +4,32 @@ import io
 import system
 import ./report
 import ./script
+import ./simulation { Totals }
+import ./storm
 
 // Simulates stations and cutters that keep one roster of harbor pilots.
 type Command =
   | run(script: cli.FileOrDash)  // play a script of requests and faults, or - for standard input
+  | storm(Storms)                // check the promises in many random runs
+  | script(seed: Int, Length)    // print the script of one of those runs
+
+data Storms {
+  seed: Size = 1,               // the first run's seed
+  runs: Count = 100,            // how many runs to make, each with the next seed
+  moves: Size = default_moves,  // how many requests and faults to make in each
+}
+
+data Length {
+  moves: Size = default_moves,  // as for storm
+}
+
+type Count = Int where it >= 1
+
+const default_moves = 200
 
 Command is cli.Cli
+Storms is cli.Cli
+Length is cli.Cli
 
 fn complain(message: Str) -> u8 { io.report(2, "pilots: {system.unquoted_line(message)}") }
 
@@ -20,9 +40,33 @@ fn run(file: cli.FileOrDash) -> u8 {
   if report.play(parsed, line => Console.print(line)) { 0 } else { 1 }
 }
 
+fn run_storms(storms: Storms) -> u8 {
+  var totals = Totals {}
+  for earlier in 0..storms.runs {
+    seed = storms.seed + earlier
+    outcome = storm.blow(seed, storms.moves)
+    if outcome.violation is some(violation) {
+      Console.print(report.broken(outcome.script, outcome.simulation.now, violation))
+      Console.print("To see it: pilots script {seed} --moves {storms.moves} | pilots run -")
+      return 1
+    }
+
+    totals.add(outcome.simulation.totals)
+  }
+
+  Console.print(report.summary(totals))
+  Console.print("No promise was broken in {storms.runs.with_noun("storm", "storms")}.")
+  0
+}
+
 fn main() -> u8 {
   command = cli.read<Command>("pilots") catch e { return cli.report(e) }
   match command {
     :run(file) => run(file)
+    :storm(storms) => run_storms(storms)
+    :script(seed, length) => {
+      Console.print(storm.blow(seed, length.moves).script.text().trim_end())
+      0
+    }
   }
 }

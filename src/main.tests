@@ -98,3 +98,14 @@ test "mistakes in the input exit with 2" with scenarios {
     expect run_command("sail").exit_code == 2
   })
 }
+
+test "a storm and its script give the same totals" with scenarios {
+  with_tool(() => {
+    (totals, verdict) =
+      run_command("storm --seed 5 --runs 1 --moves 9").stdout.cut_text("No promise")
+    expect verdict == " was broken in 1 storm.\n"
+    played = run_command("run -", input: run_command("script 5 --moves 9").stdout)
+    expect played.stdout.ends_with("{totals}No promise was broken.\n")
+    expect run_command("storm --runs 0").exit_code == 2
+  })
+}

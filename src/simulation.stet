@@ -53,6 +53,17 @@ pub data Totals {
   requests_confirmed: Size = 0,
 }
 
+pub fn Totals.add(edit self, more: Totals) {
+  @messages += more.messages
+  @lost += more.lost
+  @repeated += more.repeated
+  @crashes += more.crashes
+  @elections += more.elections
+  @changes_proposed += more.changes_proposed
+  @changes_confirmed += more.changes_confirmed
+  @requests_confirmed += more.requests_confirmed
+}
+
 type Task = tick(NodeId) | arrive(PacketId, is_last_copy: Bool)
 
 // Tasks that are due at the same time run in the order that they were scheduled.

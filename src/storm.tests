@@ -1,0 +1,24 @@
+test "no storm breaks a promise" (seed: u32) {
+  set_time_limit(120s)
+  storm = blow(seed, 25)
+  expect storm.violation is none and storm.simulation.unanswered() == []
+}
+
+test "a storm's script gives the same run again" {
+  storm = blow(each(1..4), 25)
+  read_back = script.parse(storm.script.text())
+  expect read_back == storm.script
+  var replay = Simulation(read_back.harbor, read_back.seed)
+  for command in read_back.commands {
+    if command is :act(action) { replay.perform(action) }
+  }
+
+  expect replay.now == storm.simulation.now and replay.totals == storm.simulation.totals
+  expect replay.audit.agreed == storm.simulation.audit.agreed
+}
+
+test "a long storm has every kind of trouble, and still gets work done" {
+  totals = blow(1, 200).simulation.totals
+  expect totals.crashes > 10 and totals.lost > 1000 and totals.repeated > 100
+  expect totals.elections > 5 and totals.changes_confirmed > 3 and totals.requests_confirmed > 50
+}

@@ -95,3 +95,12 @@ test "a replica that's catching up refuses a gap, and an entry without a majorit
   expect replica.confirm(Tally { proposal: first, ayes: [0, 1] })
   expect not replica.confirm(Tally { proposal: first, ayes: [0, 1] })
 }
+
+test "a promise for an earlier ballot doesn't count" {
+  var replicas = five_replicas()
+  elect(edit replicas, 0, [0])
+  late = replicas[1].promise(replicas[0].saved.promised) else panic("it has promised nothing")
+  elect(edit replicas, 0, [0])
+  replicas[0].count_promise(late)
+  expect not replicas[0].can_propose()
+}

@@ -21,6 +21,23 @@ pub spec fn is_honest(nodes: [Saved]) -> Bool {
   }
 }
 
+// One node may take a step, as long as all that it hears was said by someone.
+pub proof fn step_stays_honest(before: [Saved], after: [Saved], id: Int) {
+  require is_honest(before), 0 <= id < before.size, after.size == before.size
+  require every other in 0..before.size { other == id or identical(after[other], before[other]) }
+  require after[id].id == id, after[id].founders == before[id].founders
+  require after[id].diary.said.has_all(before[id].diary.said)
+  require every fact: Fact {
+    if after[id].diary.heard.has(fact) { was_said(fact, before) or after[id].diary.said.has(fact) }
+  }
+
+  claim every fact: Fact {
+    if was_said(fact, before) { was_said(fact, after) }
+  }
+
+  claim is_honest(after)
+}
+
 pub spec fn agree_on(slot: Int, nodes: [Saved]) -> Bool {
   every a in nodes {
     every b in nodes {

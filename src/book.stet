@@ -1,6 +1,6 @@
 // What the confirmed requests add up to: the roster, the voters, and the answer to each request.
 // Every node works out its own book, by applying the same requests in the same order.
-import ./roster { Outcome, Roster }
+import ./roster { Outcome, Roster, is_next_in_turn }
 import ./voters { Change, NodeId }
 
 pub type Order =
@@ -24,11 +24,43 @@ pub fn Book.new(pilots: [Text], founders: [NodeId]) -> Book {
   Book { roster: Roster.new(pilots), voters: founders }
 }
 
+// These two let a claim name the books that `new` and `apply` give. To a proof, the result is none
+// if the call doesn't return.
+pub fn Book.blank(pilots: [Text], founders: [NodeId]) -> Book? { Book(pilots, founders) }
+
+pub fn Book.after(self, request: Request) -> Book? {
+  var next = copy self
+  _ = next.apply(request)
+  next
+}
+
+// The book that these requests add up to.
+pub spec fn replayed(pilots: [Text], founders: [NodeId], requests: [Request]) -> Book? {
+  last = requests.last() else return Book.blank(pilots, founders)
+  (try replayed(pilots, founders, requests[..requests.size - 1])).after(last)
+}
+
 pub fn Book.apply(edit self, request: Request) -> Answer {
   // A repeated request gets its first answer, and changes nothing.
   claim if (old @answers).get(request.id) is some(first) {
     result == first and identical(self, old self)
   }
+
+  // A new request for a new ship gets the available pilot who is next in turn.
+  claim if request.order is :assign(ship) and not (old @answers).has(request.id) {
+    every place, pilot in old @roster.rotation {
+      if not (old @roster.jobs).has(ship) and is_next_in_turn(old @roster.rotation, place) {
+        result == :roster(:assigned(pilot.name)) and @roster.jobs.get(ship) == pilot.name
+      }
+    }
+  }
+
+  // A ship that has had a pilot uses no more turns, and no request changes who that was.
+  claim if request.order is :assign(ship) and (old @roster.jobs).has(ship) {
+    identical(@roster, old @roster)
+  }
+
+  claim every ship, name in old @roster.jobs { @roster.jobs.get(ship) == name }
 
   // Each answer is remembered for good.
   claim @answers.get(request.id) == result

@@ -1,7 +1,9 @@
 // All the nodes, and the messages on their way between them. The caller chooses what happens next,
 // so what's proved here holds however messages are lost, delayed or repeated, and whoever crashes.
 import ./agreement { is_honest, was_said }
+import ./ballots { Vote }
 import ./book { Request }
+import ./diary { has_majority, voters_for }
 import ./node { Envelope, Harbor, Node, Reply }
 import ./replica { Saved }
 import ./voters { NodeId }
@@ -17,6 +19,7 @@ pub type Cluster {
   pub readonly packets: Map<PacketId, Envelope> = Map(),
   next_packet: PacketId = 0,
 }
+  claim every node in @nodes { node.harbor == @harbor }
   // Whatever a node has heard, or a packet reports, was really said.
   claim is_honest(saved_by(@nodes))
   claim every _, envelope in @packets {
@@ -42,6 +45,34 @@ pub proof fn no_rival_logs(cluster: Cluster, a: NodeId, b: NodeId, slot: Size) {
   agreement.honest_nodes_agree(saved_by(cluster.nodes), slot)
 }
 
+// Two nodes that have applied as many entries have the same roster, voters and answers.
+pub proof fn no_rival_rosters(cluster: Cluster, a: NodeId, b: NodeId) {
+  require a < cluster.nodes.size, b < cluster.nodes.size
+  require cluster.nodes[a].applied == cluster.nodes[b].applied
+  claim identical(cluster.nodes[a].book, cluster.nodes[b].book)
+
+  (ours, theirs) = (cluster.nodes[a].replica.saved.log, cluster.nodes[b].replica.saved.log)
+  prove every slot in 0..cluster.nodes[a].applied {
+    ours[slot].proposal.entry == theirs[slot].proposal.entry
+  } by {
+    no_rival_logs(cluster, a, b, slot)
+  }
+
+  node.same_entries_same_requests(ours, theirs, cluster.nodes[a].applied)
+}
+
+// Each entry in a log was voted for by a majority of the voters that the entry before it named.
+pub proof fn a_majority_voted(cluster: Cluster, id: NodeId, slot: Size) {
+  require id < cluster.nodes.size, slot < cluster.nodes[id].replica.saved.log.size
+
+  spec saved = cluster.nodes[id].replica.saved
+  spec tally = saved.log[slot]
+  claim has_majority(tally.ayes, voters_for(slot, saved.founders, saved.log))
+  claim every from in tally.ayes {
+    was_said(:voted(Vote { from, slot, ballot: tally.proposal.ballot }), saved_by(cluster.nodes))
+  }
+}
+
 pub fn Cluster.new(harbor: Harbor) -> Cluster {
   nodes =
     List.filled_by(harbor.node_count, id => Node.start(harbor, Saved.blank(id, harbor.founders)))
@@ -61,8 +92,12 @@ pub fn Cluster.submit(edit self, id: NodeId, request: Request) -> Step {
 // The packet is kept, and may be delivered again until it's discarded.
 pub fn Cluster.deliver(edit self, packet: PacketId) -> Step {
   Envelope { from, to, message } = @packets[packet]
+  spec before = saved_by(@nodes)
   @nodes[to].hear(message)
+  spec hearing = saved_by(@nodes)
+  proof agreement.step_stays_honest(before, hearing, to)
   @nodes[to].receive(from, message)
+  proof agreement.step_stays_honest(hearing, saved_by(@nodes), to)
   @collect(to)
 }
 

@@ -2,7 +2,7 @@
 // be promised or confirmed to its replica. It has no clock, disk or network: whoever runs it passes
 // it ticks, messages and requests, saves `replica.saved`, and then sends what it has to say.
 import ./ballots { Ballot, Entry, Promise, Proposal, Tally, Vote }
-import ./book { Answer, Book, Request }
+import ./book { Answer, Book, Request, replayed }
 import ./contacts { Contacts, Stance, Status, timeout_ticks }
 import ./diary { Diary, Fact, facts_in }
 import ./replica { Replica, Saved }
@@ -47,8 +47,8 @@ pub data Harbor { node_count: Size, founders: List<NodeId>, pilots: List<Text> }
 pub type Node {
   pub readonly replica: Replica,
   pub readonly book: Book,
-  node_count: Size,
-  applied: Size = 0,  // How many of the log's entries are in the book.
+  pub readonly harbor: Harbor,
+  pub readonly applied: Size = 0,  // How many of the log's entries are in the book.
   contacts: Contacts = Contacts.new(),
   waiting: Map<Size, Request> = Map(),  // Not yet confirmed, oldest first.
   asked_here: Set<Size> = Set(),        // Those of them that this node owes a reply.
@@ -58,6 +58,31 @@ pub type Node {
   // A node makes nothing up. It only sends what it has said itself or has heard.
   claim every envelope in @outbox { envelope.message.is_in(@replica.saved.diary) }
   claim every method except [hear] { @replica.saved.follows(old @replica.saved) }
+  claim every method { @harbor == old @harbor }
+  // Its book is what the requests in its log add up to, as far as it has applied them.
+  claim @applied <= @replica.saved.log.size
+  claim is_book_for(@book, @harbor, requests_in(@replica.saved.log, @applied))
+
+// The requests in a log's first slots, in order.
+pub spec fn requests_in(log: [Tally], slots: Int) -> [Request] {
+  if 0 < slots <= log.size {
+    requests_in(log, slots - 1) + log[slots - 1].proposal.entry.requests
+  } else {
+    []
+  }
+}
+
+pub proof fn same_entries_same_requests(a: [Tally], b: [Tally], slots: Int) {
+  require slots <= a.size, slots <= b.size
+  require every slot in 0..slots { a[slot].proposal.entry == b[slot].proposal.entry }
+
+  about requests_in(a, slots), requests_in(b, slots)
+  claim requests_in(a, slots) == requests_in(b, slots)
+}
+
+pub spec fn is_book_for(book: Book, harbor: Harbor, requests: [Request]) -> Bool {
+  replayed(harbor.pilots, harbor.founders, requests) is some(expected) and identical(book, expected)
+}
 
 pub fn Node.start(harbor: Harbor, take saved: Saved) -> Node {
   claim result.replica.saved.follows(old saved)
@@ -65,7 +90,7 @@ pub fn Node.start(harbor: Harbor, take saved: Saved) -> Node {
   var node = Node {
     replica: Replica.start(saved),
     book: Book.new(harbor.pilots, harbor.founders),
-    node_count: harbor.node_count,
+    harbor,
   }
 
   node.apply_confirmed()
@@ -145,7 +170,7 @@ fn Node.send(edit self, recipients: [NodeId], message: Message) {
 fn Node.broadcast(edit self, message: Message) {
   proved require message.is_in(@replica.saved.diary)
 
-  @send(List.filled_by(@node_count, node => node), message)
+  @send(List.filled_by(@harbor.node_count, node => node), message)
 }
 
 fn Node.stance(self) -> Stance {
@@ -250,8 +275,17 @@ fn Node.catch_up(edit self, source: NodeId, page: [Tally]) {
 // Brings the book up to date with the log, and replies to those who asked here.
 fn Node.apply_confirmed(edit self) {
   if @applied == @replica.saved.log.size { return }
-  for tally in @replica.saved.log[@applied..] {
-    for request in tally.proposal.entry.requests {
+  for slot in @applied..@replica.saved.log.size {
+    invariant is_book_for(@book, @harbor, requests_in(@replica.saved.log, slot))
+
+    requests = @replica.saved.log[slot].proposal.entry.requests
+    for done, request in requests {
+      invariant is_book_for(
+        @book,
+        @harbor,
+        requests_in(@replica.saved.log, slot) + requests[..done],
+      )
+
       answer = @book.apply(request)
       if @asked_here.swap_remove(request.id) { @replies.push(Reply { id: request.id, answer }) }
     }

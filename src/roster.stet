@@ -23,7 +23,7 @@ pub fn Roster.new(names: [Text]) -> Roster {
 }
 
 // The pilot at this place is on duty and free, and nobody ahead of them is.
-spec fn is_next_in_turn(rotation: [Pilot], place: Int) -> Bool {
+pub spec fn is_next_in_turn(rotation: [Pilot], place: Int) -> Bool {
   0 <= place < rotation.size
     and rotation[place].is_on_duty
     and rotation[place].aboard is none

@@ -88,14 +88,19 @@ proof fn later_proposals_repeat(nodes: [Saved], id: Int, slot: Int, later: Propo
   prove was_said(:proposed(tally.proposal), nodes)
   if tally.proposal.ballot < later.ballot {
     voters = voters_for(slot, nodes[id].founders, nodes[id].log)
+
+    // They agree on the slot before, so a change of voters can't give them different groups.
     prove voters == voters_for(slot, leader.founders, leader.log)
     prove leader.diary.justifies(later, voters)
     if leader.diary.grounds.get(later) is some(grounds) {
+      // Some node both voted for the confirmed entry and promised the later ballot.
       majorities_meet(tally.ayes, grounds.promises, voters)
       if grounds.promises.first_where(promise => tally.ayes.has(promise.from)) is some(promise) {
         vote = Vote { from: promise.from, slot: later.slot, ballot: tally.proposal.ballot }
         prove was_said(:voted(vote), nodes) and was_said(:promised(promise), nodes)
         prove diary.is_kept(promise, vote)
+
+        // So the leader took over a proposal from a ballot in between, which is the same in turn.
         if grounds.unfinished is some(unfinished) {
           if grounds.promises.first_where(other => other.last_vote == unfinished) is some(report) {
             prove was_said(:promised(report), nodes)
@@ -111,7 +116,4 @@ proof fn later_proposals_repeat(nodes: [Saved], id: Int, slot: Int, later: Propo
 proof fn majorities_meet(ayes: [NodeId], promises: [Promise], voters: [NodeId]) {
   require has_majority(ayes, voters), has_majority(promises.map(promise => promise.from), voters)
   claim any promise in promises { ayes.has(promise.from) }
-
-  backers = promises.map(promise => promise.from)
-  counts_overlap(voters, voter => ayes.has(voter), voter => backers.has(voter))
 }

@@ -57,8 +57,6 @@ pub proof fn no_rival_rosters(cluster: Cluster, a: NodeId, b: NodeId) {
   } by {
     no_rival_logs(cluster, a, b, slot)
   }
-
-  node.same_entries_same_requests(ours, theirs, cluster.nodes[a].applied)
 }
 
 // Each entry in a log was voted for by a majority of the voters that the entry before it named.

@@ -153,9 +153,7 @@ pub fn Campaign.unfinished(self, slot: Size) -> Proposal? {
   claim is_latest_vote(result, @promises, slot)
 
   var latest: Proposal? = none
-  for done, promise in @promises {
-    invariant is_latest_vote(latest, @promises[..done], slot)
-
+  for promise in @promises {
     voted = promise.last_vote else continue
     if voted.slot != slot { continue }
     if latest is some(rival) and voted.ballot <= rival.ballot { continue }

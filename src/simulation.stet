@@ -48,7 +48,6 @@ pub data Totals {
   repeated: Size = 0,
   crashes: Size = 0,
   elections: Size = 0,
-  changes_proposed: Size = 0,
   changes_confirmed: Size = 0,
   requests_confirmed: Size = 0,
 }
@@ -59,7 +58,6 @@ pub fn Totals.add(edit self, more: Totals) {
   @repeated += more.repeated
   @crashes += more.crashes
   @elections += more.elections
-  @changes_proposed += more.changes_proposed
   @changes_confirmed += more.changes_confirmed
   @requests_confirmed += more.requests_confirmed
 }
@@ -86,6 +84,7 @@ pub type Simulation {
   calls: List<Call> = [],
   winning_ballots: Set<Ballot> = Set(),
   last_change_proposed: Proposal? = none,
+  just_reached: Set<Milestone> = Set(),  // In the latest task, or since.
   events: List<(Duration, Event)> = [],
 }
 
@@ -162,20 +161,14 @@ fn Simulation.wait(edit self, duration: Duration) {
   while @run_next(deadline) {}
 }
 
+// A leader proposes a change as soon as it's asked, so there may be no need to wait.
 fn Simulation.wait_until(edit self, milestone: Milestone) {
-  (before, deadline) = (@times_reached(milestone), @now + milestone_patience)
-  while @times_reached(milestone) == before {
+  deadline = @now + milestone_patience
+  while not @just_reached.swap_remove(milestone) {
     if not @run_next(deadline) {
       @note(:gave_up_waiting)
       return
     }
-  }
-}
-
-fn Simulation.times_reached(self, milestone: Milestone) -> Size {
-  match milestone {
-    :proposed => @totals.changes_proposed
-    :confirmed => @totals.changes_confirmed
   }
 }
 
@@ -214,6 +207,7 @@ fn Simulation.plan(edit self, delay: Duration, task: Task) {
 
 // Runs the next task. If none is due by the deadline, it moves on to then and returns false.
 fn Simulation.run_next(edit self, deadline: Duration) -> Bool {
+  @just_reached.clear()
   if not (@schedule.peek() is some(next) and next.due <= deadline) {
     @now = deadline
     return false
@@ -272,7 +266,11 @@ fn Simulation.watch_log(edit self, id: NodeId) {
   voters = @audit.model.voters
   @audit.check_node(id, @cluster.nodes[id].replica.saved.log, @cluster.nodes[id].book)
   @totals.requests_confirmed = @audit.model.answers.size
-  if @audit.model.voters != voters { @totals.changes_confirmed += 1 }
+  if @audit.model.voters != voters {
+    @totals.changes_confirmed += 1
+    @just_reached.add(:confirmed)
+  }
+
   for slot in first_new_slot..@audit.agreed.size {
     @note(:confirmed(@cluster.nodes[id].replica.saved.log[slot]))
   }
@@ -291,7 +289,7 @@ fn Simulation.watch_campaign(edit self, id: NodeId) {
   tally = campaign.tally else return
   if tally.proposal.entry.next_voters != voters and is_new(tally.proposal, @last_change_proposed) {
     @last_change_proposed = tally.proposal
-    @totals.changes_proposed += 1
+    @just_reached.add(:proposed)
     @events.push((@now, :change_proposed(tally.proposal)))
   }
 }

@@ -72,3 +72,17 @@ test "settling fails if the cluster can't make progress" {
     fault: :stalled,
   }
 }
+
+test "waiting for a change stops before it's confirmed, even if the leader itself was asked" {
+  var simulation = five_nodes(1)
+  asked = each(0, 1)
+  for newcomer in [3, 4] {
+    change = Change { join: [NodeId(newcomer)] }
+    simulation.play([:ask(asked, :change_voters(change)), :wait_until(:proposed)])
+    expect simulation.last_change_proposed is some(proposal)
+      and proposal.entry.next_voters.has(newcomer)
+    expect not simulation.audit.model.voters.has(newcomer)
+    simulation.perform(:wait_until(:confirmed))
+    expect simulation.cluster.nodes.count(node => node.book.voters.has(newcomer)) == 1
+  }
+}

@@ -1,6 +1,6 @@
 // What the confirmed requests add up to: the roster, the voters, and the answer to each request.
 // Every node works out its own book, by applying the same requests in the same order.
-import ./roster { Outcome, Roster, is_next_in_turn }
+import ./roster { Outcome, Pilot, Roster, is_next_in_turn }
 import ./voters { Change, NodeId }
 
 pub type Order =
@@ -46,11 +46,15 @@ pub fn Book.apply(edit self, request: Request) -> Answer {
     result == first and identical(self, old self)
   }
 
-  // A new request for a new ship gets the available pilot who is next in turn.
+  // A new request for a new ship gets the available pilot who is next in turn, who goes to the
+  // back.
   claim if request.order is :assign(ship) and not (old @answers).has(request.id) {
     every place, pilot in old @roster.rotation {
       if not (old @roster.jobs).has(ship) and is_next_in_turn(old @roster.rotation, place) {
-        result == :roster(:assigned(pilot.name)) and @roster.jobs.get(ship) == pilot.name
+        result == :roster(:assigned(pilot.name))
+          and @roster.jobs.get(ship) == pilot.name
+          and @roster.rotation
+            == (old @roster.rotation).without(place) + [Pilot { ..pilot, aboard: ship }]
       }
     }
   }

@@ -20,3 +20,24 @@
 6. When the nodes are running and in contact again, every request gets its answer, and every copy of
    the roster catches up.
 7. The same script or seed always gives the same run.
+
+## Other rules
+- A pilot who takes a ship goes to the back at once, and is unavailable until that job is finished.
+- A pilot who goes off duty while aboard still finishes that job, and then stays off duty.
+- A refusal is an answer like any other, so repeating that request gives the same refusal.
+- Requests take effect in the order that they're confirmed, which needn't be the order of asking.
+- A node that's down doesn't hear a request. One that crashes forgets the requests it had yet to
+  answer, though they may still be confirmed. Repeating one is safe, and gets its answer.
+- A node that isn't in touch with a majority of the voters holds new requests until it is, or until it
+  can pass them on. It never refuses them for that.
+- A change of voters waits until each newcomer, and a majority of the new group, is in contact with
+  the leader and at most 32 entries behind. Other requests, and later changes, go ahead meanwhile.
+- A change that would leave no voters is refused. Adding a voter again, or removing a node that isn't
+  one, does nothing.
+- A node that leaves the voters still keeps a copy and takes requests. If the old voters go down
+  before the new ones have heard of the change, nothing is confirmed until enough of them are back.
+- `crash` does nothing to a node that's down, nor `start` to one that's running.
+- A repeated message arrives up to 3 seconds after the first. A cut link also loses the messages that
+  were on their way.
+- `settle` reports a broken promise if no node's log grows for 30 simulated seconds, once all the
+  messages that were on their way have arrived.

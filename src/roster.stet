@@ -8,6 +8,15 @@ pub type Roster {
   pub readonly rotation: List<Pilot>,          // The first is next in turn.
   pub readonly jobs: Map<Text, Text> = Map(),  // Each ship that has had a pilot, and who it was.
 }
+  // A pilot is only ever aboard a ship that they were given, and no ship has two.
+  claim every pilot in @rotation {
+    if pilot.aboard is some(ship) { @jobs.get(ship) == pilot.name }
+  }
+  claim every a in 0..@rotation.size {
+    every b in 0..a {
+      @rotation[a].aboard is none or @rotation[a].aboard != @rotation[b].aboard
+    }
+  }
 
 pub type Outcome =
   | assigned(Text)
@@ -19,6 +28,11 @@ pub type Outcome =
   | unknown_pilot
 
 pub fn Roster.new(names: [Text]) -> Roster {
+  claim result.jobs.is_empty() and result.rotation.size == names.size
+  claim every place, pilot in result.rotation {
+    pilot.name == names[place] and pilot.is_on_duty and pilot.aboard is none
+  }
+
   Roster { rotation: names.map(name => Pilot { name }) }
 }
 
@@ -59,8 +73,9 @@ pub fn Roster.assign(edit self, ship: Text) -> Outcome {
     if pilot.aboard is not none or not pilot.is_on_duty { @rotation.has(pilot) }
   }
 
-  // No ship's pilot is ever changed or forgotten.
+  // No ship's pilot is ever changed or forgotten, and no other ship gains one.
   claim every other, name in old @jobs { @jobs.get(other) == name }
+  claim every other, _ in @jobs { other == ship or (old @jobs).has(other) }
 
   if @jobs.get(ship) is some(name) { return :already_assigned(name) }
   place = @rotation.find_where(pilot => pilot.is_available()) else return :no_pilot_available
@@ -70,24 +85,57 @@ pub fn Roster.assign(edit self, ship: Text) -> Outcome {
   :assigned(pilot.name)
 }
 
+// The pilot who was aboard this ship, if any, is named and no longer aboard. Nothing else changed.
+pub spec fn is_finished(ship: Text, before: [Pilot], after: [Pilot], outcome: Outcome) -> Bool {
+  (every place, pilot in before {
+    if pilot.aboard == ship {
+      outcome == :released(pilot.name)
+        and after == before.with_item_at(place, Pilot { ..pilot, aboard: none })
+    }
+  })
+    and if every pilot in before { pilot.aboard != ship } {
+      outcome == :no_pilot_aboard and after == before
+    }
+}
+
 // Frees the pilot who is aboard the ship.
 pub fn Roster.finish(edit self, ship: Text) -> Outcome {
   claim identical(@jobs, old @jobs) and same_order(@rotation, old @rotation)
+  claim is_finished(ship, old @rotation, @rotation, result)
 
   place = @rotation.find_where(pilot => pilot.aboard == ship) else return :no_pilot_aboard
   @rotation[place].aboard = none
   :released(@rotation[place].name)
 }
 
+// The first pilot of this name, if any, is on or off duty as asked. Nothing else changed.
+pub spec fn is_duty_set(
+  name: Text,
+  is_on_duty: Bool,
+  before: [Pilot],
+  after: [Pilot],
+  outcome: Outcome,
+) -> Bool {
+  (every place, pilot in before {
+    if pilot.name == name and every ahead in 0..place { before[ahead].name != name } {
+      outcome == :duty_set and after == before.with_item_at(place, Pilot { ..pilot, is_on_duty })
+    }
+  })
+    and if every pilot in before { pilot.name != name } {
+      outcome == :unknown_pilot and after == before
+    }
+}
+
 // A pilot who goes off duty while aboard a ship still finishes that job.
 pub fn Roster.set_duty(edit self, name: Text, is_on_duty: Bool) -> Outcome {
   claim identical(@jobs, old @jobs) and same_order(@rotation, old @rotation)
+  claim is_duty_set(name, is_on_duty, old @rotation, @rotation, result)
 
   place = @rotation.find_where(pilot => pilot.name == name) else return :unknown_pilot
   @rotation[place].is_on_duty = is_on_duty
   :duty_set
 }
 
-spec fn same_order(a: [Pilot], b: [Pilot]) -> Bool {
+pub spec fn same_order(a: [Pilot], b: [Pilot]) -> Bool {
   a.size == b.size and every place in 0..a.size { a[place].name == b[place].name }
 }

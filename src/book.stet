@@ -1,6 +1,6 @@
 // What the confirmed requests add up to: the roster, the voters, and the answer to each request.
 // Every node works out its own book, by applying the same requests in the same order.
-import ./roster { Outcome, Pilot, Roster, is_next_in_turn }
+import ./roster { Outcome, Pilot, Roster, is_duty_set, is_finished, is_next_in_turn, same_order }
 import ./voters { Change, NodeId }
 
 pub type Order =
@@ -14,6 +14,14 @@ pub data Request { id: Size, order: Order }
 
 pub type Answer = roster(Outcome) | voters(List<NodeId>) | no_voters_left
 
+spec fn is_refusal(answer: Answer) -> Bool {
+  match answer {
+    :roster(:assigned(_) | :released(_) | :duty_set) | :voters(_) => false
+    :roster(:already_assigned(_) | :no_pilot_available | :no_pilot_aboard | :unknown_pilot) => true
+    :no_voters_left => true
+  }
+}
+
 pub type Book {
   pub readonly roster: Roster,
   pub readonly voters: List<NodeId>,
@@ -21,6 +29,9 @@ pub type Book {
 }
 
 pub fn Book.new(pilots: [Text], founders: [NodeId]) -> Book {
+  claim identical(result.roster, Roster.new(pilots))
+  claim result.voters == founders and result.answers.is_empty()
+
   Book { roster: Roster.new(pilots), voters: founders }
 }
 
@@ -64,11 +75,57 @@ pub fn Book.apply(edit self, request: Request) -> Answer {
     identical(@roster, old @roster)
   }
 
+  claim if request.order is :assign(ship) and not (old @answers).has(request.id) {
+    if (old @roster.jobs).get(ship) is some(name) { result == :roster(:already_assigned(name)) }
+  }
+
   claim every ship, name in old @roster.jobs { @roster.jobs.get(ship) == name }
 
-  // Each answer is remembered for good.
+  // Any other ship is refused if nobody is available.
+  claim if request.order is :assign(ship) and not (old @answers).has(request.id) {
+    if not (old @roster.jobs).has(ship) and every pilot in old @roster.rotation {
+      not pilot.is_on_duty or pilot.aboard is not none
+    } {
+      result == :roster(:no_pilot_available)
+    }
+  }
+
+  // Each other kind of new request does what it asks.
+  claim if request.order is :finish(ship) and not (old @answers).has(request.id) {
+    result is :roster(outcome)
+      and is_finished(ship, old @roster.rotation, @roster.rotation, outcome)
+  }
+
+  claim if request.order is :set_duty(name, is_on_duty) and not (old @answers).has(request.id) {
+    result is :roster(outcome)
+      and is_duty_set(name, is_on_duty, old @roster.rotation, @roster.rotation, outcome)
+  }
+
+  claim if request.order is :change_voters(change) and not (old @answers).has(request.id) {
+    if change.wanted(old @voters).is_empty() {
+      result == :no_voters_left
+    } else {
+      @voters == change.wanted(old @voters) and result == :voters(@voters)
+    }
+  }
+
+  // Nobody gains or loses a place, and no ship is served, unless the answer is an assignment.
+  claim if request.order is not :assign(_) or result is not :roster(:assigned(_)) {
+    same_order(@roster.rotation, old @roster.rotation) and identical(@roster.jobs, old @roster.jobs)
+  }
+
+  // A refusal changes neither the roster nor the voters, and no request changes both.
+  claim if is_refusal(result) { @roster == old @roster and @voters == old @voters }
+  claim if request.order is :change_voters(_) {
+    identical(@roster, old @roster)
+  } else {
+    @voters == old @voters
+  }
+
+  // Each answer is remembered for good, and none is made up.
   claim @answers.get(request.id) == result
   claim every id, answer in old @answers { @answers.get(id) == answer }
+  claim every id, _ in @answers { id == request.id or (old @answers).has(id) }
 
   if @answers.get(request.id) is some(first) { return first }
   answer: Answer = match request.order {

@@ -5,10 +5,46 @@ pub type NodeId = Size
 
 pub data Change { join: List<NodeId> = [], leave: List<NodeId> = [] }
 
+// The group that a change asks for, which may be empty. Newcomers go at the end.
+pub spec fn Change.wanted(self, voters: [NodeId]) -> [NodeId] {
+  joined(voters, @join).filter(node => not @leave.has(node))
+}
+
+spec fn joined(voters: [NodeId], newcomers: [NodeId]) -> [NodeId] {
+  claim every node: NodeId {
+    result.has(node) == (voters.has(node) or newcomers.has(node))
+  }
+
+  last = newcomers.last() else return voters
+  earlier = joined(voters, newcomers[..newcomers.size - 1])
+  if earlier.has(last) { earlier } else { earlier + [last] }
+}
+
 // Returns none if the change would leave no voters, since nothing could ever be confirmed again.
 pub fn Change.applied_to(self, voters: [NodeId]) -> List<NodeId>? {
+  claim (result is none) == @wanted(voters).is_empty()
+  claim if result is some(group) { group == @wanted(voters) }
+
+  // Just those who were asked to join or leave have done so.
+  claim if result is some(group) {
+    every node: NodeId {
+      group.has(node) == ((voters.has(node) or @join.has(node)) and not @leave.has(node))
+    }
+  }
+
+  // Nobody gets a second vote by joining again.
+  claim if result is some(group) {
+    every node in group { group.count_of(node) <= max(voters.count_of(node), 1) }
+  }
+
   var group = copy voters
-  for node in @join { group.push_unique(node) }
+  for done, node in @join {
+    invariant group == joined(voters, @join[..done])
+    invariant every member in group { group.count_of(member) <= max(voters.count_of(member), 1) }
+
+    group.push_unique(node)
+  }
+
   group.retain(node => not @leave.has(node))
   if group.is_empty() { none } else { group }
 }

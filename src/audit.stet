@@ -20,53 +20,80 @@ pub table Fault    | message: Str {
 
 pub data Violation { node: NodeId, fault: Fault }
 
+// How many of a node's entries have been checked, and what they add up to.
+data NodeCopy { entry_count: Size = 0, model: Model }
+
 pub type Audit {
   pub readonly model: Model,
   pub readonly agreed: List<Entry> = [],  // Each slot's entry, as it was first confirmed anywhere.
-  checked: List<Size>,  // How much of each node's log has been compared with that.
+  copies: List<NodeCopy>,
   asked: Map<Size, Order> = Map(),
   votes: Set<Vote> = Set(),
 }
 
 pub fn Audit.new(harbor: Harbor) -> Audit {
-  Audit { model: Model(harbor.pilots, harbor.founders), checked: List.filled(harbor.node_count, 0) }
+  model = Model(harbor.pilots, harbor.founders)
+  Audit { model, copies: List.filled(harbor.node_count, NodeCopy { model }) }
 }
 
 pub fn Audit.saw_request(edit self, request: Request) { @asked[request.id] = request.order }
 
 pub fn Audit.saw_vote(edit self, vote: Vote) { @votes.add(vote) }
 
-// Checks what a node has added to its log since the last time.
+// Checks what a node has added to its log since the last time, and what that did to its book.
 pub fn Audit.check_node(edit self, node: NodeId, log: [Tally], book: Book) {
-  if log.size < @checked[node] { fail Violation { node, fault: :lost_entry } }
-  if log.size == @checked[node] { return }
-  for slot in @checked[node]..log.size {
+  checked = @copies[node].entry_count
+  if log.size < checked { fail Violation { node, fault: :lost_entry } }
+  if log.size == checked { return }
+  for slot in checked..log.size {
     if slot == @agreed.size { @admit(node, log[slot]) }
     if log[slot].proposal.entry != @agreed[slot] { fail Violation { node, fault: :rival_entry } }
+    for request in @agreed[slot].requests { @copies[node].model.apply(request) }
   }
 
-  @checked[node] = log.size
-  if log.size == @agreed.size and not @matches(book) {
+  @copies[node].entry_count = log.size
+
+  // Comparing every answer and ship each time would make a long run take quadratic time.
+  @check_book(node, book, @agreed[checked..log.size])
+}
+
+// Checks a node's whole log and whole book, including the parts that have been checked before.
+pub fn Audit.recheck_node(edit self, node: NodeId, log: [Tally], book: Book) {
+  @check_node(node, log, book)
+  for slot, tally in log {
+    if tally.proposal.entry != @agreed[slot] { fail Violation { node, fault: :rival_entry } }
+  }
+
+  @check_book(node, book, @agreed[..log.size])
+}
+
+// The request has to be in the log of the node that replies.
+pub fn Audit.check_reply(self, node: NodeId, reply: Reply) {
+  answers = @copies[node].model.answers
+  expected = answers.get(reply.id) else fail Violation { node, fault: :early_answer }
+  if reply.answer != expected { fail Violation { node, fault: :wrong_answer } }
+}
+
+// Compares a book with the node's model. Of the answers and the ships served, it compares how many
+// there are, and those that these entries are about.
+fn Audit.check_book(self, node: NodeId, book: Book, entries: [Entry]) {
+  model = @copies[node].model
+  if book.roster.rotation != model.rotation()
+      or book.voters != model.voters
+      or book.answers.size != model.answers.size
+      or book.roster.jobs.size != model.served.size
+      or not entries.all(entry => entry.requests.all(request => agree_on(request, book, model))) {
     fail Violation { node, fault: :wrong_roster }
   }
 }
 
-// Checks a node's whole log again, as after a crash.
-pub fn Audit.recheck_node(edit self, node: NodeId, log: [Tally], book: Book) {
-  if log.size < @checked[node] { fail Violation { node, fault: :lost_entry } }
-  @checked[node] = 0
-  @check_node(node, log, book)
-}
-
-pub fn Audit.check_reply(self, node: NodeId, reply: Reply) {
-  expected = @model.answers.get(reply.id) else fail Violation { node, fault: :early_answer }
-  if reply.answer != expected { fail Violation { node, fault: :wrong_answer } }
-}
-
-fn Audit.matches(self, book: Book) -> Bool {
-  book.roster.rotation == @model.rotation()
-    and book.voters == @model.voters
-    and book.answers.size == @model.answers.size
+fn agree_on(request: Request, book: Book, model: Model) -> Bool {
+  book.answers.get(request.id) == model.answers.get(request.id)
+    and if request.order is :assign(ship) {
+      book.roster.jobs.get(ship) == model.served.get(ship)
+    } else {
+      true
+    }
 }
 
 // Checks an entry that no node had confirmed before.

@@ -67,8 +67,88 @@ test "an answer has to be confirmed, and name the pilot who was next in turn" {
   expect audit.check_reply(0, right) fails Violation { fault: :early_answer, .. }
   audit.check_node(0, log_of(aurora), book_of(aurora))
   expect audit.check_reply(0, right) succeeds
+  expect audit.check_reply(1, right) fails Violation { node: 1, fault: :early_answer }
   expect audit.check_reply(0, Reply { id: 1, answer: :roster(:assigned("Bo")) }) fails Violation {
     fault: :wrong_answer,
     ..,
   }
+}
+
+// Ada takes Aurora and comes back, and two requests are refused. The last is in a second slot.
+const history: List<Request> = [
+  aurora,
+  Request { id: 2, order: :finish("Aurora") },
+  Request { id: 3, order: :finish("Zephyr") },
+  Request { id: 4, order: :finish("Zephyr") },
+]
+
+fn long_log() -> List<Tally> {
+  batches: List<List<Request>> = [history[..3], history[3..]]
+  List.filled_by(2, slot => {
+    entry = Entry { requests: batches[slot], next_voters: [0] }
+    Tally { proposal: Proposal { slot, ballot, entry }, ayes: [0] }
+  })
+}
+
+fn book_after(requests: [Request], pilots: [Text] = ["Ada", "Bo"], voters: [NodeId] = [0]) -> Book {
+  var book = Book(pilots, voters)
+  for request in requests { _ = book.apply(request) }
+  book
+}
+
+// Node 0 has confirmed all of the history, and node 1 none of it.
+fn audit_of_history() -> Audit {
+  var audit = Audit(Harbor { node_count: 2, founders: [0], pilots: ["Ada", "Bo"] })
+  for request in history { audit.saw_request(request) }
+  for slot in 0..2 { audit.saw_vote(Vote { from: 0, slot, ballot }) }
+  audit.check_node(0, long_log(), book_after(history))
+  audit
+}
+
+type Flaw = rotation | voters | answer | extra_answer | ship
+
+// It differs in just this way from the book that these requests add up to.
+fn flawed_book(flaw: Flaw, requests: [Request]) -> Book {
+  match flaw {
+    :rotation => book_after(requests, pilots: ["Ada", "Cy"])
+    :voters => book_after(requests, voters: [0, 1])
+    :answer => {
+      unknown_pilot = Request { id: 3, order: :set_duty("Zed", true) }
+      book_after(requests[..2] + [unknown_pilot] + requests[3..])
+    }
+    :extra_answer => book_after(requests + [Request { id: 9, order: :finish("Zephyr") }])
+    :ship => {
+      renamed: List<Request> = [
+        Request { id: 1, order: :assign("Calypso") },
+        Request { id: 2, order: :finish("Calypso") },
+      ]
+
+      book_after(renamed + requests[2..])
+    }
+  }
+}
+
+test "each part of a book is compared, whether or not its node has caught up" {
+  (slots, requests) = each((1, 3), (2, 4))
+  (log, done) = (long_log().first_items(slots), history[..requests])
+  expect audit_of_history().check_node(1, log, book_after(done)) succeeds
+  expect audit_of_history().check_node(1, log, flawed_book(each(Flaw.all), done)) fails Violation {
+    node: 1,
+    fault: :wrong_roster,
+  }
+}
+
+test "a recheck finds a flaw that came after its entry was checked" {
+  var audit = audit_of_history()
+  expect audit.recheck_node(0, long_log(), book_after(history)) succeeds
+  expect audit.recheck_node(0, long_log(), flawed_book(each(Flaw.all), history)) fails Violation {
+    node: 0,
+    fault: :wrong_roster,
+  }
+}
+
+test "a recheck compares the book of a node that has no entries" {
+  var audit = audit_of_history()
+  expect audit.recheck_node(1, [], book_after([])) succeeds
+  expect audit.recheck_node(1, [], book_after(history)) fails Violation { fault: :wrong_roster, .. }
 }

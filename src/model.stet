@@ -12,7 +12,7 @@ data Holder { pilot: Pilot, ticket: Int }
 pub type Model {
   holders: List<Holder>,
   next_ticket: Int,
-  served: Map<Text, Text> = Map(),
+  pub readonly served: Map<Text, Text> = Map(),
   pub readonly voters: List<NodeId>,
   pub readonly answers: Map<Size, Answer> = Map(),
 }

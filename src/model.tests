@@ -20,5 +20,6 @@ test "the book agrees with the model" (moves: List<(RequestId, Move)>) {
     model.apply(Request { id, order })
     expect book.apply(Request { id, order }) == model.answers[id]
     expect book.roster.rotation == model.rotation() and book.voters == model.voters
+    expect book.roster.jobs == model.served and book.answers == model.answers
   }
 }

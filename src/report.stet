@@ -10,21 +10,10 @@ import ./voters { NodeId }
 // Passes each line of the story to `print`. Returns false if a promise was broken.
 pub fn play(script: Script, print: fn(Str)) -> Bool {
   var simulation = Simulation(script.harbor, script.seed)
-  for command in script.commands {
-    :act(action) = command else {
-      print("\n{copies(script, simulation)}")
-      continue
-    }
-
-    number = if action is :ask(_, _) { "  (#{simulation.request_count() + 1})" } else { "" }
-    print("{clock(simulation.now)} > {script.action_text(action)}{number}")
-    simulation.perform(action) catch violation {
-      tell_events(script, edit simulation, print)
-      print(broken(script, simulation.now, violation))
-      return false
-    }
-
+  play_commands(script, edit simulation, print) catch violation {
     tell_events(script, edit simulation, print)
+    print(broken(script, simulation.now, violation))
+    return false
   }
 
   if script.commands.last() != :show { print("") }
@@ -33,6 +22,22 @@ pub fn play(script: Script, print: fn(Str)) -> Bool {
   if not unanswered.is_empty() { print("Not answered yet: {unanswered.join(", ")}.") }
   print("No promise was broken.")
   true
+}
+
+fn play_commands(script: Script, edit simulation: Simulation, print: fn(Str)) {
+  for command in script.commands {
+    :act(action) = command else {
+      print("\n{copies(script, simulation)}")
+      continue
+    }
+
+    number = if action is :ask(_, _) { "  (#{simulation.request_count() + 1})" } else { "" }
+    print("{clock(simulation.now)} > {script.action_text(action)}{number}")
+    simulation.perform(action)
+    tell_events(script, edit simulation, print)
+  }
+
+  simulation.recheck_all()
 }
 
 pub fn broken(script: Script, now: Duration, violation: Violation) -> Text {

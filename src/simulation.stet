@@ -151,7 +151,17 @@ fn Simulation.crash(edit self, id: NodeId) {
   if not @is_up[id] { return }
   @is_up[id] = false
   @totals.crashes += 1
+  @recheck(id)
   @cluster.crash(id)
+  @recheck(id)
+}
+
+// Audits each node's whole log and book, as a run ends.
+pub fn Simulation.recheck_all(edit self) {
+  for id in 0..@is_up.size { @recheck(id) }
+}
+
+fn Simulation.recheck(edit self, id: NodeId) {
   node = @cluster.nodes[id]
   @audit.recheck_node(id, node.replica.saved.log, node.book)
 }

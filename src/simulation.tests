@@ -86,3 +86,22 @@ test "waiting for a change stops before it's confirmed, even if the leader itsel
     expect simulation.cluster.nodes.count(node => node.book.voters.has(newcomer)) == 1
   }
 }
+
+// Real nodes never break a rule, so these tests give the audit a false idea of what's right.
+test "the audit is shown each entry, reply and crash, and the end of a run" {
+  harbor = Harbor { node_count: 1, founders: [0], pilots: ["Ada"] }
+  var simulation = Simulation(harbor, 1)
+  simulation.audit = Audit(Harbor { ..harbor, pilots: ["Bo"] })
+  match each("entry", "reply", "crash", "end") {
+    "entry" => expect simulation.play([:ask(0, :assign("Aurora")), :wait(2s)]) fails Violation {
+      fault: :wrong_roster,
+      ..,
+    }
+    "reply" => {
+      step = Step { node: 0, sent: [], replies: [Reply { id: 1, answer: :no_voters_left }] }
+      expect simulation.follow(step) fails Violation { fault: :early_answer, .. }
+    }
+    "crash" => expect simulation.perform(:crash(0)) fails Violation { fault: :wrong_roster, .. }
+    else => expect simulation.recheck_all() fails Violation { fault: :wrong_roster, .. }
+  }
+}

@@ -63,6 +63,7 @@ fn Storm.make_moves(edit self, moves: Size) {
   }
 
   @act(:settle)
+  @simulation.recheck_all()
 }
 
 fn Storm.make(edit self, move: Move) {

@@ -39,7 +39,7 @@ Its actions follow. Time only passes in `wait` and `settle`.
 | `network loss 20% repeats 5% delay 10ms..60ms` | What's left out goes back to 0%, 0% and 5ms..25ms. |
 | `wait 2s` | Let time pass. |
 | `wait until change proposed`, `wait until change confirmed` | Stop just as a leader has done that to a change of voters, before anyone else knows. It gives up after 5s. |
-| `settle` | End all faults, start every node and repeat unanswered requests. Then check that all are answered, and that every node catches up. |
+| `settle` | End all faults, start every node and repeat the unanswered requests that a crash lost. Then check that each node answers all it was asked, and that every node catches up. |
 | `show` | Print each node's own copy. |
 
 ## How it works

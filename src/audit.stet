@@ -20,8 +20,12 @@ pub table Fault    | message: Str {
 
 pub data Violation { node: NodeId, fault: Fault }
 
-// How many of a node's entries have been checked, and what they add up to.
-data NodeCopy { entry_count: Size = 0, model: Model }
+// What the audit expects of one node.
+data NodeCopy {
+  entry_count: Size = 0,    // How much of its log has been checked.
+  model: Model,             // What those entries add up to.
+  owed: Set<Size> = Set(),  // The requests it has heard since it last crashed, and not answered.
+}
 
 pub type Audit {
   pub readonly model: Model,
@@ -37,6 +41,10 @@ pub fn Audit.new(harbor: Harbor) -> Audit {
 }
 
 pub fn Audit.saw_request(edit self, request: Request) { @asked[request.id] = request.order }
+
+pub fn Audit.saw_node_hear(edit self, node: NodeId, id: Size) { @copies[node].owed.add(id) }
+
+pub fn Audit.saw_crash(edit self, node: NodeId) { @copies[node].owed.clear() }
 
 pub fn Audit.saw_vote(edit self, vote: Vote) { @votes.add(vote) }
 
@@ -68,10 +76,19 @@ pub fn Audit.recheck_node(edit self, node: NodeId, log: [Tally], book: Book) {
 }
 
 // The request has to be in the log of the node that replies.
-pub fn Audit.check_reply(self, node: NodeId, reply: Reply) {
+pub fn Audit.check_reply(edit self, node: NodeId, reply: Reply) {
   answers = @copies[node].model.answers
   expected = answers.get(reply.id) else fail Violation { node, fault: :early_answer }
   if reply.answer != expected { fail Violation { node, fault: :wrong_answer } }
+  _ = @copies[node].owed.swap_remove(reply.id)
+}
+
+pub fn Audit.is_owed(self, node: NodeId, id: Size) -> Bool { @copies[node].owed.has(id) }
+
+// A node that's behind, or that owes an answer.
+pub fn Audit.straggler(self) -> NodeId? {
+  @copies.find_where(kept => kept.entry_count < @agreed.size)
+    else @copies.find_where(kept => not kept.owed.is_empty())
 }
 
 // Compares a book with the node's model. Of the answers and the ships served, it compares how many

@@ -144,6 +144,7 @@ fn Simulation.submit(edit self, id: Size, node: NodeId) {
     return
   }
 
+  @audit.saw_node_hear(node, id)
   @follow(@cluster.submit(node, @calls[id - 1].request))
 }
 
@@ -153,6 +154,7 @@ fn Simulation.crash(edit self, id: NodeId) {
   @totals.crashes += 1
   @recheck(id)
   @cluster.crash(id)
+  @audit.saw_crash(id)
   @recheck(id)
 }
 
@@ -182,17 +184,21 @@ fn Simulation.wait_until(edit self, milestone: Milestone) {
   }
 }
 
-// Ends every fault and repeats each unanswered request. Then it fails unless all of them are
-// answered, and every node catches up.
+// Ends every fault. Then it fails unless every request is answered, and every node catches up.
 fn Simulation.settle(edit self) {
   @network.heal()
   @network.conditions = Conditions {}
   for edit is_up in @is_up { is_up = true }
-  for id in @unanswered() { @submit(id, @calls[id - 1].node) }
+
+  // Only a request that was lost to a crash is repeated, or a node could drop one unnoticed.
+  for id in @unanswered() {
+    node = @calls[id - 1].node
+    if not @audit.is_owed(node, id) { @submit(id, node) }
+  }
 
   // Messages that are still held up may mislead the nodes until the last of them has arrived.
   var deadline = (@schedule.unordered().map(next => next.due).max() else @now) + patience
-  while @straggler() is some(node) {
+  while @audit.straggler() is some(node) {
     if @now >= deadline { fail Violation { node, fault: :stalled } }
     before = @entries_held()
     @wait(tick_period)
@@ -200,12 +206,6 @@ fn Simulation.settle(edit self) {
   }
 
   @note(:settled)
-}
-
-// A node that's behind, or that owes an answer.
-fn Simulation.straggler(self) -> NodeId? {
-  @cluster.nodes.find_where(node => node.replica.saved.log.size < @audit.agreed.size)
-    else @calls.first_where(call => not call.is_answered)?.node
 }
 
 fn Simulation.entries_held(self) -> Int { @cluster.nodes.sum(node => node.replica.saved.log.size) }

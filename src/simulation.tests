@@ -105,3 +105,23 @@ test "the audit is shown each entry, reply and crash, and the end of a run" {
     else => expect simulation.recheck_all() fails Violation { fault: :wrong_roster, .. }
   }
 }
+
+test "settling fails if a node drops a request without crashing, even one that was a repeat" {
+  var simulation = five_nodes(1)
+  forgetful = each(1, 2)
+  simulation.play([:split([1, 2]), :ask(1, :assign("Aurora")), :repeat(1, 2)])
+  simulation.cluster.crash(forgetful)  // The simulation doesn't know of this.
+  expect simulation.perform(:settle) fails Violation { fault: :stalled, .. }
+}
+
+test "settling repeats the requests that a crash lost, or that a node was down for" {
+  var simulation = five_nodes(1)
+  simulation.play([
+    :split([1]),
+    :ask(1, :assign("Aurora")),
+    :crash(1),
+    :ask(1, :assign("Borealis")),
+  ])
+  simulation.perform(:settle)
+  expect simulation.unanswered() == [] and simulation.jobs(1) == ["Ada Aurora", "Bo Borealis"]
+}

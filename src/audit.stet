@@ -15,7 +15,7 @@ pub table Fault    | message: Str {
   wrong_roster     | "has a roster that doesn't follow from its log"
   early_answer     | "answered a request that isn't confirmed"
   wrong_answer     | "gave the wrong answer to a request"
-  stalled          | "stopped making progress, though all nodes were running and in contact"
+  stalled          | "stopped making progress, though the nodes it needed were running and in contact"
 }
 
 pub data Violation { node: NodeId, fault: Fault }
@@ -85,10 +85,41 @@ pub fn Audit.check_reply(edit self, node: NodeId, reply: Reply) {
 
 pub fn Audit.is_owed(self, node: NodeId, id: Size) -> Bool { @copies[node].owed.has(id) }
 
-// A node that's behind, or that owes an answer.
-pub fn Audit.straggler(self) -> NodeId? {
-  @copies.find_where(kept => kept.entry_count < @agreed.size)
-    else @copies.find_where(kept => not kept.owed.is_empty())
+// True if these nodes can confirm entries by themselves. That goes by the longest of their logs,
+// since they can't act on a later change of voters until they've heard of it.
+pub fn Audit.has_majority(self, group: [NodeId]) -> Bool {
+  suffices(group, @furthest(group).model.voters)
+}
+
+// One of these nodes that has work left which needs no help from outside them.
+pub fn Audit.straggler(self, group: [NodeId]) -> NodeId? {
+  furthest = @furthest(group)
+  if not @has_majority(group) {
+    return group.first_where(node => @copies[node].entry_count < furthest.entry_count)
+  }
+
+  group.first_where(node => @copies[node].entry_count < @agreed.size)
+    else group.first_where(node => {
+      @copies[node].owed.any(id => can_confirm(group, @asked[id], furthest.model.voters))
+    })
+}
+
+fn Audit.furthest(self, group: [NodeId]) -> read NodeCopy {
+  @copies[group.max_by(node => @copies[node].entry_count) else panic("a group has a node")]
+}
+
+// A change of voters may wait for each newcomer, and for a majority of the new voters.
+fn can_confirm(group: [NodeId], order: Order, voters: [NodeId]) -> Bool {
+  :change_voters(change) = order else return true
+  newcomers = change.join.filter(node => not voters.has(node) and not change.leave.has(node))
+  staying = voters.filter(node => not change.leave.has(node))
+  newcomers.all(node => group.has(node)) and suffices(group, staying + newcomers)
+}
+
+// The group lacks none of these voters, or fewer than half.
+fn suffices(group: [NodeId], voters: [NodeId]) -> Bool {
+  absent = voters.count(voter => not group.has(voter))
+  absent == 0 or absent < voters.size - absent
 }
 
 // Compares a book with the node's model. Of the answers and the ships served, it compares how many

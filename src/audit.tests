@@ -1,5 +1,6 @@
 // Real nodes never break a rule, so these tests show the audit forged evidence.
 import ./ballots { Ballot, Proposal }
+import ./voters { Change }
 
 const ballot = Ballot { round: 1, owner: 0 }
 const aurora = Request { id: 1, order: :assign("Aurora") }
@@ -151,4 +152,35 @@ test "a recheck compares the book of a node that has no entries" {
   var audit = audit_of_history()
   expect audit.recheck_node(1, [], book_after([])) succeeds
   expect audit.recheck_node(1, [], book_after(history)) fails Violation { fault: :wrong_roster, .. }
+}
+
+test "a group only owes the answers that need nobody else" {
+  // The voters are 0, 1, 2 and 3.
+  cases: List<(List<NodeId>, Order, Bool)> = [
+    ([0, 1, 2], :assign("Aurora"), true),
+    ([0, 1, 4], :assign("Aurora"), false),
+    ([0, 1, 2], :change_voters(Change { leave: [3] }), true),
+    ([0, 1, 2], :change_voters(Change { leave: [1] }), true),
+    ([0, 1, 2], :change_voters(Change { leave: [1, 2] }), false),
+    ([0, 1, 2], :change_voters(Change { leave: [0, 1, 2, 3] }), true),
+    ([0, 1, 2], :change_voters(Change { join: [3] }), true),
+    ([0, 1, 2], :change_voters(Change { join: [4] }), false),
+    ([0, 1, 2, 4], :change_voters(Change { join: [4], leave: [1, 2] }), true),
+  ]
+
+  (group, order, is_due) = each(cases)
+  var audit = audit_with_votes([])
+  audit.saw_request(Request { id: 3, order })
+  audit.saw_node_hear(1, 3)
+  expect audit.straggler(group) == if is_due { 1 } else { none }
+  audit.saw_crash(1)
+  expect audit.straggler(group) is none
+}
+
+test "a majority has to learn every entry, and a minority those that one of them has" {
+  var audit = audit_with_votes([0, 1, 2])
+  audit.check_node(3, log_of(aurora), book_of(aurora))
+  expect audit.straggler([0, 1, 2]) == 0
+  expect audit.straggler([0, 1]) is none
+  expect audit.straggler([3, 1]) == 1
 }

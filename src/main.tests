@@ -65,6 +65,27 @@ test "refusals are explained" with scenarios {
   })
 }
 
+test "some of the nodes can settle without the rest" with scenarios {
+  input = """
+    pilots Ada
+    voters A B C D E
+    crash A
+    crash B
+    ask C assign S
+    settle C D
+    settle C D E
+    """
+
+  with_tool(() => {
+    result = run_command("run -", input: input)
+    expect result.exit_code == 0 and answers(result) == ["C answers #1: Ada takes S"]
+    expect result.stdout.lines().filter_map(line => line.cut_text(" they ").1) == [
+      "lack a majority, and have only caught up with each other",
+      "have caught up, and answered all that they can by themselves",
+    ]
+  })
+}
+
 test "a run that ends with a request unanswered says so" with scenarios {
   input = "pilots Ada\nvoters A\ncrash A\nask A assign X\nwait until change proposed\nshow"
   stdout = """

@@ -82,6 +82,8 @@ fn describe(script: Script, simulation: Simulation, event: Event) -> List<Text> 
     }
     :gave_up_waiting => ["that didn't happen within {milestone_patience}"]
     :settled => ["every request is answered, and every node has caught up"]
+    :settled_among(true) => ["they have caught up, and answered all that they can by themselves"]
+    :settled_among(false) => ["they lack a majority, and have only caught up with each other"]
   }
 }
 

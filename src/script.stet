@@ -102,6 +102,7 @@ fn Parser.action(self, words: [Str]) -> Action {
     ["wait", "until", "change", milestone] =>
       :wait_until(Milestone.from_name(milestone) else fail not_understood(words))
     ["settle"] => :settle
+    ["settle", _, ..] => :settle_among(words[1..].map(name => @node(name)))
     else => fail not_understood(words)
   }
 }
@@ -211,6 +212,7 @@ pub fn Script.action_text(self, action: Action) -> Text {
     :wait(length) => "wait {length}"
     :wait_until(milestone) => "wait until change {milestone.name}"
     :settle => "settle"
+    :settle_among(group) => "settle {@spell(group, " ")}"
   }
 }
 

@@ -19,6 +19,7 @@ const every_line = """
   wait until change proposed
   wait until change confirmed
   settle
+  settle Quay Tern
   show
 
   """
@@ -44,6 +45,7 @@ test problem_with {
   "heal\nvoters C"               => "4: voters has to come before any action"
   "seed x"                       => "3: x isn't a seed"
   "crash C"                      => "3: there's no node called C"
+  "settle A C"                   => "3: there's no node called C"
   "ask A sink Aurora"            => "3: can't understand: sink Aurora"
   "ask A voters B"               => "3: expected +B to join or -B to leave"
   "ask A voters +B -B"           => "3: B is listed twice"

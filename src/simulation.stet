@@ -14,6 +14,9 @@ pub const milestone_patience = 5s
 // How long `settle` waits for any sign of progress.
 const patience = 30s
 
+// A voter waits this long for each one ahead of it to stand, even for one that's absent.
+const patience_per_absentee = 100ms
+
 // The two moments that are halfway through a change of voters: when only the leader knows that it's
 // proposed, and when only the leader knows that it's confirmed.
 pub type Milestone = proposed | confirmed
@@ -31,6 +34,7 @@ pub type Action =
   | wait(Duration)
   | wait_until(Milestone)
   | settle
+  | settle_among(List<NodeId>)
 
 // Something that came of it.
 pub type Event =
@@ -41,6 +45,7 @@ pub type Event =
   | answered(NodeId, Reply)
   | gave_up_waiting
   | settled
+  | settled_among(has_majority: Bool)
 
 pub data Totals {
   messages: Size = 0,
@@ -125,16 +130,20 @@ pub fn Simulation.perform(edit self, action: Action) {
     :repeat(id, node) => @submit(id, node)
     :crash(node) => @crash(node)
     :start(node) => @is_up[node] = true
-    :split(group) => for other in 0..@is_up.size {
-      if group.has(other) { continue }
-      for node in group { @network.cut(node, other) }
-    }
+    :split(group) => @split(group)
     :cut(a, b) => @network.cut(a, b)
     :heal => @network.heal()
     :network(conditions) => @network.conditions = conditions
     :wait(duration) => @wait(duration)
     :wait_until(milestone) => @wait_until(milestone)
-    :settle => @settle()
+    :settle => {
+      @settle(List.filled_by(@is_up.size, node => node))
+      @note(:settled)
+    }
+    :settle_among(group) => {
+      @settle(group)
+      @note(:settled_among(@audit.has_majority(group)))
+    }
   }
 }
 
@@ -184,28 +193,37 @@ fn Simulation.wait_until(edit self, milestone: Milestone) {
   }
 }
 
-// Ends every fault. Then it fails unless every request is answered, and every node catches up.
-fn Simulation.settle(edit self) {
+fn Simulation.split(edit self, group: [NodeId]) {
+  for other in 0..@is_up.size {
+    if group.has(other) { continue }
+    for node in group { @network.cut(node, other) }
+  }
+}
+
+// Ends every fault among these nodes, and cuts them off from the rest. Then it fails unless they
+// catch up, and answer every request that they can without the rest.
+fn Simulation.settle(edit self, group: [NodeId]) {
   @network.heal()
   @network.conditions = Conditions {}
-  for edit is_up in @is_up { is_up = true }
+  @split(group)
+  for node in group { @is_up[node] = true }
 
   // Only a request that was lost to a crash is repeated, or a node could drop one unnoticed.
   for id in @unanswered() {
     node = @calls[id - 1].node
-    if not @audit.is_owed(node, id) { @submit(id, node) }
+    if group.has(node) and not @audit.is_owed(node, id) { @submit(id, node) }
   }
 
+  allowed = patience + patience_per_absentee * (@is_up.size - Set.of(group).size)
+
   // Messages that are still held up may mislead the nodes until the last of them has arrived.
-  var deadline = (@schedule.unordered().map(next => next.due).max() else @now) + patience
-  while @audit.straggler() is some(node) {
+  var deadline = (@schedule.unordered().map(next => next.due).max() else @now) + allowed
+  while @audit.straggler(group) is some(node) {
     if @now >= deadline { fail Violation { node, fault: :stalled } }
     before = @entries_held()
     @wait(tick_period)
-    if @entries_held() > before { deadline = max(deadline, @now + patience) }
+    if @entries_held() > before { deadline = max(deadline, @now + allowed) }
   }
-
-  @note(:settled)
 }
 
 fn Simulation.entries_held(self) -> Int { @cluster.nodes.sum(node => node.replica.saved.log.size) }

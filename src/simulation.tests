@@ -125,3 +125,59 @@ test "settling repeats the requests that a crash lost, or that a node was down f
   simulation.perform(:settle)
   expect simulation.unanswered() == [] and simulation.jobs(1) == ["Ada Aurora", "Bo Borealis"]
 }
+
+// Every way to choose just over half of this many voters.
+fn bare_majorities(voter_count: Int) -> List<List<NodeId>> {
+  voters = List.filled_by(voter_count, node => NodeId(node))
+  List
+    .filled_by(1 << voter_count, chosen => voters.filter(node => ((chosen >> node) & 1) == 1))
+    .filter(group => group.size == voter_count / 2 + 1)
+}
+
+// When the rest of the voters drop out.
+type Timing = from_the_start | after_an_election | during_a_vote
+
+test "any bare majority answers at each of its nodes, with no repeats and no help from the rest" {
+  voter_count = each(1..=5)
+  group = each(bare_majorities(voter_count))
+  founders = List.filled_by(voter_count, node => NodeId(node))
+  var simulation = Simulation(Harbor { node_count: voter_count, founders, pilots: ["Ada"] }, 1)
+  match each(Timing.all) {
+    :from_the_start => {}
+    :after_an_election => simulation.perform(:wait(1s))
+    :during_a_vote => simulation.play([:wait(1s), :ask(0, :set_duty("Ada", true)), :wait(15ms)])
+  }
+
+  if each("crashed", "cut off") == "cut off" {
+    simulation.perform(:split(group))
+  } else {
+    simulation.play(founders.filter(node => not group.has(node)).map(node => :crash(node)))
+  }
+
+  earlier = simulation.request_count()
+  simulation.play(group.map(node => :ask(node, :assign("Aurora"))))
+  simulation.perform(:wait(1500ms))
+  expect simulation.unanswered().all(id => id <= earlier)
+  for node in group { expect simulation.jobs(node) == ["Ada Aurora"] }
+}
+
+test "a majority that settles by itself finishes what only an absent leader knew was confirmed" {
+  var simulation = five_nodes(each(0..3))
+  simulation.play([:ask(0, :change_voters(Change { join: [3] })), :wait_until(:confirmed)])
+  simulation.play([:split([0]), :crash(0), :settle_among([1, 2, 3])])
+  expect simulation.cluster.nodes[3].book.voters == [0, 1, 2, 3] and not simulation.is_up[0]
+}
+
+test "settling a majority fails if it drops a request, though the rest are down" {
+  var simulation = five_nodes(1)
+  simulation.play([:crash(0), :crash(3), :crash(4), :ask(2, :assign("Aurora"))])
+  simulation.cluster.crash(2)  // The simulation doesn't know of this.
+  expect simulation.perform(:settle_among([1, 2])) fails Violation { node: 2, fault: :stalled }
+}
+
+test "a minority that settles only catches up with itself" {
+  var simulation = five_nodes(1)
+  simulation.play([:crash(3), :ask(2, :assign("Aurora")), :wait(1s)])
+  simulation.play([:ask(2, :assign("Borealis")), :settle_among([2, 3]), :wait(2s)])
+  expect simulation.jobs(3) == ["Ada Aurora"] and simulation.unanswered() == [2]
+}

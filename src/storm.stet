@@ -27,6 +27,7 @@ table Move      | weight: F64 {
   cut           | 3.0
   heal          | 10.0
   weather       | 5.0
+  bare_majority | 2.0
 }
 
 pub type Storm {
@@ -68,10 +69,7 @@ fn Storm.make_moves(edit self, moves: Size) {
 
 fn Storm.make(edit self, move: Move) {
   match move {
-    :assign => {
-      if @ship_count == 0 or @rng.chance(0.8) { @ship_count += 1 }
-      @ask(:assign("Ship-{@ship_count}"))
-    }
+    :assign => @ask(@assignment())
     :finish => {
       ships = @simulation.audit.model.rotation().filter_map(pilot => pilot.aboard)
       if @rng.choice(ships) is some(ship) { @ask(:finish(ship)) }
@@ -90,12 +88,37 @@ fn Storm.make(edit self, move: Move) {
     :split => @split()
     :cut => @act(:cut(@victim(), @any_node()))
     :heal => @act(:heal)
-    :weather => {
-      (loss, repeats) = (@pick([0, 5, 20, 40]), @pick([0, 10, 50]))
-      most_delay = @pick([10ms, 30ms, 100ms, 400ms])
-      @act(:network(Conditions { loss, repeats, least_delay: 1ms, most_delay }))
-    }
+    :weather => @change_weather()
+    :bare_majority => @leave_bare_majority()
   }
+}
+
+fn Storm.change_weather(edit self) {
+  (loss, repeats) = (@pick([0, 5, 20, 40]), @pick([0, 10, 50]))
+  most_delay = @pick([10ms, 30ms, 100ms, 400ms])
+  @act(:network(Conditions { loss, repeats, least_delay: 1ms, most_delay }))
+}
+
+// Just over half of the voters, and perhaps a few listeners, have to carry on by themselves from
+// whatever state the storm has left them in.
+fn Storm.leave_bare_majority(edit self) {
+  voters = copy @simulation.audit.model.voters
+  var group = copy voters
+  @rng.shuffle(edit group)
+  group.truncate(voters.size / 2 + 1)
+  for node in 0..@script.names.size {
+    if not voters.has(node) and @rng.chance(0.3) { group.push(node) }
+  }
+
+  if @rng.chance(0.7) { @act(:ask(@pick(group), @assignment())) }
+  @act(:settle_among(group))
+  @change_weather()
+}
+
+// Most are for a new ship.
+fn Storm.assignment(edit self) -> Order {
+  if @ship_count == 0 or @rng.chance(0.8) { @ship_count += 1 }
+  :assign("Ship-{@ship_count}")
 }
 
 // Any number of voters may join and leave at once, and a fault usually strikes halfway through.

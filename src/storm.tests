@@ -22,3 +22,5 @@ test "a long storm has every kind of trouble, and still gets work done" {
   expect totals.crashes > 10 and totals.lost > 1000 and totals.repeated > 100
   expect totals.elections > 5 and totals.changes_confirmed > 3 and totals.requests_confirmed > 50
 }
+
+expect blow(1, 200).script.commands.any(command => command is :act(:settle_among(_)))

@@ -35,6 +35,12 @@ pub fn Book.new(pilots: [Text], founders: [NodeId]) -> Book {
   Book { roster: Roster.new(pilots), voters: founders }
 }
 
+// The same book at a later time. It has forgotten no answer, and no ship's pilot.
+pub spec fn Book.follows(self, earlier: Book) -> Bool {
+  (every id, answer in earlier.answers { @answers.get(id) == answer })
+    and every ship, name in earlier.roster.jobs { @roster.jobs.get(ship) == name }
+}
+
 // These two let a claim name the books that `new` and `apply` give. To a proof, the result is none
 // if the call doesn't return.
 pub fn Book.blank(pilots: [Text], founders: [NodeId]) -> Book? { Book(pilots, founders) }

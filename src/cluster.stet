@@ -18,8 +18,9 @@ pub type Cluster {
   pub readonly nodes: List<Node>,
   pub readonly packets: Map<PacketId, Envelope> = Map(),
   next_packet: PacketId = 0,
+  told: ProofOnly<SpecSet<Told>> = proof_only(SpecSet<Told>()),  // Every reply so far.
 }
-  claim every node in @nodes { node.harbor == @harbor }
+  claim every node in @nodes { node.harbor == @harbor and node.is_up_to_date() }
   // Whatever a node has heard, or a packet reports, was really said.
   claim is_honest(saved_by(@nodes))
   claim every _, envelope in @packets {
@@ -31,6 +32,27 @@ pub type Cluster {
       node.replica.saved.log.is_prefix_of(@nodes[id].replica.saved.log)
     }
   }
+  // Whatever a node has ever replied is still in its book, and so is each ship's pilot.
+  claim every told: Told {
+    if @told.has(told) {
+      told.node < @nodes.size
+        and @nodes[told.node].book.answers.get(told.reply.id) == told.reply.answer
+    }
+  }
+  claim every method {
+    @told.has_all(old @told) and every id, node in old @nodes { @nodes[id].book.follows(node.book) }
+  }
+
+data Told { node: NodeId, reply: Reply }
+
+// The node gave this reply in some step so far.
+pub spec fn Cluster.has_replied(self, node: NodeId, reply: Reply) -> Bool {
+  @told.has(Told { node, reply })
+}
+
+spec fn Cluster.has_recorded(self, step: Step) -> Bool {
+  every reply in step.replies { @has_replied(step.node, reply) }
+}
 
 spec fn saved_by(nodes: [Node]) -> [Saved] { nodes.map(node => node.replica.saved) }
 
@@ -78,17 +100,23 @@ pub fn Cluster.new(harbor: Harbor) -> Cluster {
 }
 
 pub fn Cluster.tick(edit self, id: NodeId) -> Step {
+  claim @has_recorded(result)
+
   @nodes[id].tick()
   @collect(id)
 }
 
 pub fn Cluster.submit(edit self, id: NodeId, request: Request) -> Step {
+  claim @has_recorded(result)
+
   @nodes[id].submit(request)
   @collect(id)
 }
 
 // The packet is kept, and may be delivered again until it's discarded.
 pub fn Cluster.deliver(edit self, packet: PacketId) -> Step {
+  claim @has_recorded(result)
+
   Envelope { from, to, message } = @packets[packet]
   spec before = saved_by(@nodes)
   @nodes[to].hear(message)
@@ -103,10 +131,14 @@ pub fn Cluster.discard(edit self, packet: PacketId) { _ = @packets.swap_remove(p
 
 // Replaces the node with a new one that knows only what the old one saved.
 pub fn Cluster.crash(edit self, id: NodeId) {
+  claim identical(@nodes[id].book, (old @nodes)[id].book)
+
   @nodes[id] = Node.start(@harbor, copy @nodes[id].replica.saved)
 }
 
 fn Cluster.collect(edit self, id: NodeId) -> Step {
+  claim @has_recorded(result)
+
   var sent = List<PacketId>()
   for envelope in @nodes[id].take_outbox() {
     @packets[@next_packet] = envelope
@@ -114,5 +146,7 @@ fn Cluster.collect(edit self, id: NodeId) -> Step {
     @next_packet += 1
   }
 
-  Step { node: id, sent, replies: @nodes[id].take_replies() }
+  replies = @nodes[id].take_replies()
+  @told = proof_only(@told.union(SpecSet.of(replies.map(reply => Told { node: id, reply }))))
+  Step { node: id, sent, replies }
 }

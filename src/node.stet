@@ -62,6 +62,12 @@ pub type Node {
   // Its book is what the requests in its log add up to, as far as it has applied them.
   claim @applied <= @replica.saved.log.size
   claim is_book_for(@book, @harbor, requests_in(@replica.saved.log, @applied))
+  claim every method { @book.follows(old @book) }
+  // It only replies with what's in its book.
+  claim every reply in @replies { @book.answers.get(reply.id) == reply.answer }
+
+// Its book has all that's in its log. That's so between any two steps.
+pub spec fn Node.is_up_to_date(self) -> Bool { @applied == @replica.saved.log.size }
 
 // The requests in a log's first slots, in order.
 pub spec fn requests_in(log: [Tally], slots: Int) -> [Request] {
@@ -86,6 +92,7 @@ pub spec fn is_book_for(book: Book, harbor: Harbor, requests: [Request]) -> Bool
 
 pub fn Node.start(harbor: Harbor, take saved: Saved) -> Node {
   claim result.replica.saved.follows(old saved)
+  claim result.replica.saved.log == (old saved).log and result.is_up_to_date()
 
   var node = Node {
     replica: Replica.start(saved),
@@ -105,10 +112,17 @@ pub fn Node.take_outbox(edit self) -> List<Envelope> {
   replace(edit @outbox, [])
 }
 
-pub fn Node.take_replies(edit self) -> List<Reply> { replace(edit @replies, []) }
+pub fn Node.take_replies(edit self) -> List<Reply> {
+  claim every reply in result { @book.answers.get(reply.id) == reply.answer }
+
+  replace(edit @replies, [])
+}
 
 // Any node may be asked, whether or not it votes. It replies once the request is confirmed.
 pub fn Node.submit(edit self, request: Request) {
+  proved require @is_up_to_date()
+  claim @is_up_to_date()
+
   if @book.answers.get(request.id) is some(answer) {
     @replies.push(Reply { id: request.id, answer })
     return
@@ -121,6 +135,9 @@ pub fn Node.submit(edit self, request: Request) {
 
 // Anything may have been lost, so each tick repeats all that's still unanswered.
 pub fn Node.tick(edit self) {
+  proved require @is_up_to_date()
+  claim @is_up_to_date()
+
   @contacts.tick()
   if @should_stand() { @replica.stand(@contacts.highest_ballot) }
   @advance()
@@ -140,6 +157,7 @@ pub fn Node.hear(edit self, message: Message) {
 
 pub fn Node.receive(edit self, from: NodeId, message: Message) {
   proved require message.is_in(@replica.saved.diary)
+  claim @is_up_to_date()
 
   match message {
     :status(status) => @contacts.note(from, status)
@@ -274,6 +292,8 @@ fn Node.catch_up(edit self, source: NodeId, page: [Tally]) {
 
 // Brings the book up to date with the log, and replies to those who asked here.
 fn Node.apply_confirmed(edit self) {
+  claim @is_up_to_date()
+
   if @applied == @replica.saved.log.size { return }
   for slot in @applied..@replica.saved.log.size {
     invariant is_book_for(@book, @harbor, requests_in(@replica.saved.log, slot))

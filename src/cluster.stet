@@ -4,6 +4,7 @@ import ./agreement { is_honest, was_said }
 import ./ballots { Vote }
 import ./book { Request }
 import ./diary { has_majority, voters_for }
+import ./history
 import ./node { Envelope, Harbor, Node, Reply }
 import ./replica { Saved }
 import ./voters { NodeId }
@@ -90,6 +91,74 @@ pub proof fn a_majority_voted(cluster: Cluster, id: NodeId, slot: Size) {
   claim has_majority(tally.ayes, voters_for(slot, saved.founders, saved.log))
   claim every from in tally.ayes {
     was_said(:voted(Vote { from, slot, ballot: tally.proposal.ballot }), saved_by(cluster.nodes))
+  }
+}
+
+// A node only replies to a request that's in its log, and with the answer that it got there.
+pub proof fn replies_were_confirmed(cluster: Cluster, node: NodeId, reply: Reply) {
+  require cluster.has_replied(node, reply)
+
+  spec past = cluster.nodes[node].history()
+  claim any at in 0..past.requests.size { past.gave(at, reply.id, reply.answer) }
+
+  prove past.requests[..past.requests.size] == past.requests
+  history.answers_were_given(past, past.requests.size, reply.id)
+}
+
+// Two replies to one request are the same, whoever gave them and whenever.
+pub proof fn replies_agree(cluster: Cluster, a: NodeId, ours: Reply, b: NodeId, theirs: Reply) {
+  require cluster.has_replied(a, ours), cluster.has_replied(b, theirs), ours.id == theirs.id
+  claim ours.answer == theirs.answer
+
+  if cluster.nodes[a].applied <= cluster.nodes[b].applied {
+    later_books_follow(cluster, a, b)
+  } else {
+    later_books_follow(cluster, b, a)
+  }
+}
+
+// A node that's further on has every answer that one behind it has, and every ship's pilot.
+pub proof fn later_books_follow(cluster: Cluster, behind: NodeId, ahead: NodeId) {
+  require behind < cluster.nodes.size, ahead < cluster.nodes.size
+  require cluster.nodes[behind].applied <= cluster.nodes[ahead].applied
+  claim cluster.nodes[ahead].book.follows(cluster.nodes[behind].book)
+
+  (ours, theirs) = (cluster.nodes[behind].replica.saved.log, cluster.nodes[ahead].replica.saved.log)
+  prove every slot in 0..ours.size { ours[slot].proposal.entry == theirs[slot].proposal.entry } by {
+    no_rival_logs(cluster, behind, ahead, slot)
+  }
+
+  node.same_entries_same_requests(ours, theirs, ours.size)
+  node.requests_only_grow(theirs, ours.size, theirs.size)
+  (short, long) = (cluster.nodes[behind].history(), cluster.nodes[ahead].history())
+  prove long.requests[..short.requests.size] == short.requests
+  prove long.requests[..long.requests.size] == long.requests
+  history.books_only_grow(long, short.requests.size, long.requests.size)
+}
+
+// If a node ever said that a pilot takes a ship, that pilot was next in turn, and is still that
+// ship's pilot in the node's roster.
+pub proof fn replied_assignments_stand(cluster: Cluster, id: NodeId, reply: Reply, pilot: Text) {
+  require cluster.has_replied(id, reply), reply.answer == :roster(:assigned(pilot))
+
+  spec past = cluster.nodes[id].history()
+  claim any at, request in past.requests {
+    request.id == reply.id
+      and past.was_turn_of(at, pilot)
+      and request.order is :assign(ship)
+      and cluster.nodes[id].book.roster.jobs.get(ship) == pilot
+  }
+
+  replies_were_confirmed(cluster, id, reply)
+  prove past.requests[..past.requests.size] == past.requests
+  prove every at, request in past.requests {
+    if past.gave(at, reply.id, reply.answer) {
+      past.was_turn_of(at, pilot)
+        and request.order is :assign(ship)
+        and cluster.nodes[id].book.roster.jobs.get(ship) == pilot
+    }
+  } by {
+    history.assignments_stand(past, at, reply.id, pilot)
   }
 }
 

@@ -5,6 +5,7 @@ import ./ballots { Ballot, Entry, Promise, Proposal, Tally, Vote }
 import ./book { Answer, Book, Request, replayed }
 import ./contacts { Contacts, Stance, Status, timeout_ticks }
 import ./diary { Diary, Fact, facts_in }
+import ./history { History }
 import ./replica { Replica, Saved }
 import ./voters { NodeId, is_majority }
 
@@ -86,8 +87,19 @@ pub proof fn same_entries_same_requests(a: [Tally], b: [Tally], slots: Int) {
   claim requests_in(a, slots) == requests_in(b, slots)
 }
 
+pub proof fn requests_only_grow(log: [Tally], fewer: Int, more: Int) {
+  require 0 <= fewer <= more <= log.size
+  claim requests_in(log, fewer).is_prefix_of(requests_in(log, more))
+}
+
 pub spec fn is_book_for(book: Book, harbor: Harbor, requests: [Request]) -> Bool {
   replayed(harbor.pilots, harbor.founders, requests) is some(expected) and identical(book, expected)
+}
+
+// The requests in its log, with the pilots and voters that they began from.
+pub spec fn Node.history(self) -> History {
+  log = @replica.saved.log
+  History { harbor: @harbor, requests: requests_in(log, log.size) }
 }
 
 pub fn Node.start(harbor: Harbor, take saved: Saved) -> Node {

@@ -1,0 +1,77 @@
+// What follows for a book from the requests that it has applied. None of this is built into the
+// program.
+import ./book { Answer, Book, Request, replayed }
+import ./node { Harbor }
+import ./roster { is_next_in_turn }
+
+// A book's first pilots and voters, and all the requests that it has applied since.
+pub spec data History { harbor: Harbor, requests: List<Request> }
+
+// The book as it was after this many of the requests.
+pub spec fn History.book_after(self, count: Int) -> Book? {
+  if count < 0 or count > @requests.size { return none }
+  replayed(@harbor.pilots, @harbor.founders, @requests[..count])
+}
+
+// The request at this place was new to the book, and applying it gave this answer.
+pub spec fn History.gave(self, at: Int, id: Size, answer: Answer) -> Bool {
+  0 <= at < @requests.size
+    and @requests[at].id == id
+    and @book_after(at) is some(before)
+    and not before.answers.has(id)
+    and before.after(@requests[at]) is some(after)
+    and after.answers.get(id) == answer
+}
+
+pub proof fn books_only_grow(history: History, earlier: Int, later: Int) {
+  require 0 <= earlier <= later
+  decreases later
+  claim if history.book_after(later) is some(book) {
+    history.book_after(earlier) is some(before) and book.follows(before)
+  }
+
+  if earlier < later <= history.requests.size {
+    prove history.requests[..later][..later - 1] == history.requests[..later - 1]
+    books_only_grow(history, earlier, later - 1)
+  }
+}
+
+pub proof fn answers_were_given(history: History, count: Int, id: Size) {
+  decreases max(count, 0)
+  claim if history.book_after(count) is some(book) and book.answers.get(id) is some(answer) {
+    any at in 0..count { history.gave(at, id, answer) }
+  }
+
+  if 0 < count <= history.requests.size {
+    prove history.requests[..count][..count - 1] == history.requests[..count - 1]
+    answers_were_given(history, count - 1, id)
+    if history.book_after(count) is some(book) and book.answers.get(id) is some(answer) {
+      if history.book_after(count - 1) is some(before) and not before.answers.has(id) {
+        prove history.gave(count - 1, id, answer)
+      }
+    }
+  }
+}
+
+// The request at this place was for a ship that had had no pilot, and this one was next in turn.
+pub spec fn History.was_turn_of(self, at: Int, name: Text) -> Bool {
+  0 <= at < @requests.size
+    and @requests[at].order is :assign(ship)
+    and @book_after(at) is some(before)
+    and not before.roster.jobs.has(ship)
+    and any place, pilot in before.roster.rotation {
+      is_next_in_turn(before.roster.rotation, place) and pilot.name == name
+    }
+}
+
+pub proof fn assignments_stand(history: History, at: Int, id: Size, name: Text) {
+  require history.gave(at, id, :roster(:assigned(name)))
+  claim history.was_turn_of(at, name)
+  claim if history.book_after(history.requests.size) is some(book) {
+    history.requests[at].order is :assign(ship) and book.roster.jobs.get(ship) == name
+  }
+
+  prove history.requests[..at + 1][..at] == history.requests[..at]
+
+  books_only_grow(history, at + 1, history.requests.size)
+}

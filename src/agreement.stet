@@ -3,7 +3,7 @@
 // It goes a slot at a time. Nodes that agree on the log so far agree on the next slot's voters, and
 // any two majorities of those share a node. That node tells each later leader what it voted for.
 import ./ballots { Promise, Proposal, Tally, Vote }
-import ./diary { Fact, author, has_majority, voters_for }
+import ./diary { Fact, author, has_majority, names_wanted_voters, voters_for }
 import ./replica { Saved }
 import ./voters { NodeId }
 
@@ -116,4 +116,58 @@ proof fn later_proposals_repeat(nodes: [Saved], id: Int, slot: Int, later: Propo
 proof fn majorities_meet(ayes: [NodeId], promises: [Promise], voters: [NodeId]) {
   require has_majority(ayes, voters), has_majority(promises.map(promise => promise.from), voters)
   claim any promise in promises { ayes.has(promise.from) }
+}
+
+// Follows a proposal back through the leaders who took it over, to the one who wrote its entry.
+pub spec fn original(proposal: Proposal, nodes: [Saved]) -> Proposal {
+  decreases (proposal.ballot.round, proposal.ballot.owner)
+
+  leader = nodes.get(proposal.ballot.owner) else return proposal
+  grounds = leader.diary.grounds.get(proposal) else return proposal
+  unfinished = grounds.unfinished else return proposal
+  if unfinished.ballot < proposal.ballot { original(unfinished, nodes) } else { proposal }
+}
+
+// So what's true of every entry that a node writes is true of every entry that's proposed.
+pub proof fn someone_wrote(proposal: Proposal, nodes: [Saved]) {
+  require is_honest(nodes), was_said(:proposed(proposal), nodes)
+  decreases (proposal.ballot.round, proposal.ballot.owner)
+
+  spec first = original(proposal, nodes)
+  claim first.entry == proposal.entry and first.slot == proposal.slot
+  claim first.ballot.owner < nodes.size and nodes[first.ballot.owner].diary.wrote(first)
+
+  leader = nodes[proposal.ballot.owner]
+  prove leader.diary.justifies(proposal, voters_for(proposal.slot, leader.founders, leader.log))
+  if leader.diary.grounds.get(proposal) is some(grounds)
+      and grounds.unfinished is some(unfinished) {
+    if grounds.promises.first_where(other => other.last_vote == unfinished) is some(report) {
+      prove was_said(:promised(report), nodes)
+      prove was_said(:proposed(unfinished), nodes)
+      someone_wrote(unfinished, nodes)
+    }
+  }
+}
+
+// The entry's writer worked out its voters from its own log, which agrees with this node's.
+pub proof fn entries_name_wanted_voters(nodes: [Saved], id: Int, slot: Int) {
+  require is_honest(nodes), 0 <= id < nodes.size, 0 <= slot < nodes[id].log.size
+  claim names_wanted_voters(
+    nodes[id].log[slot].proposal.entry,
+    slot,
+    nodes[id].founders,
+    nodes[id].log,
+  )
+
+  proposal = nodes[id].log[slot].proposal
+  someone_wrote(proposal, nodes)
+  writer = nodes[original(proposal, nodes).ballot.owner]
+  prove slot <= writer.log.size
+  prove every earlier in 0..slot {
+    writer.log[earlier].proposal.entry == nodes[id].log[earlier].proposal.entry
+  } by {
+    honest_nodes_agree(nodes, earlier)
+  }
+
+  diary.same_entries_same_requests(writer.log, nodes[id].log, slot)
 }

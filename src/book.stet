@@ -51,8 +51,28 @@ pub fn Book.after(self, request: Request) -> Book? {
   next
 }
 
+pub spec fn has_id(requests: [Request], id: Size) -> Bool {
+  any request in requests { request.id == id }
+}
+
+// The voters that these requests ask for. A repeat doesn't count, nor does a change to no voters.
+pub spec fn voters_after(founders: [NodeId], requests: [Request]) -> [NodeId] {
+  last = requests.last() else return founders
+  earlier = requests[..requests.size - 1]
+  voters = voters_after(founders, earlier)
+  :change_voters(change) = last.order else return voters
+  if has_id(earlier, last.id) or change.wanted(voters).is_empty() { return voters }
+  change.wanted(voters)
+}
+
 // The book that these requests add up to.
 pub spec fn replayed(pilots: [Text], founders: [NodeId], requests: [Request]) -> Book? {
+  claim if result is some(book) {
+    every id: Size { book.answers.has(id) == has_id(requests, id) }
+  }
+
+  claim if result is some(book) { book.voters == voters_after(founders, requests) }
+
   last = requests.last() else return Book.blank(pilots, founders)
   (try replayed(pilots, founders, requests[..requests.size - 1])).after(last)
 }

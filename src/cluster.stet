@@ -2,8 +2,8 @@
 // so what's proved here holds however messages are lost, delayed or repeated, and whoever crashes.
 import ./agreement { is_honest, was_said }
 import ./ballots { Vote }
-import ./book { Request }
-import ./diary { has_majority, voters_for }
+import ./book { Request, voters_after }
+import ./diary { has_majority, requests_in, voters_for }
 import ./history
 import ./node { Envelope, Harbor, Node, Reply }
 import ./replica { Saved }
@@ -82,6 +82,27 @@ pub proof fn no_rival_rosters(cluster: Cluster, a: NodeId, b: NodeId) {
   }
 }
 
+// The voters for each slot are the first voters, changed just as the requests before it asked.
+pub proof fn voters_change_as_asked(cluster: Cluster, id: NodeId, slot: Size) {
+  require id < cluster.nodes.size, slot <= cluster.nodes[id].replica.saved.log.size
+
+  spec saved = cluster.nodes[id].replica.saved
+  claim voters_for(slot, saved.founders, saved.log)
+    == voters_after(cluster.harbor.founders, requests_in(saved.log, slot))
+
+  if slot > 0 {
+    agreement.entries_name_wanted_voters(saved_by(cluster.nodes), id, slot - 1)
+  }
+}
+
+// The voters in a node's book, which it shows, are those whose votes it counts.
+pub proof fn shown_voters_decide(cluster: Cluster, id: NodeId) {
+  require id < cluster.nodes.size
+  claim cluster.nodes[id].book.voters == cluster.nodes[id].replica.saved.voters()
+
+  voters_change_as_asked(cluster, id, cluster.nodes[id].applied)
+}
+
 // Each entry in a log was voted for by a majority of the voters that the entry before it named.
 pub proof fn a_majority_voted(cluster: Cluster, id: NodeId, slot: Size) {
   require id < cluster.nodes.size, slot < cluster.nodes[id].replica.saved.log.size
@@ -128,8 +149,8 @@ pub proof fn later_books_follow(cluster: Cluster, behind: NodeId, ahead: NodeId)
     no_rival_logs(cluster, behind, ahead, slot)
   }
 
-  node.same_entries_same_requests(ours, theirs, ours.size)
-  node.requests_only_grow(theirs, ours.size, theirs.size)
+  diary.same_entries_same_requests(ours, theirs, ours.size)
+  diary.requests_only_grow(theirs, ours.size, theirs.size)
   (short, long) = (cluster.nodes[behind].history(), cluster.nodes[ahead].history())
   prove long.requests[..short.requests.size] == short.requests
   prove long.requests[..long.requests.size] == long.requests

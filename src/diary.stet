@@ -3,7 +3,8 @@
 // Each node has an imaginary diary of all that it has ever said and heard. replica.stet proves that
 // a node keeps the rules below, which are about its own diary alone. agreement.stet proves that
 // nodes which keep them can't disagree, as long as whatever is heard was really said.
-import ./ballots { Ballot, Promise, Proposal, Tally, Vote }
+import ./ballots { Ballot, Entry, Promise, Proposal, Tally, Vote }
+import ./book { Request, voters_after }
 import ./voters { NodeId }
 
 pub type Fact = promised(Promise) | proposed(Proposal) | voted(Vote)
@@ -51,6 +52,33 @@ pub spec fn has_majority(nodes: [NodeId], voters: [NodeId]) -> Bool {
 // Those who decide a slot, going by the log before it.
 pub spec fn voters_for(slot: Int, founders: [NodeId], log: [Tally]) -> [NodeId] {
   if 0 < slot <= log.size { log[slot - 1].proposal.entry.next_voters } else { founders }
+}
+
+// The requests in a log's first slots, in order.
+pub spec fn requests_in(log: [Tally], slots: Int) -> [Request] {
+  if 0 < slots <= log.size {
+    requests_in(log, slots - 1) + log[slots - 1].proposal.entry.requests
+  } else {
+    []
+  }
+}
+
+pub proof fn same_entries_same_requests(a: [Tally], b: [Tally], slots: Int) {
+  require slots <= a.size, slots <= b.size
+  require every slot in 0..slots { a[slot].proposal.entry == b[slot].proposal.entry }
+
+  about requests_in(a, slots), requests_in(b, slots)
+  claim requests_in(a, slots) == requests_in(b, slots)
+}
+
+pub proof fn requests_only_grow(log: [Tally], fewer: Int, more: Int) {
+  require 0 <= fewer <= more <= log.size
+  claim requests_in(log, fewer).is_prefix_of(requests_in(log, more))
+}
+
+// The entry names the voters that its requests, and those in the log before it, have asked for.
+pub spec fn names_wanted_voters(entry: Entry, slot: Int, founders: [NodeId], log: [Tally]) -> Bool {
+  entry.next_voters == voters_after(founders, requests_in(log, slot) + entry.requests)
 }
 
 pub spec fn facts_in(tally: Tally) -> [Fact] {
@@ -101,4 +129,11 @@ pub spec fn Diary.justifies(self, proposal: Proposal, voters: [NodeId]) -> Bool 
     })
     and is_latest_vote(grounds.unfinished, grounds.promises, proposal.slot)
     and if grounds.unfinished is some(unfinished) { proposal.entry == unfinished.entry }
+}
+
+// The node made this proposal up, and didn't take it over from an earlier leader.
+pub spec fn Diary.wrote(self, proposal: Proposal) -> Bool {
+  @said.has(:proposed(proposal))
+    and @grounds.get(proposal) is some(grounds)
+    and grounds.unfinished is none
 }

@@ -2,9 +2,9 @@
 // be promised or confirmed to its replica. It has no clock, disk or network: whoever runs it passes
 // it ticks, messages and requests, saves `replica.saved`, and then sends what it has to say.
 import ./ballots { Ballot, Entry, Promise, Proposal, Tally, Vote }
-import ./book { Answer, Book, Request, replayed }
+import ./book { Answer, Book, Request, replayed, voters_after }
 import ./contacts { Contacts, Stance, Status, timeout_ticks }
-import ./diary { Diary, Fact, facts_in }
+import ./diary { Diary, Fact, facts_in, names_wanted_voters, requests_in }
 import ./history { History }
 import ./replica { Replica, Saved }
 import ./voters { NodeId, is_majority }
@@ -60,37 +60,18 @@ pub type Node {
   claim every envelope in @outbox { envelope.message.is_in(@replica.saved.diary) }
   claim every method except [hear] { @replica.saved.follows(old @replica.saved) }
   claim every method { @harbor == old @harbor }
+  claim @replica.saved.founders == @harbor.founders
   // Its book is what the requests in its log add up to, as far as it has applied them.
   claim @applied <= @replica.saved.log.size
   claim is_book_for(@book, @harbor, requests_in(@replica.saved.log, @applied))
   claim every method { @book.follows(old @book) }
+  // It holds no request that's already in its book, so it never proposes one twice.
+  claim every id, request in @waiting { request.id == id and not @book.answers.has(id) }
   // It only replies with what's in its book.
   claim every reply in @replies { @book.answers.get(reply.id) == reply.answer }
 
 // Its book has all that's in its log. That's so between any two steps.
 pub spec fn Node.is_up_to_date(self) -> Bool { @applied == @replica.saved.log.size }
-
-// The requests in a log's first slots, in order.
-pub spec fn requests_in(log: [Tally], slots: Int) -> [Request] {
-  if 0 < slots <= log.size {
-    requests_in(log, slots - 1) + log[slots - 1].proposal.entry.requests
-  } else {
-    []
-  }
-}
-
-pub proof fn same_entries_same_requests(a: [Tally], b: [Tally], slots: Int) {
-  require slots <= a.size, slots <= b.size
-  require every slot in 0..slots { a[slot].proposal.entry == b[slot].proposal.entry }
-
-  about requests_in(a, slots), requests_in(b, slots)
-  claim requests_in(a, slots) == requests_in(b, slots)
-}
-
-pub proof fn requests_only_grow(log: [Tally], fewer: Int, more: Int) {
-  require 0 <= fewer <= more <= log.size
-  claim requests_in(log, fewer).is_prefix_of(requests_in(log, more))
-}
 
 pub spec fn is_book_for(book: Book, harbor: Harbor, requests: [Request]) -> Bool {
   replayed(harbor.pilots, harbor.founders, requests) is some(expected) and identical(book, expected)
@@ -103,6 +84,7 @@ pub spec fn Node.history(self) -> History {
 }
 
 pub fn Node.start(harbor: Harbor, take saved: Saved) -> Node {
+  proved require saved.founders == harbor.founders
   claim result.replica.saved.follows(old saved)
   claim result.replica.saved.log == (old saved).log and result.is_up_to_date()
 
@@ -225,6 +207,8 @@ fn Node.can_lead(self, ballot: Ballot) -> Bool {
 
 // If this node is leading, it stands down or makes its next proposal, when either is due.
 fn Node.advance(edit self) {
+  proved require @is_up_to_date()
+
   campaign = @replica.campaign else return
   if not @can_lead(campaign.ballot) {
     @replica.stand_down()
@@ -239,8 +223,14 @@ fn Node.advance(edit self) {
 
 // All that's waiting, apart from changes of voters that the new group isn't ready for.
 fn Node.next_entry(self) -> Entry {
-  var entry = Entry { requests: [], next_voters: @replica.saved.voters() }
+  claim names_wanted_voters(result, @applied, @harbor.founders, @replica.saved.log)
+
+  spec confirmed = requests_in(@replica.saved.log, @applied)
+  var entry = Entry { requests: [], next_voters: @book.voters }
   for _, request in @waiting {
+    invariant entry.next_voters == voters_after(@harbor.founders, confirmed + entry.requests)
+    invariant every taken in entry.requests { not _rest.has(taken.id) }
+
     if request.order is :change_voters(change)
         and change.applied_to(entry.next_voters) is some(group) {
       if not @is_ready(group, entry.next_voters) { continue }

@@ -1,7 +1,9 @@
 // The rules that keep nodes in agreement: Multi-Paxos, with one slot open at a time. They're safe
 // whenever they're called and in any order, so the timers and retries are left to node.stet.
 import ./ballots { Ballot, Entry, Promise, Proposal, Tally, Vote }
-import ./diary { Diary, Fact, Grounds, has_majority, is_kept, is_latest_vote, voters_for }
+import ./diary {
+  Diary, Fact, Grounds, has_majority, is_kept, is_latest_vote, names_wanted_voters, voters_for,
+}
 import ./voters { NodeId, is_majority }
 
 // All that a node keeps through a crash. It has to be saved before any reply is sent.
@@ -41,6 +43,12 @@ pub type Saved {
       proposal.ballot <= @promised
         and proposal.slot <= @log.size
         and @diary.justifies(proposal, voters_for(proposal.slot, @founders, @log))
+    }
+  }
+  // Each entry that it wrote names the voters that were asked for.
+  claim every proposal: Proposal {
+    if @diary.wrote(proposal) {
+      names_wanted_voters(proposal.entry, proposal.slot, @founders, @log)
     }
   }
   // What it has saved is enough to keep these rules after a crash.
@@ -171,6 +179,8 @@ pub fn Replica.can_propose(self) -> Bool {
 
 // An unfinished proposal takes the place of the entry that's wanted.
 pub fn Replica.propose(edit self, wanted: Entry) -> Proposal? {
+  proved require names_wanted_voters(wanted, @saved.log.size, @saved.founders, @saved.log)
+
   if not @can_propose() { return none }
   edit campaign = @campaign else panic("it can propose, so it has a campaign")
   slot = @saved.log.size

@@ -5,7 +5,7 @@ import ./ballots { Vote }
 import ./book { Request, voters_after }
 import ./diary { has_majority, requests_in, voters_for }
 import ./history
-import ./node { Envelope, Harbor, Node, Reply }
+import ./node { Envelope, Harbor, Message, Node, Reply }
 import ./replica { Saved }
 import ./voters { NodeId }
 
@@ -19,14 +19,22 @@ pub type Cluster {
   pub readonly nodes: List<Node>,
   pub readonly packets: Map<PacketId, Envelope> = Map(),
   next_packet: PacketId = 0,
-  told: ProofOnly<SpecSet<Told>> = proof_only(SpecSet<Told>()),  // Every reply so far.
+  asked: ProofOnly<SpecSet<Request>> = proof_only(SpecSet<Request>()),  // Every request so far.
+  told: ProofOnly<SpecSet<Told>> = proof_only(SpecSet<Told>()),         // Every reply so far.
 }
   claim every node in @nodes { node.harbor == @harbor and node.is_up_to_date() }
+  claim every method { @harbor == old @harbor }
   // Whatever a node has heard, or a packet reports, was really said.
   claim is_honest(saved_by(@nodes))
   claim every _, envelope in @packets {
     every fact in envelope.message.facts() { was_said(fact, saved_by(@nodes)) }
   }
+  // Each request that a node has heard, or a packet passes on, was really made.
+  claim every node in @nodes { @asked.has_all(node.replica.saved.diary.requests) }
+  claim every _, envelope in @packets {
+    every request in envelope.message.forwarded() { @asked.has(request) }
+  }
+  claim every method except [submit] { @asked == old @asked }
   // What a node has confirmed stays in its log, through crashes and changes of voters.
   claim every method {
     @nodes.size == old @nodes.size and every id, node in old @nodes {
@@ -50,6 +58,9 @@ data Told { node: NodeId, reply: Reply }
 pub spec fn Cluster.has_replied(self, node: NodeId, reply: Reply) -> Bool {
   @told.has(Told { node, reply })
 }
+
+// This request was submitted to some node.
+pub spec fn Cluster.was_asked(self, request: Request) -> Bool { @asked.has(request) }
 
 spec fn Cluster.has_recorded(self, step: Step) -> Bool {
   every reply in step.replies { @has_replied(step.node, reply) }
@@ -80,6 +91,16 @@ pub proof fn no_rival_rosters(cluster: Cluster, a: NodeId, b: NodeId) {
   } by {
     no_rival_logs(cluster, a, b, slot)
   }
+}
+
+// A log holds only requests that someone made.
+pub proof fn requests_were_made(cluster: Cluster, id: NodeId, slot: Size) {
+  require id < cluster.nodes.size, slot < cluster.nodes[id].replica.saved.log.size
+
+  spec proposal = cluster.nodes[id].replica.saved.log[slot].proposal
+  claim every request in proposal.entry.requests { cluster.was_asked(request) }
+
+  agreement.someone_wrote(proposal, saved_by(cluster.nodes))
 }
 
 // The voters for each slot are the first voters, changed just as the requests before it asked.
@@ -184,6 +205,8 @@ pub proof fn replied_assignments_stand(cluster: Cluster, id: NodeId, reply: Repl
 }
 
 pub fn Cluster.new(harbor: Harbor) -> Cluster {
+  claim result.harbor == harbor and result.asked.is_empty()
+
   nodes =
     List.filled_by(harbor.node_count, id => Node.start(harbor, Saved.blank(id, harbor.founders)))
   Cluster { harbor, nodes }
@@ -198,8 +221,15 @@ pub fn Cluster.tick(edit self, id: NodeId) -> Step {
 
 pub fn Cluster.submit(edit self, id: NodeId, request: Request) -> Step {
   claim @has_recorded(result)
+  claim @asked == (old @asked).with_key(request)
 
+  @asked = proof_only(@asked.with_key(request))
+  spec before = saved_by(@nodes)
+  @nodes[id].hear(proof_only(Message.requests([request])))
+  spec hearing = saved_by(@nodes)
+  proof agreement.step_stays_honest(before, hearing, id)
   @nodes[id].submit(request)
+  proof agreement.step_stays_honest(hearing, saved_by(@nodes), id)
   @collect(id)
 }
 
@@ -209,7 +239,7 @@ pub fn Cluster.deliver(edit self, packet: PacketId) -> Step {
 
   Envelope { from, to, message } = @packets[packet]
   spec before = saved_by(@nodes)
-  @nodes[to].hear(message)
+  @nodes[to].hear(proof_only(message))
   spec hearing = saved_by(@nodes)
   proof agreement.step_stays_honest(before, hearing, to)
   @nodes[to].receive(from, message)

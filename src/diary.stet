@@ -24,10 +24,16 @@ pub spec data Diary {
   said: SpecSet<Fact>,
   heard: SpecSet<Fact>,  // This includes what the node said itself.
   grounds: SpecMap<Proposal, Grounds>,
+  requests: SpecSet<Request>,  // Those that were made at this node, or passed on to it.
 }
 
 pub spec fn Diary.empty() -> Diary {
-  Diary { said: SpecSet<Fact>(), heard: SpecSet<Fact>(), grounds: SpecMap<Proposal, Grounds>() }
+  Diary {
+    said: SpecSet<Fact>(),
+    heard: SpecSet<Fact>(),
+    grounds: SpecMap<Proposal, Grounds>(),
+    requests: SpecSet<Request>(),
+  }
 }
 
 pub spec fn Diary.saying(self, fact: Fact) -> Diary {
@@ -40,9 +46,12 @@ pub spec fn Diary.proposing(self, proposal: Proposal, grounds: Grounds) -> Diary
 
 // Nothing was forgotten, and nothing new was heard but the node's own words.
 pub spec fn Diary.follows(self, earlier: Diary) -> Bool {
-  @said.has_all(earlier.said) and @heard.has_all(earlier.heard) and every fact: Fact {
-    if @heard.has(fact) { earlier.heard.has(fact) or @said.has(fact) }
-  }
+  @requests == earlier.requests
+    and @said.has_all(earlier.said)
+    and @heard.has_all(earlier.heard)
+    and every fact: Fact {
+      if @heard.has(fact) { earlier.heard.has(fact) or @said.has(fact) }
+    }
 }
 
 pub spec fn has_majority(nodes: [NodeId], voters: [NodeId]) -> Bool {
@@ -136,4 +145,8 @@ pub spec fn Diary.wrote(self, proposal: Proposal) -> Bool {
   @said.has(:proposed(proposal))
     and @grounds.get(proposal) is some(grounds)
     and grounds.unfinished is none
+}
+
+pub spec fn Diary.has_requests(self, requests: [Request]) -> Bool {
+  every request in requests { @requests.has(request) }
 }

@@ -34,8 +34,13 @@ pub spec fn Message.facts(self) -> [Fact] {
   }
 }
 
+// The requests that a message passes on.
+pub spec fn Message.forwarded(self) -> [Request] {
+  if self is :requests(requests) { requests } else { [] }
+}
+
 pub spec fn Message.is_in(self, diary: Diary) -> Bool {
-  every fact in @facts() { diary.heard.has(fact) }
+  diary.has_requests(@forwarded()) and every fact in @facts() { diary.heard.has(fact) }
 }
 
 pub data Envelope { from: NodeId, to: NodeId, message: Message }
@@ -58,6 +63,7 @@ pub type Node {
 }
   // A node makes nothing up. It only sends what it has said itself or has heard.
   claim every envelope in @outbox { envelope.message.is_in(@replica.saved.diary) }
+  claim every _, request in @waiting { @replica.saved.diary.requests.has(request) }
   claim every method except [hear] { @replica.saved.follows(old @replica.saved) }
   claim every method { @harbor == old @harbor }
   claim @replica.saved.founders == @harbor.founders
@@ -114,7 +120,7 @@ pub fn Node.take_replies(edit self) -> List<Reply> {
 
 // Any node may be asked, whether or not it votes. It replies once the request is confirmed.
 pub fn Node.submit(edit self, request: Request) {
-  proved require @is_up_to_date()
+  proved require @is_up_to_date(), @replica.saved.diary.requests.has(request)
   claim @is_up_to_date()
 
   if @book.answers.get(request.id) is some(answer) {
@@ -143,10 +149,13 @@ pub fn Node.tick(edit self) {
 }
 
 // Writes a message in the diary, before it's received. It does nothing at run time.
-pub fn Node.hear(edit self, message: Message) {
+pub fn Node.hear(edit self, message: ProofOnly<Message>) {
   claim message.is_in(@replica.saved.diary)
 
-  @replica.hear(proof_only(SpecSet.of(message.facts())))
+  @replica.hear(
+    proof_only(SpecSet.of(message.facts())),
+    proof_only(SpecSet.of(message.forwarded())),
+  )
 }
 
 pub fn Node.receive(edit self, from: NodeId, message: Message) {
@@ -223,6 +232,7 @@ fn Node.advance(edit self) {
 
 // All that's waiting, apart from changes of voters that the new group isn't ready for.
 fn Node.next_entry(self) -> Entry {
+  claim @replica.saved.diary.has_requests(result.requests)
   claim names_wanted_voters(result, @applied, @harbor.founders, @replica.saved.log)
 
   spec confirmed = requests_in(@replica.saved.log, @applied)
@@ -272,6 +282,8 @@ fn Node.forward_waiting(edit self) {
 }
 
 fn Node.hold(edit self, requests: [Request]) {
+  proved require @replica.saved.diary.has_requests(requests)
+
   for request in requests {
     if not @book.answers.has(request.id) { @waiting[request.id] = request }
   }

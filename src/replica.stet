@@ -1,6 +1,7 @@
 // The rules that keep nodes in agreement: Multi-Paxos, with one slot open at a time. They're safe
 // whenever they're called and in any order, so the timers and retries are left to node.stet.
 import ./ballots { Ballot, Entry, Promise, Proposal, Tally, Vote }
+import ./book { Request }
 import ./diary {
   Diary, Fact, Grounds, has_majority, is_kept, is_latest_vote, names_wanted_voters, voters_for,
 }
@@ -45,7 +46,10 @@ pub type Saved {
         and @diary.justifies(proposal, voters_for(proposal.slot, @founders, @log))
     }
   }
-  // Each entry that it wrote names the voters that were asked for.
+  // Each entry that it wrote holds requests that it heard, and names the voters that they ask for.
+  claim every proposal: Proposal {
+    if @diary.wrote(proposal) { @diary.has_requests(proposal.entry.requests) }
+  }
   claim every proposal: Proposal {
     if @diary.wrote(proposal) {
       names_wanted_voters(proposal.entry, proposal.slot, @founders, @log)
@@ -118,8 +122,18 @@ pub type Replica { pub readonly saved: Saved, pub readonly campaign: Campaign? =
 pub fn Replica.start(take saved: Saved) -> Replica { Replica { saved } }
 
 // Writes what a message says in the diary. It does nothing at run time.
-pub fn Replica.hear(edit self, facts: ProofOnly<SpecSet<Fact>>) {
-  @saved.diary = proof_only(Diary { ..@saved.diary, heard: @saved.diary.heard.union(facts) })
+pub fn Replica.hear(
+  edit self,
+  facts: ProofOnly<SpecSet<Fact>>,
+  requests: ProofOnly<SpecSet<Request>>,
+) {
+  @saved.diary = proof_only(
+    Diary {
+      ..@saved.diary,
+      heard: @saved.diary.heard.union(facts),
+      requests: @saved.diary.requests.union(requests),
+    }
+  )
 }
 
 // Starts to campaign, with a ballot that beats the rival's and all that this node has promised.
@@ -179,6 +193,7 @@ pub fn Replica.can_propose(self) -> Bool {
 
 // An unfinished proposal takes the place of the entry that's wanted.
 pub fn Replica.propose(edit self, wanted: Entry) -> Proposal? {
+  proved require @saved.diary.has_requests(wanted.requests)
   proved require names_wanted_voters(wanted, @saved.log.size, @saved.founders, @saved.log)
 
   if not @can_propose() { return none }

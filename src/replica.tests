@@ -1,5 +1,3 @@
-import ./book { Request }
-
 // Five replicas, of which the first three are the voters.
 fn five_replicas() -> List<Replica> {
   List.filled_by(5, id => Replica.start(Saved.blank(id, [0, 1, 2])))

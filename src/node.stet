@@ -202,6 +202,14 @@ fn Node.stance(self) -> Stance {
 // A voter only stands if a majority has lost its leader, so one that was cut off doesn't unseat a
 // working leader. Each waits a little longer than the one before it, so that they seldom clash.
 fn Node.should_stand(self) -> Bool {
+  // Any voter at all stands in the end, so a majority never has to wait for a particular one.
+  claim if @replica.saved.voters().has(@id())
+      and @replica.campaign is none
+      and @contacts.ticks_without_leader() >= timeout_ticks + 2 * @replica.saved.voters().size
+      and is_majority(@contacts.with_stance(:adrift), @replica.saved.voters()) {
+    result
+  }
+
   voters = @replica.saved.voters()
   rank = voters.find(@id()) else return false
   @replica.campaign is none

@@ -104,3 +104,30 @@ test "a voter can't leave while too few of the rest are in contact" {
   expect bench.ask(0, 1, :change_voters(Change { leave: [1] })) is none
   expect bench.ask(0, 2, :change_voters(Change { leave: [2] })) == :voters([0, 1])
 }
+
+test "a change waits for each newcomer to be at most 32 entries behind, but not for an old voter" {
+  var bench = Bench(5, [0, 1, 2, 3])
+  bench.cut = List.filled_by(4, node => (NodeId(node), NodeId(4))) + [(0, 3), (1, 3), (2, 3)]
+  bench.run(timeout_ticks)
+  for id in 1..=33 { expect bench.ask(0, id, :finish("Aurora")) is not none }
+  expect bench.ask(0, 0, :change_voters(Change { join: [4] })) is none
+  expect bench.nodes[0].applied == 33
+
+  // The leader hears from the newcomer, which hears nothing back and so can't catch up.
+  for log_size in 0..=1 {
+    status = Status { stance: :adrift, log_size, promised: Ballot { round: 0, owner: 0 } }
+    bench.nodes[0].receive(4, :status(status))
+    bench.run(2)
+    expect bench.answers.get(0) == if log_size == 1 { :voters([0, 1, 2, 3, 4]) } else { none }
+  }
+}
+
+test "a change waits for an absent newcomer, though a majority of the new group is ready" {
+  var bench = Bench(4, [0, 1, 2])
+  bench.cut = [(0, 3), (1, 3), (2, 3)]
+  bench.run(timeout_ticks)
+  expect bench.ask(0, 1, :change_voters(Change { join: [3] })) is none
+  bench.cut = []
+  bench.run(4)
+  expect bench.answers.get(1) == :voters([0, 1, 2, 3])
+}

@@ -181,3 +181,13 @@ test "a minority that settles only catches up with itself" {
   simulation.play([:ask(2, :assign("Borealis")), :settle_among([2, 3]), :wait(2s)])
   expect simulation.jobs(3) == ["Ada Aurora"] and simulation.unanswered() == [2]
 }
+
+test "in a larger group, the bare majority that's last in line to lead keeps working" {
+  voter_count = each(6, 7, 9, 13)
+  founders = List.filled_by(voter_count, node => NodeId(node))
+  var simulation = Simulation(Harbor { node_count: voter_count, founders, pilots: ["Ada"] }, 1)
+  first_left = (voter_count - 1) / 2
+  simulation.play(founders[..first_left].map(node => :crash(node)))
+  simulation.play([:ask(voter_count - 1, :assign("Aurora")), :wait(2s)])
+  expect simulation.unanswered() == [] and simulation.jobs(first_left) == ["Ada Aurora"]
+}

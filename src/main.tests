@@ -86,6 +86,31 @@ test "some of the nodes can settle without the rest" with scenarios {
   })
 }
 
+test "each node is shown with its own copy" with scenarios {
+  input = """
+    pilots Ada Bo Cy
+    voters A B C
+    newcomers D
+    crash C
+    start D
+    ask A assign X
+    ask A off Cy
+    ask A voters +D -B -C
+    wait 2s
+    show
+    """
+
+  with_tool(() => {
+    expect run_command("run -", input: input).stdout.lines().last_items(9)[..5] == [
+      "  node  state      entries  voters   pilots in turn",
+      "  A     leading          1  A, D     Bo, Cy (off), Ada (aboard X)",
+      "  B     listening        1  A, D     Bo, Cy (off), Ada (aboard X)",
+      "  C     down             0  A, B, C  Ada, Bo, Cy",
+      "  D     voting           1  A, D     Bo, Cy (off), Ada (aboard X)",
+    ]
+  })
+}
+
 test "a run that ends with a request unanswered says so" with scenarios {
   input = "pilots Ada\nvoters A\ncrash A\nask A assign X\nwait until change proposed\nshow"
   stdout = """

@@ -1,3 +1,4 @@
+import ./network { Percent }
 import ./voters { Change }
 
 // Five nodes are running, and the first three vote.
@@ -190,4 +191,58 @@ test "in a larger group, the bare majority that's last in line to lead keeps wor
   simulation.play(founders[..first_left].map(node => :crash(node)))
   simulation.play([:ask(voter_count - 1, :assign("Aurora")), :wait(2s)])
   expect simulation.unanswered() == [] and simulation.jobs(first_left) == ["Ada Aurora"]
+}
+
+// Every other check would pass if a fault were only pretended, so these look for each one's effect.
+test "a crash leaves a node with only what it saved" {
+  var simulation = five_nodes(1)
+  simulation.play([:split([0]), :ask(0, :assign("Aurora")), :ask(0, :assign("Borealis"))])
+  expect simulation.cluster.nodes[0].replica.campaign is not none
+  simulation.play([:crash(0), :start(0)])
+  expect simulation.cluster.nodes[0].replica.campaign is none
+  simulation.play([:heal, :wait(3s)])
+  expect simulation.unanswered() == [1, 2] and not simulation.audit.model.answers.has(2)
+}
+
+test "cut links carry nothing until they're healed" {
+  var simulation = five_nodes(1)
+  simulation.play([
+    :cut(0, 4),
+    :cut(1, 4),
+    :cut(4, 2),
+    :cut(4, 3),
+    :ask(4, :assign("Aurora")),
+    :wait(2s),
+  ])
+  expect simulation.audit.agreed == []
+  simulation.play([:heal, :wait(1s)])
+  expect simulation.unanswered() == []
+}
+
+test "messages take as long as the network says" {
+  var simulation = five_nodes(1)
+  simulation.perform(:network(Conditions { least_delay: 200ms, most_delay: 200ms }))
+
+  // The leader needs one round trip.
+  simulation.play([:ask(0, :assign("Aurora")), :wait(399ms)])
+  expect simulation.unanswered() == [1]
+  simulation.perform(:wait(2ms))
+  expect simulation.unanswered() == []
+}
+
+test "a repeated message arrives again" {
+  repeats: Percent = each(0, 100)
+  var simulation = five_nodes(1)
+  simulation.perform(:network(Conditions { repeats }))
+
+  // The leader's proposal first arrives while the voters are down.
+  simulation.play([:crash(1), :ask(0, :assign("Aurora")), :crash(0), :crash(2), :wait(25ms)])
+  simulation.play([:start(1), :wait(3s)])
+  expect (simulation.cluster.nodes[1].replica.saved.last_vote is not none) == (repeats == 100)
+}
+
+test "a lost message never arrives" {
+  var simulation = five_nodes(1)
+  simulation.play([:network(Conditions { loss: 100 }), :ask(0, :assign("Aurora")), :wait(2s)])
+  expect simulation.cluster.nodes[1].replica.saved.last_vote is none
 }

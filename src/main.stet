@@ -34,6 +34,9 @@ Length is cli.Cli
 fn complain(message: Str) -> u8 { io.report(2, "pilots: {system.unquoted_line(message)}") }
 
 fn run(file: cli.FileOrDash) -> u8 {
+  claim (result == 0) == (report.play returned true)
+  claim if report.play returned false { result == 1 }
+
   bytes = io.reader_or_stdin(file.path()).read_all() catch e { return complain("{e}") }
   text = bytes.utf8() else return complain("the script isn't UTF-8")
   parsed = script.parse(text) catch e { return complain("line {e.line_number}: {e.reason}") }
@@ -41,6 +44,11 @@ fn run(file: cli.FileOrDash) -> u8 {
 }
 
 fn run_storms(storms: Storms) -> u8 {
+  // It exits with 0 only if it ran every storm, and none broke a promise.
+  claim result <= 1
+  claim (result == 0) == every storm.blow(_, _) returned outcome { outcome.violation is none }
+  claim if result == 0 { storm.blow.calls.size == storms.runs }
+
   var totals = Totals {}
   for earlier in 0..storms.runs {
     seed = storms.seed + earlier

@@ -9,6 +9,10 @@ import ./voters { NodeId }
 
 // Passes each line of the story to `print`. Returns false if a promise was broken.
 pub fn play(script: Script, print: fn(Str)) -> Bool {
+  // A run passes only if it got to the last audit and passed that, and no earlier one failed.
+  claim result == (Simulation.recheck_all returned _)
+  claim if result { Simulation.perform never failed }
+
   var simulation = Simulation(script.harbor, script.seed)
   play_commands(script, edit simulation, print) catch violation {
     tell_events(script, edit simulation, print)

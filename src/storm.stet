@@ -39,6 +39,9 @@ pub type Storm {
 }
 
 pub fn blow(seed: Int, moves: Size) -> Storm {
+  // A broken promise is never hushed up.
+  claim if result.violation is none { Storm.make_moves returned _ }
+
   // The network has a generator of its own, so playing the script draws the same numbers from it.
   var rng = random.stream(seed, 1)
   names = node_names.first_items(rng.between(3, node_names.size))
@@ -53,6 +56,10 @@ pub fn blow(seed: Int, moves: Size) -> Storm {
 }
 
 fn Storm.make_moves(edit self, moves: Size) {
+  claim if succeeds {
+    Simulation.recheck_all returned _ and Simulation.perform never failed
+  }
+
   weights = Move.all.map(move => move.weight)
   for _ in 0..moves {
     @make(Move.all[@rng.weighted(weights) else panic("the weights are positive")])

@@ -41,6 +41,21 @@ test "a first confirmation needs real votes, a real request and the right voters
     .check_node(0, log_of(forged), book_of(forged)) fails Violation { fault: :invented_request, .. }
 }
 
+test "a vote in another slot or ballot doesn't count toward a majority" {
+  var audit = audit_with_votes([0, 1])
+  audit.saw_vote(
+    each(
+      Vote { from: 2, slot: 1, ballot },
+      Vote { from: 2, slot: 0, ballot: Ballot { round: 2, owner: 0 } },
+    )
+  )
+
+  expect audit.check_node(0, log_of(aurora), book_of(aurora)) fails Violation {
+    fault: :no_majority,
+    ..,
+  }
+}
+
 test "a confirmed entry can't be rivaled, lost or misapplied" {
   var audit = audit_with_votes([0, 1, 2])
   audit.check_node(0, log_of(aurora), book_of(aurora))

@@ -142,8 +142,8 @@ pub proof fn someone_wrote(proposal: Proposal, nodes: [Saved]) {
   if leader.diary.grounds.get(proposal) is some(grounds)
       and grounds.unfinished is some(unfinished) {
     if grounds.promises.first_where(other => other.last_vote == unfinished) is some(report) {
+      // The backer who reported this vote had heard its proposal, so that was really made.
       prove was_said(:promised(report), nodes)
-      prove was_said(:proposed(unfinished), nodes)
       someone_wrote(unfinished, nodes)
     }
   }
@@ -162,12 +162,9 @@ pub proof fn entries_name_wanted_voters(nodes: [Saved], id: Int, slot: Int) {
   proposal = nodes[id].log[slot].proposal
   someone_wrote(proposal, nodes)
   writer = nodes[original(proposal, nodes).ballot.owner]
-  prove slot <= writer.log.size
   prove every earlier in 0..slot {
     writer.log[earlier].proposal.entry == nodes[id].log[earlier].proposal.entry
   } by {
     honest_nodes_agree(nodes, earlier)
   }
-
-  diary.same_entries_same_requests(writer.log, nodes[id].log, slot)
 }

@@ -143,7 +143,6 @@ pub proof fn replies_were_confirmed(cluster: Cluster, node: NodeId, reply: Reply
   spec past = cluster.nodes[node].history()
   claim any at in 0..past.requests.size { past.gave(at, reply.id, reply.answer) }
 
-  prove past.requests[..past.requests.size] == past.requests
   history.answers_were_given(past, past.requests.size, reply.id)
 }
 
@@ -170,11 +169,8 @@ pub proof fn later_books_follow(cluster: Cluster, behind: NodeId, ahead: NodeId)
     no_rival_logs(cluster, behind, ahead, slot)
   }
 
-  diary.same_entries_same_requests(ours, theirs, ours.size)
   diary.requests_only_grow(theirs, ours.size, theirs.size)
   (short, long) = (cluster.nodes[behind].history(), cluster.nodes[ahead].history())
-  prove long.requests[..short.requests.size] == short.requests
-  prove long.requests[..long.requests.size] == long.requests
   history.books_only_grow(long, short.requests.size, long.requests.size)
 }
 
@@ -192,7 +188,6 @@ pub proof fn replied_assignments_stand(cluster: Cluster, id: NodeId, reply: Repl
   }
 
   replies_were_confirmed(cluster, id, reply)
-  prove past.requests[..past.requests.size] == past.requests
   prove every at, request in past.requests {
     if past.gave(at, reply.id, reply.answer) {
       past.was_turn_of(at, pilot)

@@ -23,6 +23,7 @@ pub spec fn History.gave(self, at: Int, id: Size, answer: Answer) -> Bool {
     and after.answers.get(id) == answer
 }
 
+// A book keeps every answer, and every ship's pilot, that an earlier one had.
 pub proof fn books_only_grow(history: History, earlier: Int, later: Int) {
   require 0 <= earlier <= later
   decreases later
@@ -30,12 +31,10 @@ pub proof fn books_only_grow(history: History, earlier: Int, later: Int) {
     history.book_after(earlier) is some(before) and book.follows(before)
   }
 
-  if earlier < later <= history.requests.size {
-    prove history.requests[..later][..later - 1] == history.requests[..later - 1]
-    books_only_grow(history, earlier, later - 1)
-  }
+  if earlier < later <= history.requests.size { books_only_grow(history, earlier, later - 1) }
 }
 
+// Each answer in a book came from applying a request with that id.
 pub proof fn answers_were_given(history: History, count: Int, id: Size) {
   decreases max(count, 0)
   claim if history.book_after(count) is some(book) and book.answers.get(id) is some(answer) {
@@ -45,11 +44,6 @@ pub proof fn answers_were_given(history: History, count: Int, id: Size) {
   if 0 < count <= history.requests.size {
     prove history.requests[..count][..count - 1] == history.requests[..count - 1]
     answers_were_given(history, count - 1, id)
-    if history.book_after(count) is some(book) and book.answers.get(id) is some(answer) {
-      if history.book_after(count - 1) is some(before) and not before.answers.has(id) {
-        prove history.gave(count - 1, id, answer)
-      }
-    }
   }
 }
 
@@ -64,6 +58,7 @@ pub spec fn History.was_turn_of(self, at: Int, name: Text) -> Bool {
     }
 }
 
+// An answer that assigned a pilot went to the one in turn, and the last book still records that.
 pub proof fn assignments_stand(history: History, at: Int, id: Size, name: Text) {
   require history.gave(at, id, :roster(:assigned(name)))
   claim history.was_turn_of(at, name)

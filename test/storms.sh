@@ -20,3 +20,9 @@ grep -q 'D answers #40002: Cy takes Last' out
   printf 'wait 10s\nsettle\n'
 } | "$PROGRAM" run - > out
 grep -q 'B answers #39999: Bo takes S19999' out
+
+# Of 100 voters, the 51 who are last in line to lead carry on by themselves.
+names() { awk -v from="$1" -v to="$2" 'BEGIN { for (i = from; i <= to; i++) printf " N%d", i }'; }
+printf 'pilots Ada\nvoters%s\nwait 1s\nask N100 assign S\nsettle%s\n' "$(names 1 100)" "$(names 50 100)" \
+  | "$PROGRAM" run - > out
+grep -q 'N100 answers #1: Ada takes S' out

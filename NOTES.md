@@ -19,7 +19,11 @@
 5. A repeated request never uses up a second turn.
 6. When the nodes are running and in contact again, every request gets its answer, and every copy of
    the roster catches up.
-7. The same script or seed always gives the same run.
+7. Any majority of the voters that are running and in contact keeps answering without the rest, and
+   without being asked twice. The exceptions are the waits for a change of voters, below.
+8. A node only gives the answer to a request that it has confirmed, and every node gives the same one.
+9. The voters only change as someone asked, and those that a node shows are those that it counts.
+10. The same script or seed always gives the same run.
 
 ## Other rules
 - A pilot who takes a ship goes to the back at once, and is unavailable until that job is finished.
@@ -40,4 +44,6 @@
 - A repeated message arrives up to 3 seconds after the first. A cut link also loses the messages that
   were on their way.
 - `settle` reports a broken promise if no node's log grows for 30 simulated seconds, once all the
-  messages that were on their way have arrived.
+  messages that were on their way have arrived. It allows 100ms more for each node that it leaves out.
+- When `settle` names some nodes, they stay cut off from the rest until the next `heal` or `settle`.
+  Whether they're a majority goes by the voters in the longest of their own logs.

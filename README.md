@@ -52,35 +52,72 @@ fetches 32 entries at a time, and checks each one's tally against the voters tha
 
 In src/, `replica` has the voting rules, `node` has elections, retries and catching up, and `roster`
 and `book` have the harbor's rules. `cluster` holds the nodes and their messages, `simulation` runs
-it, and `audit` checks it. `diary` and `agreement` are only there for the proof.
+it, and `audit` checks it. `diary`, `agreement` and `history` are only there for the proofs.
 
 ## What's proved
 
 These hold for the code that the simulation runs, with any number of nodes, and any order of requests,
-deliveries, losses, repeats, crashes and changes of voters:
+deliveries, losses, repeats, crashes and changes of voters. The main claims are in src/cluster.stet
+and on `Book.apply`.
+
+Logs and voters:
 
 - No two nodes confirm different entries for the same slot. Two nodes that have applied as many
   entries have the same roster, voters and remembered answers.
-- An entry never leaves the log of a node that has confirmed it, even in a crash.
-- Each confirmed entry was voted for by a majority of the voters that the entry before it named, or
-  of the first voters if there's none before it.
-- Applying a new request for a new ship gives it the first pilot in the rotation who is on duty and
-  not aboard a ship. That pilot goes to the back, and the rest keep their order.
-- Applying a request again changes nothing, and gives its first answer. A ship that has had a pilot
-  uses no more turns, and who that pilot was never changes.
+- An entry never leaves the log of a node that has confirmed it, even in a crash. A crash leaves the
+  node's roster, voters and remembered answers as they were.
+- A log holds only requests that were made at some node.
+- Each confirmed entry was voted for by a majority of its slot's voters. Those are the first voters,
+  changed just as the requests in the earlier entries asked.
+- The voters in a node's book, which `show` prints, are the ones whose votes it counts.
 
-The proof assumes what the simulation provides: nobody forges or alters a message, and what a node
-saves in a step is saved whole before it sends anything, and is never lost.
+What a station is told:
+
+- A node only replies to a request that's in its log, and with the answer that it got there.
+- Two replies to one request are the same, whoever gave them and whenever.
+- If a node has replied that a pilot takes a ship, that pilot was next in turn. They stay that ship's
+  pilot in the roster of that node, and of every node that's as far on.
+
+Applying a request:
+
+- A new request for a new ship gives it the first pilot in the rotation who is on duty and not aboard
+  a ship. That pilot goes to the back, and the rest keep their order. If there's none, it's refused.
+- Applying a request again changes nothing, and gives its first answer. A ship that has had a pilot
+  uses no more turns, and who that pilot was never changes. No ship has two pilots aboard.
+- Finishing a job frees just the pilot aboard that ship. A change of duty sets just the named pilot's.
+- A change of voters adds and removes just those that it names, unless it would leave none.
+- Nothing but an assignment changes the order of turns. A refusal changes neither the roster nor the
+  voters.
+
+Two smaller things:
+
+- Any voter, wherever it is in the list, decides to stand for leader once it has waited long enough
+  and heard that a majority has no leader. That it's then elected is only tested.
+- `run` and `storm` exit with 0 only if no action reported a broken promise, and the audit at the end
+  passed. That the audit notices a broken promise is only tested.
+
+**Where the proofs stop.** They assume what the simulation provides: nobody forges or alters a message,
+and what a node saves in a step is saved whole before it sends anything, and is never lost. A request
+is known by its number, and a pilot by name, so those have to be distinct. The proofs end at the reply
+that a node hands over, before it's put into words. They cover only calls that return, so they don't
+rule out a panic. And they don't say that anything ever gets confirmed or answered.
 
 ## What's only checked or tested
 
-In every run, an audit counts the votes that were sent, and compares each log, roster and reply with
-a separate model of the harbor. That and the tests are all that cover these:
+**Progress** is checked by `settle`: each node catches up, and answers all that it was asked since it
+last crashed, without being asked again. A storm ends with that check on all the nodes. Along the way,
+it usually makes it a few times on a bare majority of the voters. Tests try every bare majority of up
+to five voters, and the one that's last in line to lead in some larger groups.
 
-- A reply gives the answer from the node's book, and only once the request is confirmed.
-- The log holds only requests that were made, and an entry names the voters that were asked for.
-- Finishing a job and going on or off duty make the right pilot available or not.
-- Requests get answered, and nodes catch up, once faults end. `settle` checks that.
+**An audit** checks every run from outside, against a separate model of the harbor:
 
-The wait for newcomers, the simulated network, reading scripts, the printed report, and that a seed
-always gives the same run, are only tested. Logs are never shortened, so memory grows with a run.
+- As an entry is first confirmed, it counts the votes that were sent, and checks the entry's requests
+  and voters. It compares each other node's entry with that one.
+- Whenever a node's log grows, even if the node is still behind, it compares the node's rotation, its
+  voters, its counts of answers and ships served, and the answers and ships in the new entries.
+- Before and after a crash, and at the end of a run, it compares the node's whole log and book.
+- It compares each reply with the answer that follows from that node's log.
+
+The wait for newcomers, the simulated faults, the audit itself, reading scripts, the printed report, and
+that a seed always gives the same run, are only tested. Logs are never shortened, so memory grows with
+a run.

@@ -219,6 +219,15 @@ test "cut links carry nothing until they're healed" {
   expect simulation.unanswered() == []
 }
 
+test "even a short cut loses the messages that were on their way, or were sent into it" {
+  var simulation = five_nodes(1)
+  simulation.perform(:network(Conditions { least_delay: 200ms, most_delay: 200ms }))
+  (propose, cut_off) = (Action.ask(0, :assign("Aurora")), Action.split([0]))
+  simulation.play(if each(true, false) { [propose, cut_off] } else { [cut_off, propose] })
+  simulation.play([:crash(0), :wait(100ms), :heal, :wait(3s)])
+  expect simulation.jobs(1) == []
+}
+
 test "messages take as long as the network says" {
   var simulation = five_nodes(1)
   simulation.perform(:network(Conditions { least_delay: 200ms, most_delay: 200ms }))

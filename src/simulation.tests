@@ -255,3 +255,57 @@ test "a lost message never arrives" {
   simulation.play([:network(Conditions { loss: 100 }), :ask(0, :assign("Aurora")), :wait(2s)])
   expect simulation.cluster.nodes[1].replica.saved.last_vote is none
 }
+
+type OneOfFive = NodeId where it < 5
+type Some = List<OneOfFive> where 1 <= it.size <= 4
+
+type Move = cut(OneOfFive, OneOfFive) | split(Some) | heal | crash(OneOfFive) | start(OneOfFive)
+
+// Each move is followed by that many ticks and arrivals.
+type Moves = List<(Move, u8)> where it.size <= 12
+
+fn Move.action(self) -> Action {
+  match self {
+    :cut(a, b) => :cut(a, b)
+    :split(group) => :split(group.map(node => NodeId(node)))
+    :heal => :heal
+    :crash(node) => :crash(node)
+    :start(node) => :start(node)
+  }
+}
+
+// Whether the link between two nodes is cut after these moves, as README.md describes them.
+fn is_cut(moves: [Move], a: NodeId, b: NodeId) -> Bool {
+  for move in reverse moves {
+    match move {
+      :cut(x, y) if a != b and ((a == x and b == y) or (a == y and b == x)) => return true
+      :split(group) if group.any(node => node == a) != group.any(node => node == b) => return true
+      :heal => return false
+      else => {}
+    }
+  }
+
+  false
+}
+
+test "a message arrives just if its link was whole all the way, and its node is up" (moves: Moves) {
+  var simulation = five_nodes(1), made = List<Move>(), doomed = Set<PacketId>()
+  simulation.play([:network(Conditions { least_delay: 1ms, most_delay: 200ms }), :wait(100ms)])
+  for (move, task_count) in moves {
+    simulation.perform(move.action())
+    made.push(move)
+    for done in 0..=Int(task_count) {
+      for packet, envelope in simulation.cluster.packets {
+        if is_cut(made, envelope.from, envelope.to) { doomed.add(packet) }
+      }
+
+      if done == task_count { break }
+      next = simulation.schedule.peek() else panic("each node has a tick planned")
+      is_lost = next.task is :arrive(packet, ..)
+        and (doomed.has(packet) or not simulation.is_up[simulation.cluster.packets[packet].to])
+      lost = simulation.totals.lost
+      _ = simulation.run_next(next.due)
+      expect (simulation.totals.lost > lost) == is_lost
+    }
+  }
+}

@@ -41,8 +41,8 @@
 - A node that leaves the voters still keeps a copy and takes requests. If the old voters go down
   before the new ones have heard of the change, nothing is confirmed until enough of them are back.
 - `crash` does nothing to a node that's down, nor `start` to one that's running.
-- A repeated message arrives up to 3 seconds after the first. A cut link also loses the messages that
-  were on their way.
+- A repeated message arrives up to 3 seconds after the first. A cut loses every message that's sent
+  into it or was on its way, however soon it's healed.
 - `settle` reports a broken promise if no node's log grows for 30 simulated seconds, once all the
   messages that were on their way have arrived. It allows 100ms more for each node that it leaves out.
 - When `settle` names some nodes, they stay cut off from the rest until the next `heal` or `settle`.

@@ -14,10 +14,16 @@ pub data Conditions {
 // A repeat may come long after the original, when leaders and voters have changed.
 const most_repeat_delay = 3s
 
+// A new era begins whenever cuts are mended.
+pub type Era = Size
+
+type LinkState = cut | whole_since(Era)
+
 pub type Network {
   pub conditions: Conditions = Conditions {},
+  pub readonly era: Era = 0,
   rng: random.Rng,
-  cut_links: Set<(NodeId, NodeId)> = Set(),
+  links: Map<(NodeId, NodeId), LinkState> = Map(),  // Only those that have ever been cut.
 }
 
 pub fn Network.new(seed: Int) -> Network { Network { rng: random.new(seed) } }
@@ -35,13 +41,21 @@ pub fn Network.between(edit self, least: Duration, most: Duration) -> Duration {
   @rng.between(least.micros(), most.micros()) * 1us
 }
 
-// This is asked as a message arrives, so a cut also loses those that were on their way.
-pub fn Network.connects(self, a: NodeId, b: NodeId) -> Bool { not @cut_links.has(link(a, b)) }
-
-pub fn Network.cut(edit self, a: NodeId, b: NodeId) {
-  if a != b { @cut_links.add(link(a, b)) }
+// A message only gets through if its link has been whole ever since it was sent.
+pub fn Network.carries(self, a: NodeId, b: NodeId, sent_in: Era) -> Bool {
+  state = @links.get(link(a, b)) else return true
+  state is :whole_since(era) and era <= sent_in
 }
 
-pub fn Network.heal(edit self) { @cut_links.clear() }
+pub fn Network.cut(edit self, a: NodeId, b: NodeId) {
+  if a != b { @links[link(a, b)] = :cut }
+}
+
+pub fn Network.heal(edit self) {
+  @era += 1
+  for _, edit state in @links {
+    if state is :cut { state = :whole_since(@era) }
+  }
+}
 
 fn link(a: NodeId, b: NodeId) -> (NodeId, NodeId) { (min(a, b), max(a, b)) }

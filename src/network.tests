@@ -13,14 +13,17 @@ test "a node always reaches itself" {
   var network = Network(1)
   network.conditions = Conditions { loss: 100 }
   network.cut(2, 2)
-  expect network.delays(2, 2) == [0s] and network.connects(2, 2)
+  expect network.delays(2, 2) == [0s] and network.carries(2, 2, 0)
   expect network.delays(2, 1) == []
 }
 
 test "a cut works both ways, on one link, until it's healed" {
   var network = Network(1)
   network.cut(2, 0)
-  expect not network.connects(0, 2) and not network.connects(2, 0) and network.connects(0, 1)
+  during = network.era
+  expect not network.carries(0, 2, during) and not network.carries(2, 0, during)
+  expect network.carries(0, 1, during)
   network.heal()
-  expect network.connects(0, 2)
+  expect network.carries(0, 2, network.era)
+  expect not network.carries(0, 2, during) and network.carries(0, 1, during)
 }

@@ -3,7 +3,7 @@ import ./audit { Audit, Violation }
 import ./ballots { Ballot, Proposal, Tally }
 import ./book { Order, Request }
 import ./cluster { Cluster, PacketId, Step }
-import ./network { Conditions, Network }
+import ./network { Conditions, Era, Network }
 import ./node { Harbor, Reply }
 import ./voters { NodeId, is_majority }
 
@@ -67,7 +67,7 @@ pub fn Totals.add(edit self, more: Totals) {
   @requests_confirmed += more.requests_confirmed
 }
 
-type Task = tick(NodeId) | arrive(PacketId, is_last_copy: Bool)
+type Task = tick(NodeId) | arrive(PacketId, sent_in: Era, is_last_copy: Bool)
 
 // Tasks that are due at the same time run in the order that they were scheduled.
 data Scheduled { due: Duration, sequence: Size, task: Task }
@@ -248,9 +248,9 @@ fn Simulation.run_next(edit self, deadline: Duration) -> Bool {
       @plan(tick_period, :tick(node))
       if @is_up[node] { @follow(@cluster.tick(node)) }
     }
-    :arrive(packet, is_last_copy) => {
+    :arrive(packet, sent_in, is_last_copy) => {
       (from, to) = (@cluster.packets[packet].from, @cluster.packets[packet].to)
-      if @is_up[to] and @network.connects(from, to) {
+      if @is_up[to] and @network.carries(from, to, sent_in) {
         @follow(@cluster.deliver(packet))
       } else if is_last_copy {
         @totals.lost += 1
@@ -282,7 +282,10 @@ fn Simulation.transmit(edit self, packet: PacketId) {
   delays = @network.delays(envelope.from, envelope.to)
   if envelope.from != envelope.to { @totals.messages += 1 }
   if delays.size > 1 { @totals.repeated += 1 }
-  for index, delay in delays { @plan(delay, :arrive(packet, index == delays.size - 1)) }
+  for index, delay in delays {
+    @plan(delay, :arrive(packet, @network.era, index == delays.size - 1))
+  }
+
   if delays.is_empty() {
     @totals.lost += 1
     @cluster.discard(packet)

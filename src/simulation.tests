@@ -183,6 +183,13 @@ test "a minority that settles only catches up with itself" {
   expect simulation.jobs(3) == ["Ada Aurora"] and simulation.unanswered() == [2]
 }
 
+test "settling some nodes doesn't mend a cut between two of the others" {
+  var simulation = five_nodes(1)
+  simulation.play([:crash(2), :cut(0, 1), :ask(0, :assign("Aurora")), :wait(1s)])
+  simulation.play([:settle_among([3, 4]), :wait(2s)])
+  expect simulation.unanswered() == [1]
+}
+
 test "in a larger group, the bare majority that's last in line to lead keeps working" {
   voter_count = each(6, 7, 9, 13)
   founders = List.filled_by(voter_count, node => NodeId(node))

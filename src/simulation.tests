@@ -266,7 +266,13 @@ test "a lost message never arrives" {
 type OneOfFive = NodeId where it < 5
 type Some = List<OneOfFive> where 1 <= it.size <= 4
 
-type Move = cut(OneOfFive, OneOfFive) | split(Some) | heal | crash(OneOfFive) | start(OneOfFive)
+type Move =
+  | cut(OneOfFive, OneOfFive)
+  | split(Some)
+  | heal
+  | crash(OneOfFive)
+  | start(OneOfFive)
+  | settle(Some)
 
 // Each move is followed by that many ticks and arrivals.
 type Moves = List<(Move, u8)> where it.size <= 12
@@ -278,15 +284,32 @@ fn Move.action(self) -> Action {
     :heal => :heal
     :crash(node) => :crash(node)
     :start(node) => :start(node)
+    :settle(group) => :settle_among(group.map(node => NodeId(node)))
   }
 }
 
-// Whether the link between two nodes is cut after these moves, as README.md describes them.
+fn is_in(group: [OneOfFive], node: NodeId) -> Bool { group.any(member => member == node) }
+
+// These two say what state the moves have left things in, going by README.md.
+fn is_down(moves: [Move], node: NodeId) -> Bool {
+  for move in reverse moves {
+    match move {
+      :crash(crashed) if crashed == node => return true
+      :start(started) if started == node => return false
+      :settle(group) if is_in(group, node) => return false
+      else => {}
+    }
+  }
+
+  false
+}
+
 fn is_cut(moves: [Move], a: NodeId, b: NodeId) -> Bool {
   for move in reverse moves {
     match move {
       :cut(x, y) if a != b and ((a == x and b == y) or (a == y and b == x)) => return true
-      :split(group) if group.any(node => node == a) != group.any(node => node == b) => return true
+      :split(group) | :settle(group) if is_in(group, a) != is_in(group, b) => return true
+      :settle(group) if is_in(group, a) => return false
       :heal => return false
       else => {}
     }
@@ -309,7 +332,7 @@ test "a message arrives just if its link was whole all the way, and its node is 
       if done == task_count { break }
       next = simulation.schedule.peek() else panic("each node has a tick planned")
       is_lost = next.task is :arrive(packet, ..)
-        and (doomed.has(packet) or not simulation.is_up[simulation.cluster.packets[packet].to])
+        and (doomed.has(packet) or is_down(made, simulation.cluster.packets[packet].to))
       lost = simulation.totals.lost
       _ = simulation.run_next(next.due)
       expect (simulation.totals.lost > lost) == is_lost

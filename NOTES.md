@@ -45,5 +45,7 @@
   into it or was on its way, however soon it's healed.
 - `settle` reports a broken promise if no node's log grows for 30 simulated seconds, once all the
   messages that were on their way have arrived. It allows 100ms more for each node that it leaves out.
-- When `settle` names some nodes, they stay cut off from the rest until the next `heal` or `settle`.
-  Whether they're a majority goes by the voters in the longest of their own logs.
+- When `settle` names some nodes, they stay cut off from the rest until a `heal`, or a `settle` that
+  takes in both sides. Cuts among the rest stay too. Whether they're a majority goes by the voters in
+  the longest of their own logs.
+- `network` is one setting for all the links, so any `settle` puts it back to its defaults for all.

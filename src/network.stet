@@ -51,10 +51,11 @@ pub fn Network.cut(edit self, a: NodeId, b: NodeId) {
   if a != b { @links[link(a, b)] = :cut }
 }
 
-pub fn Network.heal(edit self) {
+// Mends the links that have both of their ends in the group.
+pub fn Network.heal(edit self, group: [NodeId]) {
   @era += 1
-  for _, edit state in @links {
-    if state is :cut { state = :whole_since(@era) }
+  for (a, b), edit state in @links {
+    if state is :cut and group.has(a) and group.has(b) { state = :whole_since(@era) }
   }
 }
 

@@ -23,7 +23,7 @@ test "a cut works both ways, on one link, until it's healed" {
   during = network.era
   expect not network.carries(0, 2, during) and not network.carries(2, 0, during)
   expect network.carries(0, 1, during)
-  network.heal()
+  network.heal([0, 1, 2])
   expect network.carries(0, 2, network.era)
   expect not network.carries(0, 2, during) and network.carries(0, 1, during)
 }

@@ -132,12 +132,12 @@ pub fn Simulation.perform(edit self, action: Action) {
     :start(node) => @is_up[node] = true
     :split(group) => @split(group)
     :cut(a, b) => @network.cut(a, b)
-    :heal => @network.heal()
+    :heal => @network.heal(@all_nodes())
     :network(conditions) => @network.conditions = conditions
     :wait(duration) => @wait(duration)
     :wait_until(milestone) => @wait_until(milestone)
     :settle => {
-      @settle(List.filled_by(@is_up.size, node => node))
+      @settle(@all_nodes())
       @note(:settled)
     }
     :settle_among(group) => {
@@ -146,6 +146,8 @@ pub fn Simulation.perform(edit self, action: Action) {
     }
   }
 }
+
+fn Simulation.all_nodes(self) -> List<NodeId> { List.filled_by(@is_up.size, node => node) }
 
 fn Simulation.submit(edit self, id: Size, node: NodeId) {
   if not @is_up[node] {
@@ -203,7 +205,7 @@ fn Simulation.split(edit self, group: [NodeId]) {
 // Ends every fault among these nodes, and cuts them off from the rest. Then it fails unless they
 // catch up, and answer every request that they can without the rest.
 fn Simulation.settle(edit self, group: [NodeId]) {
-  @network.heal()
+  @network.heal(group)
   @network.conditions = Conditions {}
   @split(group)
   for node in group { @is_up[node] = true }

@@ -127,6 +127,13 @@ test "settling repeats the requests that a crash lost, or that a node was down f
   expect simulation.unanswered() == [] and simulation.jobs(1) == ["Ada Aurora", "Bo Borealis"]
 }
 
+test "settling repeats a lost request at a node that it was repeated at, if the first is left out" {
+  var simulation = five_nodes(1)
+  simulation.play([:crash(0), :ask(0, :assign("Aurora")), :repeat(1, 1), :crash(1)])
+  simulation.perform(:settle_among([1, 2]))
+  expect simulation.unanswered() == [] and simulation.jobs(1) == ["Ada Aurora"]
+}
+
 // Every way to choose just over half of this many voters.
 fn bare_majorities(voter_count: Int) -> List<List<NodeId>> {
   voters = List.filled_by(voter_count, node => NodeId(node))

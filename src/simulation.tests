@@ -346,3 +346,19 @@ test "a message arrives just if its link was whole all the way, and its node is 
     }
   }
 }
+
+// Each request is made at the first of its nodes and repeated at the rest, after a move.
+type Requests = List<(Move, Some)> where it.size <= 6
+
+test "a majority that settles answers all that was put to any of its nodes" (requests: Requests) {
+  var simulation = five_nodes(1)
+  for index, (move, nodes) in requests {
+    simulation.play([move.action(), :ask(nodes[0], :assign("Ship-{index}"))])
+    for node in nodes[1..] { simulation.perform(:repeat(index + 1, node)) }
+  }
+
+  for node in 0..5 { simulation.perform(:crash(node)) }
+  group = each(bare_majorities(3))
+  simulation.perform(:settle_among(group))
+  for id in simulation.unanswered() { expect not requests[id - 1].1.any(node => group.has(node)) }
+}

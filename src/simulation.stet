@@ -74,8 +74,8 @@ data Scheduled { due: Duration, sequence: Size, task: Task }
 
 fn is_sooner(a: Scheduled, b: Scheduled) -> Bool { (a.due, a.sequence) < (b.due, b.sequence) }
 
-// A request, and the node where it was first made.
-data Call { node: NodeId, request: Request, is_answered: Bool = false }
+// A request, and the nodes that it was put to, in order. They may not all have heard it.
+data Call { request: Request, nodes: List<NodeId> = [], is_answered: Bool = false }
 
 pub type Simulation {
   pub readonly cluster: Cluster,
@@ -124,7 +124,7 @@ pub fn Simulation.perform(edit self, action: Action) {
     :ask(node, order) => {
       request = Request { id: @calls.size + 1, order }
       @audit.saw_request(request)
-      @calls.push(Call { node, request })
+      @calls.push(Call { request })
       @submit(request.id, node)
     }
     :repeat(id, node) => @submit(id, node)
@@ -150,6 +150,7 @@ pub fn Simulation.perform(edit self, action: Action) {
 fn Simulation.all_nodes(self) -> List<NodeId> { List.filled_by(@is_up.size, node => node) }
 
 fn Simulation.submit(edit self, id: Size, node: NodeId) {
+  @calls[id - 1].nodes.push_unique(node)
   if not @is_up[node] {
     @note(:unheard(node, id))
     return
@@ -212,8 +213,8 @@ fn Simulation.settle(edit self, group: [NodeId]) {
 
   // Only a request that was lost to a crash is repeated, or a node could drop one unnoticed.
   for id in @unanswered() {
-    node = @calls[id - 1].node
-    if group.has(node) and not @audit.is_owed(node, id) { @submit(id, node) }
+    node = @calls[id - 1].nodes.first_where(asked => group.has(asked)) else continue
+    if not @audit.is_owed(node, id) { @submit(id, node) }
   }
 
   allowed = patience + patience_per_absentee * (@is_up.size - Set.of(group).size)

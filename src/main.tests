@@ -65,6 +65,15 @@ test "refusals are explained" with scenarios {
   })
 }
 
+test "a ship gets one pilot, however its accents and spaces were typed" with scenarios {
+  (first, again) = each(("\u{c5}sa", "A\u{30a}sa"), ("Aurora", "Aurora\u{a0}"))
+  input = "pilots Ada Bo\nvoters A\nask A assign {first}\nask A assign {again}\nsettle"
+  with_tool(() => {
+    expect answers(run_command("run -", input: input))
+      == ["A answers #1: Ada takes {first}", "A answers #2: {first} was already given to Ada"]
+  })
+}
+
 test "some of the nodes can settle without the rest" with scenarios {
   input = """
     pilots Ada

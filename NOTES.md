@@ -26,6 +26,8 @@
 10. The same script or seed always gives the same run.
 
 ## Other rules
+- Any kind of space ends a name, and an accented letter is the same whether it's typed as one
+  character or two.
 - A pilot who takes a ship goes to the back at once, and is unavailable until that job is finished.
 - A pilot who goes off duty while aboard still finishes that job, and then stays off duty.
 - A refusal is an answer like any other, so repeating that request gives the same refusal.

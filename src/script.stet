@@ -1,5 +1,6 @@
 // Reads and writes scripts. README.md lists the lines that one may have.
 import time
+import unicode
 import ./book { Order }
 import ./network { Conditions, Percent }
 import ./node { Harbor }
@@ -33,7 +34,7 @@ pub fn parse(text: Str) -> Script {
   var parser = Parser {}
   lines = text.lines()
   for index, line in lines {
-    parser.read(line.cut('#').0.words().list()) catch problem {
+    parser.read(line.cut('#').0) catch problem {
       fail Invalid { line_number: index + 1, reason: problem.reason }
     }
   }
@@ -49,11 +50,14 @@ fn Parser.missing_setup(self) -> Text? {
   none
 }
 
-fn Parser.read(edit self, words: [Str]) {
-  if words.any(word => word.chars.any(char => char.is_unsafe_to_print())) {
+fn Parser.read(edit self, line: Str) {
+  if line.words().any(word => word.chars.any(char => char.is_unsafe_to_print())) {
     fail Problem { reason: "the line has a control character" }
   }
 
+  // A name has to be the same text however its accents, and the spaces around it, were typed.
+  composed = unicode.nfc(line)
+  words = unicode.words(composed)
   match words {
     [] => {}
     ["pilots" | "voters" | "newcomers" | "seed", ..] => @read_setup(words)

@@ -42,6 +42,8 @@ fn problem_with(lines: Str) -> Text? {
 test problem_with {
   "newcomers A"                  => "3: A is listed twice"
   "pilots Ada"                   => "3: Ada is listed twice"
+  "pilots \u{c5}s A\u{30a}s"     => "3: \u{c5}s is listed twice"
+  "newcomers C\u{a0}A"           => "3: A is listed twice"
   "heal\nvoters C"               => "4: voters has to come before any action"
   "seed x"                       => "3: x isn't a seed"
   "crash C"                      => "3: there's no node called C"

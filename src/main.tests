@@ -120,6 +120,19 @@ test "each node is shown with its own copy" with scenarios {
   })
 }
 
+test "nodes that are only standing for leader aren't shown as leading" with scenarios {
+  input = "pilots Ada\nvoters A B C\nnetwork delay 1s\nwait 1.8s\nshow"
+  with_tool(() => {
+    expect run_command("run -", input: input).stdout.lines().last_items(7)[..5] == [
+      "  A     standing        0  A, B, C  Ada",
+      "  B     standing        0  A, B, C  Ada",
+      "  C     standing        0  A, B, C  Ada",
+      "",
+      "0 requests confirmed, 0 changes of voters, 0 elections, 0 crashes.",
+    ]
+  })
+}
+
 test "a run that ends with a request unanswered says so" with scenarios {
   input = "pilots Ada\nvoters A\ncrash A\nask A assign X\nwait until change proposed\nshow"
   stdout = """

@@ -41,7 +41,7 @@ Its actions follow. Time only passes in `wait` and `settle`.
 | `wait until change proposed`, `wait until change confirmed` | Stop just as a leader has done that to a change of voters, before anyone else knows. It gives up after 5s. |
 | `settle` | End all faults, start every node and repeat the unanswered requests that a crash lost. Then check that each node answers all it was asked, and that every node catches up. |
 | `settle Quay Tern` | The same for just these nodes, which are cut off from the rest. If they include a majority of the voters, they have to answer all but the changes of voters that need the rest. If not, they only have to catch up with each other. |
-| `show` | Print each node's own copy. |
+| `show` | Print each node's own copy, and whether it's down, listening, voting, standing for leader or leading. |
 
 ## How it works
 

@@ -130,7 +130,10 @@ fn copies(script: Script, simulation: Simulation) -> Text {
 fn state(simulation: Simulation, id: NodeId) -> Str {
   node = simulation.cluster.nodes[id]
   if not simulation.is_up[id] { return "down" }
-  if node.replica.campaign is not none { return "leading" }
+  if node.replica.campaign is some(campaign) {
+    return if simulation.has_won(campaign.ballot) { "leading" } else { "standing" }
+  }
+
   if node.book.voters.has(id) { "voting" } else { "listening" }
 }
 

@@ -115,6 +115,8 @@ pub fn Simulation.request_count(self) -> Size { @calls.size }
 
 pub fn Simulation.request(self, id: Size) -> read Request { @calls[id - 1].request }
 
+pub fn Simulation.has_won(self, ballot: Ballot) -> Bool { @winning_ballots.has(ballot) }
+
 pub fn Simulation.unanswered(self) -> List<Size> {
   @calls.filter(call => not call.is_answered).map(call => call.request.id)
 }
@@ -314,7 +316,7 @@ fn Simulation.watch_campaign(edit self, id: NodeId) {
   replica = @cluster.nodes[id].replica
   campaign = replica.campaign else return
   voters = replica.saved.voters()
-  if not @winning_ballots.has(campaign.ballot) and is_majority(campaign.backers(), voters) {
+  if not @has_won(campaign.ballot) and is_majority(campaign.backers(), voters) {
     @winning_ballots.add(campaign.ballot)
     @totals.elections += 1
     @events.push((@now, :elected(campaign.ballot)))

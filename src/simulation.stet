@@ -12,7 +12,7 @@ const tick_period = 50ms
 pub const milestone_patience = 5s
 
 // How long `settle` waits for any sign of progress.
-const patience = 30s
+const default_patience = 30s
 
 // A voter waits this long for each one ahead of it to stand, even for one that's absent.
 const patience_per_absentee = 100ms
@@ -207,7 +207,7 @@ fn Simulation.split(edit self, group: [NodeId]) {
 
 // Ends every fault among these nodes, and cuts them off from the rest. Then it fails unless they
 // catch up, and answer every request that they can without the rest.
-fn Simulation.settle(edit self, group: [NodeId]) {
+fn Simulation.settle(edit self, group: [NodeId], patience: Duration = default_patience) {
   @network.heal(group)
   @network.conditions = Conditions {}
   @split(group)

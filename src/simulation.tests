@@ -207,6 +207,15 @@ test "in a larger group, the bare majority that's last in line to lead keeps wor
   expect simulation.unanswered() == [] and simulation.jobs(first_left) == ["Ada Aurora"]
 }
 
+// With the real patience, it takes some 600 voters for this to matter.
+test "settling allows for the wait behind each voter that's left out" {
+  founders = List.filled_by(15, node => NodeId(node))
+  var simulation = Simulation(Harbor { node_count: 15, founders, pilots: ["Ada"] }, 1)
+  simulation.perform(:ask(14, :assign("Aurora")))
+  simulation.settle(founders[7..], patience: 800ms)
+  expect simulation.unanswered() == [] and simulation.now > 1200ms
+}
+
 // Every other check would pass if a fault were only pretended, so these look for each one's effect.
 test "a crash leaves a node with only what it saved" {
   var simulation = five_nodes(1)

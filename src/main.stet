@@ -68,6 +68,10 @@ fn run_storms(storms: Storms) -> u8 {
 }
 
 fn main() -> u8 {
+  // The verdict of a run is what the command exits with.
+  claim every run(_) returned code { result == code }
+  claim every run_storms(_) returned code { result == code }
+
   command = cli.read<Command>("pilots") catch e { return cli.report(e) }
   match command {
     :run(file) => run(file)

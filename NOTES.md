@@ -9,6 +9,17 @@
   as soon as they're available again.
 - **Does a ship wait when no pilot is available?** Here it doesn't. It's told so, no turn is used,
   and someone has to make a new request for it.
+- **Are `Aurora` and `AURORA` one ship?** Here they're two, so they get two pilots and use two turns.
+  Names could be compared without their case.
+- **Can a change of voters that's waiting be called off?** Here it can't. Say that `voters +D -A -B -C`
+  is waiting because D is off. A later `voters -D` is confirmed and does nothing, and D still takes over
+  whenever it's started. A later change could cancel an earlier one, or a wait could end in a refusal.
+- **When may the old voters be switched off?** Here a change is answered once the old voters have
+  confirmed it, which may be before the new ones have heard of it or hold the latest assignments. If
+  the old ones go down just then, nothing more is confirmed until enough of them are back. The answer
+  could wait until a majority of the new voters has the change.
+- **May a name have a `#` in it?** Here that starts a comment even inside a word, so `Barge#1` and
+  `Barge#2` are both `Barge`, and the second gets no pilot. It could take a space before it to do that.
 
 ## Rules that must always hold
 1. Once an assignment is confirmed, no crash or change of voters takes it back.
@@ -20,7 +31,8 @@
 6. When the nodes are running and in contact again, every request gets its answer, and every copy of
    the roster catches up.
 7. Any majority of the voters that are running and in contact keeps answering without the rest, and
-   without being asked twice. The exceptions are the waits for a change of voters, below.
+   without being asked twice. The exceptions are a change of voters that has to wait, and new voters
+   who have yet to hear of their change.
 8. A node only gives the answer to a request that it has confirmed, and every node gives the same one.
 9. The voters only change as someone asked, and those that a node shows are those that it counts.
 10. The same script or seed always gives the same run.
@@ -38,10 +50,13 @@
   can pass them on. It never refuses them for that.
 - A change of voters waits until each newcomer, and a majority of the new group, is in contact with
   the leader and at most 32 entries behind. Other requests, and later changes, go ahead meanwhile.
+- A node counts as in contact for half a second after it was last heard. So the vote can be handed to a
+  newcomer that has only just gone down, and if it's needed for a majority, everything waits for it.
+- Changes of voters that are confirmed in one entry count as one, in the summary and for
+  `wait until change`, and as none if they leave the voters as they were.
 - A change that would leave no voters is refused. Adding a voter again, or removing a node that isn't
   one, does nothing.
-- A node that leaves the voters still keeps a copy and takes requests. If the old voters go down
-  before the new ones have heard of the change, nothing is confirmed until enough of them are back.
+- A node that leaves the voters still keeps a copy and takes requests.
 - `crash` does nothing to a node that's down, nor `start` to one that's running.
 - A repeated message arrives up to 3 seconds after the first. A cut loses every message that's sent
   into it or was on its way, however soon it's healed.

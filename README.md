@@ -91,16 +91,18 @@ Applying a request:
 
 Two smaller things:
 
-- Any voter, wherever it is in the list, decides to stand for leader once it has waited long enough
-  and heard that a majority has no leader. That it's then elected is only tested.
+- Any voter, wherever it is in the list, decides to stand for leader once its own records say that it
+  has waited long enough and that a majority has no leader. Keeping those records, and that it then
+  stands and is elected, are only tested.
 - `run` and `storm` exit with 0 only if no action reported a broken promise, and the audit at the end
   passed. That the audit notices a broken promise is only tested.
 
 **Where the proofs stop.** They assume what the simulation provides: nobody forges or alters a message,
 and what a node saves in a step is saved whole before it sends anything, and is never lost. A request
-is known by its number, and a pilot by name, so those have to be distinct. The proofs end at the reply
-that a node hands over, before it's put into words. They cover only calls that return, so they don't
-rule out a panic. And they don't say that anything ever gets confirmed or answered.
+is known by its number, and a pilot by name, so those have to be distinct. A ship is known by its exact
+name, so one that's spelled in two ways is two ships. The proofs end at the reply that a node hands
+over, before it's put into words. They cover only calls that return, so they don't rule out a panic.
+And they don't say that anything ever gets confirmed or answered.
 
 ## What's only checked or tested
 
@@ -120,4 +122,5 @@ to five voters, and the one that's last in line to lead in some larger groups.
 
 The wait for newcomers, the simulated faults, the audit itself, reading scripts, the printed report, and
 that a seed always gives the same run, are only tested. Logs are never shortened, so memory grows with
-a run.
+a run, and so does the time that each crash takes to replay and audit one. A storm of 5,000 moves takes
+about a second, and one of 40,000 about a minute.

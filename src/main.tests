@@ -157,6 +157,77 @@ test "a run that ends with a request unanswered says so" with scenarios {
   })
 }
 
+test "a handover to a node that's down is confirmed, but not answered" with scenarios {
+  input = """
+    pilots Ada Bo
+    voters A
+    newcomers D
+    start D
+    wait 2s
+    crash D
+    ask A assign S1
+    ask A voters +D -A
+    wait 1s
+    repeat 2 at A
+    wait 1s
+    show
+    """
+
+  stdout = """
+      0.000s > start D
+      0.000s > wait 2s
+      0.535s     A leads, in round 1
+      2.000s > crash D
+      2.000s > ask A assign S1  (#1)
+      2.000s > ask A voters +D -A  (#2)
+      2.000s > wait 1s
+      2.000s     #1 is confirmed by A: Ada takes S1
+      2.000s     A proposes new voters: D
+      2.000s     A answers #1: Ada takes S1
+      2.000s     #2 is confirmed by A: the voters are D
+      3.000s > repeat 2 at A
+      3.000s > wait 1s
+
+      node  state      entries  voters  pilots in turn
+      A     listening        2  D       Bo, Ada (aboard S1)
+      D     down             0  A       Ada, Bo
+
+    2 requests confirmed, 1 change of voters, 1 election, 1 crash.
+    122 messages sent, 42 lost, 0 repeated.
+    Not answered yet: #2.
+    No promise was broken.
+
+    """
+
+  with_tool(() => {
+    expect run_command("run -", input: input) == CommandResult { stdout }
+  })
+}
+
+test "the old voters can be switched off as soon as a handover is answered" with scenarios {
+  handover = """
+    pilots Ada Bo
+    voters A B C
+    newcomers D
+    start D
+    wait 2s
+    split D
+    ask A assign S1
+    ask A voters +D -A -B -C
+    wait 1s
+    """
+
+  rest = "heal\nwait 200ms\ncrash A\ncrash B\ncrash C\nask D assign S1\nwait 2s"
+  with_tool(() => {
+    expect answers(run_command("run -", input: handover)) == ["A answers #1: Ada takes S1"]
+    expect answers(run_command("run -", input: "{handover}\n{rest}")) == [
+      "A answers #1: Ada takes S1",
+      "A answers #2: the voters are D",
+      "D answers #3: S1 was already given to Ada",
+    ]
+  })
+}
+
 test "mistakes in the input exit with 2" with scenarios {
   with_tool(() => {
     expect run_command("run x")

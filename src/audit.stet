@@ -15,6 +15,7 @@ pub table Fault    | message: Str {
   wrong_roster     | "has a roster that doesn't follow from its log"
   early_answer     | "answered a request that isn't confirmed"
   wrong_answer     | "gave the wrong answer to a request"
+  early_handover   | "answered a change of voters before a majority of them had saved it"
   stalled          | "stopped making progress, though the nodes it needed were running and in contact"
 }
 
@@ -27,12 +28,16 @@ data NodeCopy {
   owed: Set<Size> = Set(),  // The requests it has heard since it last crashed, and not answered.
 }
 
+// A change of voters that was confirmed and not refused, and the voters that it left.
+data Handover { id: Size, slot: Size, voters: List<NodeId> }
+
 pub type Audit {
   pub readonly model: Model,
   pub readonly agreed: List<Entry> = [],  // Each slot's entry, as it was first confirmed anywhere.
   copies: List<NodeCopy>,
   asked: Map<Size, Order> = Map(),
   votes: Set<Vote> = Set(),
+  handovers: List<Handover> = [],  // In the order of the log.
 }
 
 pub fn Audit.new(harbor: Harbor) -> Audit {
@@ -80,7 +85,20 @@ pub fn Audit.check_reply(edit self, node: NodeId, reply: Reply) {
   answers = @copies[node].model.answers
   expected = answers.get(reply.id) else fail Violation { node, fault: :early_answer }
   if reply.answer != expected { fail Violation { node, fault: :wrong_answer } }
+  if reply.answer is :voters(_) and not @is_handed_over(reply.id) {
+    fail Violation { node, fault: :early_handover }
+  }
+
   _ = @copies[node].owed.swap_remove(reply.id)
+}
+
+// A majority of this change's voters, or of later ones, have it in their saved logs.
+fn Audit.is_handed_over(self, id: Size) -> Bool {
+  place = @handovers.find_last_where(handover => handover.id == id) else return false
+  holders = List
+    .filled_by(@copies.size, node => NodeId(node))
+    .filter(node => @copies[node].entry_count > @handovers[place].slot)
+  @handovers[place..].any(handover => suffices(holders, handover.voters))
 }
 
 pub fn Audit.is_owed(self, node: NodeId, id: Size) -> Bool { @copies[node].owed.has(id) }
@@ -151,7 +169,11 @@ fn Audit.admit(edit self, node: NodeId, tally: Tally) {
   if ayes <= @model.voters.size - ayes { fail Violation { node, fault: :no_majority } }
   for request in entry.requests {
     if @asked.get(request.id) != request.order { fail Violation { node, fault: :invented_request } }
+    if @model.answers.has(request.id) { continue }
     @model.apply(request)
+    if @model.answers[request.id] is :voters(voters) {
+      @handovers.push(Handover { id: request.id, slot, voters })
+    }
   }
 
   if entry.next_voters != @model.voters { fail Violation { node, fault: :wrong_voters } }

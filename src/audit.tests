@@ -199,3 +199,43 @@ test "a majority has to learn every entry, and a minority those that one of them
   expect audit.straggler([0, 1]) is none
   expect audit.straggler([3, 1]) == 1
 }
+
+// Node 0 is the only voter at first. It confirms that 1, 2 and 3 take over, and that 4 takes over
+// from them, in one entry.
+const handovers: List<Request> = [
+  Request { id: 1, order: :change_voters(Change { join: [1, 2, 3], leave: [0] }) },
+  Request { id: 2, order: :change_voters(Change { join: [4], leave: [1, 2, 3] }) },
+]
+
+fn audit_of_handovers(holders: [NodeId]) -> Audit {
+  var audit = Audit(Harbor { node_count: 5, founders: [0], pilots: ["Ada", "Bo"] })
+  for request in handovers { audit.saw_request(request) }
+  audit.saw_vote(Vote { from: 0, slot: 0, ballot })
+  proposal = Proposal { slot: 0, ballot, entry: Entry { requests: handovers, next_voters: [4] } }
+  for node in holders {
+    audit.check_node(node, [Tally { proposal, ayes: [0] }], book_after(handovers))
+  }
+
+  audit
+}
+
+// Some nodes, one of the handovers, and whether they're a majority of its voters or of later ones.
+const takeovers: List<(List<NodeId>, Size, Bool)> = [
+  ([0], 1, false),
+  ([0, 1], 1, false),
+  ([0, 1, 3], 1, true),
+  ([0, 4], 1, true),
+  ([0, 1, 2, 3], 2, false),
+  ([0, 4], 2, true),
+]
+
+test "a change may only be answered once a majority of its voters, or of later ones, has it" {
+  (holders, id, is_safe) = each(takeovers)
+  var audit = audit_of_handovers(holders)
+  reply = Reply { id, answer: book_after(handovers).answers[id] }
+  if is_safe {
+    expect audit.check_reply(0, reply) succeeds
+  } else {
+    expect audit.check_reply(0, reply) fails Violation { node: 0, fault: :early_handover }
+  }
+}

@@ -14,10 +14,6 @@
 - **Can a change of voters that's waiting be called off?** Here it can't. Say that `voters +D -A -B -C`
   is waiting because D is off. A later `voters -D` is confirmed and does nothing, and D still takes over
   whenever it's started. A later change could cancel an earlier one, or a wait could end in a refusal.
-- **When may the old voters be switched off?** Here a change is answered once the old voters have
-  confirmed it, which may be before the new ones have heard of it or hold the latest assignments. If
-  the old ones go down just then, nothing more is confirmed until enough of them are back. The answer
-  could wait until a majority of the new voters has the change.
 - **May a name have a `#` in it?** Here that starts a comment even inside a word, so `Barge#1` and
   `Barge#2` are both `Barge`, and the second gets no pilot. It could take a space before it to do that.
 
@@ -36,6 +32,8 @@
 8. A node only gives the answer to a request that it has confirmed, and every node gives the same one.
 9. The voters only change as someone asked, and those that a node shows are those that it counts.
 10. The same script or seed always gives the same run.
+11. When a change of voters is answered "the voters are …", a majority of them, or of later voters, has
+    saved it and every assignment confirmed before it.
 
 ## Other rules
 - Any kind of space ends a name, and an accented letter is the same whether it's typed as one
@@ -52,6 +50,10 @@
   the leader and at most 32 entries behind. Other requests, and later changes, go ahead meanwhile.
 - A node counts as in contact for half a second after it was last heard. So the vote can be handed to a
   newcomer that has only just gone down, and if it's needed for a majority, everything waits for it.
+- A confirmed change counts as not answered until the node that was asked knows that rule 11 is met.
+  That goes for repeats too. No other answer waits for it, and no message is sent for it.
+- A node knows that from the voters' own regular reports, or from having any later entry. So one that
+  can't hear a majority of them, or has forgotten their reports in a crash, waits until it has either.
 - Changes of voters that are confirmed in one entry count as one, in the summary and for
   `wait until change`, and as none if they leave the voters as they were.
 - A change that would leave no voters is refused. Adding a voter again, or removing a node that isn't

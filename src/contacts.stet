@@ -1,5 +1,6 @@
-// What a node has lately heard from the others. It guides who leads and whom to ask for entries. It
-// may be stale or wrong, which can delay an answer but can't make nodes disagree.
+// What a node has heard from the others. It guides who leads, whom to ask for entries, and when a
+// change of voters is answered. It may be stale, which can delay an answer but can't make nodes
+// disagree.
 import ./ballots { Ballot }
 import ./voters { NodeId }
 
@@ -16,6 +17,7 @@ data Contact { heard_at: Size, status: Status }
 pub type Contacts {
   now: Size = 0,                         // In ticks since this node started.
   latest: Map<NodeId, Contact> = Map(),  // Only those who are in contact.
+  log_sizes: Map<NodeId, Size> = Map(),  // The most that each has reported, in contact or not.
   leader_heard_at: Size = 0,
   pub readonly highest_ballot: Ballot = Ballot { round: 0, owner: 0 },
 }
@@ -30,6 +32,7 @@ pub fn Contacts.tick(edit self) {
 
 pub fn Contacts.note(edit self, from: NodeId, status: Status) {
   @latest[from] = Contact { heard_at: @now, status }
+  @log_sizes[from] = max(@log_sizes.get(from) else 0, status.log_size)
   @highest_ballot = max(@highest_ballot, status.promised)
   if status.stance is :leading { @leader_heard_at = @now }
 }
@@ -44,6 +47,11 @@ pub fn Contacts.with_stance(self, stance: Stance) -> List<NodeId> {
 
 pub fn Contacts.with_log_of(self, least_size: Int) -> List<NodeId> {
   @all().filter(node => @latest[node].status.log_size >= least_size)
+}
+
+// Those who are known to have saved this slot. That can't go stale, since a log never shrinks.
+pub fn Contacts.holders_of(self, slot: Int) -> List<NodeId> {
+  @log_sizes.keys().filter(node => @log_sizes[node] > slot)
 }
 
 // Of those who have confirmed this slot, the one that was heard from last.

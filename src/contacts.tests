@@ -22,3 +22,11 @@ test "entries are fetched from a node that has them and was heard lately" {
   expect contacts.source_for(5) == 1
   expect contacts.source_for(9) is none
 }
+
+test "what a node has saved is remembered through a late status, and once it's out of contact" {
+  var contacts = Contacts.new()
+  contacts.note(1, status(:following, log_size: 9))
+  contacts.note(1, status(:following, log_size: 5))
+  for _ in 0..timeout_ticks { contacts.tick() }
+  expect contacts.all() == [] and contacts.holders_of(8) == [1] and contacts.holders_of(9) == []
+}

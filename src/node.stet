@@ -112,10 +112,31 @@ pub fn Node.take_outbox(edit self) -> List<Envelope> {
   replace(edit @outbox, [])
 }
 
+// The reply to a change of voters is kept back until the old voters are no longer needed.
 pub fn Node.take_replies(edit self) -> List<Reply> {
   claim every reply in result { @book.answers.get(reply.id) == reply.answer }
 
-  replace(edit @replies, [])
+  if @replies.is_empty() { return [] }
+  pending = @pending_handovers()
+  ready = @replies.filter(reply => not pending.has(reply.id))
+  @replies.retain(reply => pending.has(reply.id))
+  ready
+}
+
+// The confirmed changes that no majority of their voters, or of later ones, is known to have saved.
+// They can only be in the last entry, since those who voted for it had saved all that's before it.
+fn Node.pending_handovers(self) -> Set<Size> {
+  var pending = Set<Size>()
+  last = @replica.saved.log.last() else return pending
+  for request in reverse last.proposal.entry.requests {
+    if request.order is :change_voters(_)
+        and @book.answers.get(request.id) is some(:voters(group)) {
+      if is_majority(@contacts.holders_of(last.proposal.slot) + [@id()], group) { break }
+      pending.add(request.id)
+    }
+  }
+
+  pending
 }
 
 // Any node may be asked, whether or not it votes. It replies once the request is confirmed.
@@ -124,7 +145,7 @@ pub fn Node.submit(edit self, request: Request) {
   claim @is_up_to_date()
 
   if @book.answers.get(request.id) is some(answer) {
-    @replies.push(Reply { id: request.id, answer })
+    @replies.push_unique(Reply { id: request.id, answer })
     return
   }
 

@@ -45,6 +45,63 @@ test "only one side confirms anything, wherever the network splits during a chan
   expect simulation.jobs(0).size == 2 and simulation.audit.model.voters == [2, 3, 4]
 }
 
+// Each reply since the last call, as the node that gave it and the request that it's for.
+fn Simulation.take_answers(edit self) -> List<(NodeId, Size)> {
+  @take_events().filter_map(((_, event)) => {
+    if event is :answered(node, reply) { (node, reply.id) } else { none }
+  })
+}
+
+// Nodes 3 and 4 take over, but only node 3 has heard of it.
+fn halfway_handover() -> Simulation {
+  var simulation = five_nodes(1)
+  change = Change { join: [3, 4], leave: [0, 1, 2] }
+  simulation.play([:crash(4), :ask(0, :change_voters(change)), :wait(1s)])
+  expect simulation.cluster.nodes[3].book.voters == [3, 4]
+  simulation
+}
+
+test "a handover is answered once at each node that was asked, when enough new voters have it" {
+  var simulation = halfway_handover()
+  simulation.play([:repeat(1, 0), :repeat(1, 1), :repeat(1, 3), :repeat(1, 3), :wait(1s)])
+  expect simulation.take_answers() == [] and simulation.unanswered() == [1]
+  simulation.play([:start(4), :wait(1s)])
+  expect simulation.take_answers().sorted() == [(0, 1), (1, 1), (3, 1)]
+}
+
+test "the new voters needn't be in contact all at once, or still be, for a node to answer" {
+  var simulation = halfway_handover()
+  simulation.play([:crash(3), :wait(1s), :start(4), :wait(1s)])
+  expect simulation.take_answers() == [(0, 1)]
+  simulation.play([:crash(4), :wait(1s), :repeat(1, 1)])
+  expect simulation.take_answers() == [(1, 1)]
+}
+
+test "a node that has restarted by itself only answers a handover if it has a later entry" {
+  var simulation = halfway_handover()
+  simulation.play([:start(4), :wait(2s)])
+  has_later_entry = each(false, true)
+  if has_later_entry { simulation.play([:ask(3, :assign("Aurora")), :wait(1s)]) }
+  _ = simulation.take_answers()
+  simulation.play([:split([1]), :crash(1), :start(1), :repeat(1, 1), :wait(1s)])
+  expect simulation.take_answers().has((1, 1)) == has_later_entry
+}
+
+test "no other answer waits for a handover, and later voters can stand in for its own" {
+  var simulation = five_nodes(1)
+  simulation.play([:crash(3), :ask(0, :assign("Aurora"))])
+
+  // These three share the next entry. Node 3 never hears of it.
+  simulation.play([
+    :ask(0, :change_voters(Change { join: [3], leave: [0, 1, 2] })),
+    :ask(0, :change_voters(Change { join: [4], leave: [3] })),
+    :ask(0, :assign("Borealis")),
+    :wait(1s),
+  ])
+
+  expect simulation.take_answers() == [(0, 1), (0, 4), (0, 2), (0, 3)]
+}
+
 test "every node asks for the same ship at once, twice, and only one turn is used" {
   var simulation = five_nodes(each(0..3))
   simulation.perform(:network(Conditions { loss: 30, repeats: 50, most_delay: 200ms }))

@@ -67,5 +67,7 @@
 - When `settle` names some nodes, they stay cut off from the rest until a `heal`, or a `settle` that
   takes in both sides. Cuts among the rest stay too. Whether they're a majority goes by the voters in
   the longest of their own logs.
+- `settle` expects the answer to a confirmed change whenever its nodes include a majority of that
+  change's voters, or of later ones in their logs, even if they can't confirm anything new.
 - `settle` repeats a lost request at the first of its nodes that the request was ever put to.
 - `network` is one setting for all the links, so any `settle` puts it back to its defaults for all.

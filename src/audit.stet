@@ -85,20 +85,24 @@ pub fn Audit.check_reply(edit self, node: NodeId, reply: Reply) {
   answers = @copies[node].model.answers
   expected = answers.get(reply.id) else fail Violation { node, fault: :early_answer }
   if reply.answer != expected { fail Violation { node, fault: :wrong_answer } }
-  if reply.answer is :voters(_) and not @is_handed_over(reply.id) {
+  if reply.answer is :voters(_) and not @can_take_over(@holders(reply.id), reply.id, @agreed.size) {
     fail Violation { node, fault: :early_handover }
   }
 
   _ = @copies[node].owed.swap_remove(reply.id)
 }
 
-// A majority of this change's voters, or of later ones, have it in their saved logs.
-fn Audit.is_handed_over(self, id: Size) -> Bool {
-  place = @handovers.find_last_where(handover => handover.id == id) else return false
-  holders = List
+// The nodes that have this change of voters in their saved logs.
+fn Audit.holders(self, id: Size) -> List<NodeId> {
+  List
     .filled_by(@copies.size, node => NodeId(node))
-    .filter(node => @copies[node].entry_count > @handovers[place].slot)
-  @handovers[place..].any(handover => suffices(holders, handover.voters))
+    .filter(node => @copies[node].model.answers.has(id))
+}
+
+// The group has a majority of this change's voters, or of any later ones in this many entries.
+fn Audit.can_take_over(self, group: [NodeId], id: Size, entry_count: Size) -> Bool {
+  place = @handovers.find_last_where(handover => handover.id == id) else return false
+  @handovers[place..].any(later => later.slot < entry_count and suffices(group, later.voters))
 }
 
 pub fn Audit.is_owed(self, node: NodeId, id: Size) -> Bool { @copies[node].owed.has(id) }
@@ -112,14 +116,16 @@ pub fn Audit.has_majority(self, group: [NodeId]) -> Bool {
 // One of these nodes that has work left which needs no help from outside them.
 pub fn Audit.straggler(self, group: [NodeId]) -> NodeId? {
   furthest = @furthest(group)
-  if not @has_majority(group) {
-    return group.first_where(node => @copies[node].entry_count < furthest.entry_count)
-  }
-
-  group.first_where(node => @copies[node].entry_count < @agreed.size)
-    else group.first_where(node => {
-      @copies[node].owed.any(id => can_confirm(group, @asked[id], furthest.model.voters))
-    })
+  has_majority = @has_majority(group)
+  entry_count = if has_majority { @agreed.size } else { furthest.entry_count }
+  group.first_where(node => @copies[node].entry_count < entry_count)
+    else group.first_where(node => @copies[node].owed.any(id => {
+      match furthest.model.answers.get(id) {
+        none => has_majority and can_confirm(group, @asked[id], furthest.model.voters)
+        some(:voters(_)) => @can_take_over(group, id, entry_count)
+        some(_) => true
+      }
+    }))
 }
 
 fn Audit.furthest(self, group: [NodeId]) -> read NodeCopy {

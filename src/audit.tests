@@ -239,3 +239,10 @@ test "a change may only be answered once a majority of its voters, or of later o
     expect audit.check_reply(0, reply) fails Violation { node: 0, fault: :early_handover }
   }
 }
+
+test "a group owes the answer to a confirmed change just if it has such a majority" {
+  (group, id, is_due) = each(takeovers)
+  var audit = audit_of_handovers(group)
+  audit.saw_node_hear(0, id)
+  expect audit.straggler(group) == if is_due { 0 } else { none }
+}

@@ -102,6 +102,32 @@ test "no other answer waits for a handover, and later voters can stand in for it
   expect simulation.take_answers() == [(0, 1), (0, 4), (0, 2), (0, 3)]
 }
 
+test "settling waits for the answer to a handover just if it takes in enough of the new voters" {
+  var simulation = halfway_handover()
+  simulation.perform(:settle_among([0, 1, 2, 3]))
+  expect simulation.unanswered() == [1]
+  simulation.play([:crash(0), :settle_among([0, 3, 4])])
+  expect simulation.unanswered() == []
+}
+
+test "settling expects that answer even of nodes that lack a majority of the latest voters" {
+  var simulation = five_nodes(1)
+  simulation.play([:crash(3), :crash(4), :ask(0, :assign("Aurora"))])
+  simulation.play([
+    :ask(0, :change_voters(Change { join: [3], leave: [0, 1, 2] })),
+    :ask(0, :change_voters(Change { join: [4], leave: [3] })),
+    :wait(1s),
+  ])
+
+  if each(false, true) {
+    simulation.cluster.crash(0)  // The simulation doesn't know of this.
+    expect simulation.perform(:settle_among([0, 3])) fails Violation { node: 0, fault: :stalled }
+  } else {
+    simulation.perform(:settle_among([0, 3]))
+    expect simulation.unanswered() == [3]
+  }
+}
+
 test "every node asks for the same ship at once, twice, and only one turn is used" {
   var simulation = five_nodes(each(0..3))
   simulation.perform(:network(Conditions { loss: 30, repeats: 50, most_delay: 200ms }))

@@ -33,6 +33,33 @@ test "comments and blank lines are skipped, and the network's settings have defa
     == [:act(:network(Conditions { least_delay: 2s, most_delay: 2s })), :act(:crash(1))]
 }
 
+type NameChar = letter | accented | hash | dash
+
+fn NameChar.text(self) -> Str {
+  match self {
+    :letter => "x"
+    :accented => "\u{e5}"
+    :hash => "#"
+    :dash => "-"
+  }
+}
+
+const spaces: List<Text> = [" ", "\t", "\u{a0}", "\u{2003}", "\u{3000}"]
+
+test "every name is read whole, and every comment is skipped" (rest: List<NameChar>, remark: Text) {
+  name = "N" + rest.map(char => char.text()).join("")
+  (space, comment) = (each(spaces), "#" + remark.replace("\n", ""))
+  lines: List<Text> = [
+    "pilots {name}",
+    "voters {name}",
+    "seed 1",
+    "ask {name} assign {name}",
+    "crash {name}",
+  ]
+  commented = lines.map(line => "{comment}\n{space}{comment}\n{line}{space}{comment}\n")
+  expect parse(commented.join("")).text() == lines.join("\n") + "\n"
+}
+
 // What's wrong with these lines, after a valid setup.
 fn problem_with(lines: Str) -> Text? {
   _ = parse("pilots Ada\nvoters A B\n{lines}") catch e { return "{e.line_number}: {e.reason}" }

@@ -14,8 +14,6 @@
 - **Can a change of voters that's waiting be called off?** Here it can't. Say that `voters +D -A -B -C`
   is waiting because D is off. A later `voters -D` is confirmed and does nothing, and D still takes over
   whenever it's started. A later change could cancel an earlier one, or a wait could end in a refusal.
-- **May a name have a `#` in it?** Here that starts a comment even inside a word, so `Barge#1` and
-  `Barge#2` are both `Barge`, and the second gets no pilot. It could take a space before it to do that.
 
 ## Rules that must always hold
 1. Once an assignment is confirmed, no crash or change of voters takes it back.

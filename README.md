@@ -15,7 +15,8 @@ It exits with 1 if a promise was broken, and with 2 for a mistake in its input.
 
 ## Scripts
 
-A script begins by setting up the harbor. Names are single words, and `#` starts a comment.
+A script begins by setting up the harbor. Names are single words. A `#` starts a comment at the start
+of a line or after any kind of space. Elsewhere it's part of the word, as in `Barge#2`.
 
 | Line | Meaning |
 |-|-|

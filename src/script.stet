@@ -34,7 +34,7 @@ pub fn parse(text: Str) -> Script {
   var parser = Parser {}
   lines = text.lines()
   for index, line in lines {
-    parser.read(line.cut('#').0) catch problem {
+    parser.read(without_comment(line)) catch problem {
       fail Invalid { line_number: index + 1, reason: problem.reason }
     }
   }
@@ -42,6 +42,17 @@ pub fn parse(text: Str) -> Script {
   if parser.missing_setup() is some(reason) { fail Invalid { line_number: lines.size + 1, reason } }
   Parser { pilots, names, founders, seed, commands, .. } = take parser
   Script { harbor: Harbor { node_count: names.size, founders, pilots }, names, seed, commands }
+}
+
+// A # only starts a comment where a word could start.
+fn without_comment(line: Str) -> Str {
+  var is_in_word = false
+  for (at, char) in unicode.char_indices(line) {
+    if char == '#' and not is_in_word { return line[..at] }
+    is_in_word = not char.is_space()
+  }
+
+  line
 }
 
 fn Parser.missing_setup(self) -> Text? {

@@ -60,6 +60,71 @@ test "every name is read whole, and every comment is skipped" (rest: List<NameCh
   expect parse(commented.join("")).text() == lines.join("\n") + "\n"
 }
 
+// The ships that a script asks a pilot for, or finishes with, as the nodes are given them.
+fn ships_in(requests: [Text]) -> List<Text> {
+  lines = requests.map(request => "ask A {request}\n")
+  parse("pilots Ada\nvoters A\n{lines.join("")}").commands.filter_map(command => {
+    if command is :act(:ask(_, :assign(ship) | :finish(ship))) { ship } else { none }
+  })
+}
+
+// Each row is one letter, in all of its cases. No two rows are the same letter.
+const letters: List<List<Text>> = [
+  ["a", "A"],
+  ["å", "Å", "a\u{30a}", "A\u{30a}"],
+  ["s", "S"],
+  ["ß", "ẞ"],
+  ["σ", "ς", "Σ"],
+  ["ж", "Ж"],
+  ["ǆ", "ǅ", "Ǆ"],
+  ["ǰ", "J\u{30c}"],     // Only the small one is a single character.
+  ["i", "I", "ı", "İ"],  // I is the capital of i in English, and of ı in Turkish.
+  ["𐐨", "𐐀"],
+]
+
+// A letter and its case, for each place in a name.
+type Spelling = List<(u8, u8)> where 1 <= it.size <= 4
+
+fn rows_of(spelling: Spelling) -> List<Int> { spelling.map(((row, _)) => Int(row) % letters.size) }
+
+fn spell(spelling: Spelling, shift: Int) -> Text {
+  spelling
+    .map(((row, case)) => {
+      cases = letters[Int(row) % letters.size]
+      copy cases[(Int(case) + shift) % cases.size]
+    })
+    .join("")
+}
+
+test "names are one ship just if their letters are the same in any case" (names: List<Spelling>) {
+  // Each name comes twice, with each letter in another case the second time.
+  typed = names.map(name => spell(name, 0)) + names.map(name => spell(name, 1))
+  rows = (names + names).map(name => rows_of(name))
+  verbs: List<Text> = ["finish", "assign", "assign"]
+  ships = ships_in(List.filled_by(typed.size, at => "{verbs[at % 3]} {typed[at]}"))
+  for at, ship in ships {
+    first = rows.find(rows[at]) else panic("it's in the list")
+    expect ship == unicode.nfc(typed[first])
+  }
+
+  expect ships.size == typed.size
+}
+
+test "each letter in Unicode names the same ship as its capital and its small form" {
+  for code in 0..0x20000 {
+    letter = Char.of(u32(code)) else continue
+    (capital, small) = (unicode.upper_char(letter), unicode.lower_char(letter))
+    if capital == small { continue }
+    ships = ships_in(["assign S{letter}", "assign S{capital}", "assign S{small}"])
+    expect ships.all(ship => ship == ships[0])
+  }
+}
+
+test "names that differ in more than the case of each letter are two ships" {
+  (one, other) = each(("Åland", "Aland"), ("Straße", "STRASSE"), ("Barge#1", "Barge#2"))
+  expect ships_in(["assign {one}", "assign {other}"]) == [one, other]
+}
+
 // What's wrong with these lines, after a valid setup.
 fn problem_with(lines: Str) -> Text? {
   _ = parse("pilots Ada\nvoters A B\n{lines}") catch e { return "{e.line_number}: {e.reason}" }

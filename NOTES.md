@@ -9,8 +9,11 @@
   as soon as they're available again.
 - **Does a ship wait when no pilot is available?** Here it doesn't. It's told so, no turn is used,
   and someone has to make a new request for it.
-- **Are `Aurora` and `AURORA` one ship?** Here they're two, so they get two pilots and use two turns.
-  Names could be compared without their case.
+- **Are `Straße` and `STRASSE` one ship?** Here they're two, since names are compared letter by letter.
+  So are names that lose an accent in capitals, as Greek ones often do. Those use two turns, unless
+  ß were to match ss and accents were ignored.
+- **Are `Kır` and `Kir` one ship?** Here they are. `KIR` is the capital form of both, one in Turkish and
+  one in English, so rule 12 needs i, ı, I and İ to count as one letter.
 - **Can a change of voters that's waiting be called off?** Here it can't. Say that `voters +D -A -B -C`
   is waiting because D is off. A later `voters -D` is confirmed and does nothing, and D still takes over
   whenever it's started. A later change could cancel an earlier one, or a wait could end in a refusal.
@@ -32,6 +35,7 @@
 10. The same script or seed always gives the same run.
 11. When a change of voters is answered "the voters are …", a majority of them, or of later voters, has
     saved it and every assignment confirmed before it.
+12. One ship never uses two turns, however its name is capitalized.
 
 ## Other rules
 - Any kind of space ends a name, and an accented letter is the same whether it's typed as one

@@ -18,6 +18,9 @@ It exits with 1 if a promise was broken, and with 2 for a mistake in its input.
 A script begins by setting up the harbor. Names are single words. A `#` starts a comment at the start
 of a line or after any kind of space. Elsewhere it's part of the word, as in `Barge#2`.
 
+Ships' names are compared letter by letter without regard to case, in any alphabet, and the report
+spells each ship as the script first did. Pilots' and nodes' names keep their case.
+
 | Line | Meaning |
 |-|-|
 | `pilots Ada Bo Cy` | The pilots, in their first order. |
@@ -101,7 +104,7 @@ Two smaller things:
 **Where the proofs stop.** They assume what the simulation provides: nobody forges or alters a message,
 and what a node saves in a step is saved whole before it sends anything, and is never lost. A request
 is known by its number, and a pilot by name, so those have to be distinct. A ship is known by its exact
-name, so one that's spelled in two ways is two ships. The proofs end at the reply that a node hands
+name. That a script's spellings of one ship all become the same name is only tested. The proofs end at the reply that a node hands
 over, before it's put into words. They cover only calls that return, so they don't rule out a panic.
 And they don't say that anything ever gets confirmed or answered.
 

@@ -28,6 +28,7 @@ type Parser {
   seed: Int = 1,
   commands: List<Command> = [],
   request_count: Size = 0,
+  ships: Map<Text, Text> = Map(),  // Each one's first spelling, by its `ship_key`.
 }
 
 pub fn parse(text: Str) -> Script {
@@ -103,7 +104,7 @@ fn add_name(edit names: List<Text>, name: Str) {
   names.push(name)
 }
 
-fn Parser.action(self, words: [Str]) -> Action {
+fn Parser.action(edit self, words: [Str]) -> Action {
   match words {
     ["ask", name, _, ..] => :ask(@node(name), @order(words[2..]))
     ["repeat", id, "at", name] => :repeat(@request_id(id), @node(name))
@@ -122,15 +123,24 @@ fn Parser.action(self, words: [Str]) -> Action {
   }
 }
 
-fn Parser.order(self, words: [Str]) -> Order {
+fn Parser.order(edit self, words: [Str]) -> Order {
   match words {
-    ["assign", ship] => :assign(ship)
-    ["finish", ship] => :finish(ship)
+    ["assign", ship] => :assign(@ship(ship))
+    ["finish", ship] => :finish(@ship(ship))
     ["on", pilot] => :set_duty(pilot, true)
     ["off", pilot] => :set_duty(pilot, false)
     ["voters", _, ..] => :change_voters(@change(words[1..]))
     else => fail not_understood(words)
   }
+}
+
+// The nodes compare names exactly, so they're only ever given one spelling of each ship.
+fn Parser.ship(edit self, name: Str) -> Text { @ships.get_or_insert(ship_key(name), name) }
+
+// Accents are taken apart, since some letters only have a composed form in one case. Unicode's
+// folding leaves out Turkish, where ı goes with I, and İ with i.
+fn ship_key(name: Str) -> Text {
+  unicode.fold_simple(unicode.nfd(name)).replace("ı", "i").replace("i\u{307}", "i")
 }
 
 fn Parser.change(self, words: [Str]) -> Change {

@@ -1,22 +1,11 @@
 # Notes
 
 ## Open questions about the spec
-- **What is a repeated request?** Here it's either of two things: the same numbered request arriving
-  again, at any node, or a new request for a ship that has already been given a pilot. So a ship's
-  name stands for one call at the port, and its next call needs another name, such as `Aurora-2`.
-  Otherwise a request that was held up in a split could take a turn for a ship that had long gone.
-- **Does a pilot who is passed over lose their place?** Here they keep it, so they're first in turn
-  as soon as they're available again.
-- **Does a ship wait when no pilot is available?** Here it doesn't. It's told so, no turn is used,
-  and someone has to make a new request for it.
 - **Are `Straße` and `STRASSE` one ship?** Here they're two, since names are compared letter by letter.
   So are names that lose an accent in capitals, as Greek ones often do. Those use two turns, unless
   ß were to match ss and accents were ignored.
 - **Are `Kır` and `Kir` one ship?** Here they are. `KIR` is the capital form of both, one in Turkish and
   one in English, so rule 12 needs i, ı, I and İ to count as one letter.
-- **Can a change of voters that's waiting be called off?** Here it can't. Say that `voters +D -A -B -C`
-  is waiting because D is off. A later `voters -D` is confirmed and does nothing, and D still takes over
-  whenever it's started. A later change could cancel an earlier one, or a wait could end in a refusal.
 
 ## Rules that must always hold
 1. Once an assignment is confirmed, no crash or change of voters takes it back.
@@ -36,8 +25,14 @@
 11. When a change of voters is answered "the voters are …", a majority of them, or of later voters, has
     saved it and every assignment confirmed before it.
 12. One ship never uses two turns, however its name is capitalized.
+13. Once any node answers "#N is withdrawn", N never changes the voters, whatever crashes, splits or
+    repeats follow.
 
 ## Other rules
+- A ship's name stands for one call at the port. A new request for a ship that has had a pilot is a
+  repeat, so its next call needs another name, such as `Aurora-2`.
+- A pilot who is passed over keeps their place, and is first in turn as soon as they're available.
+- A ship is refused when no pilot is available. No turn is used, and it takes a new request.
 - Any kind of space ends a name, and an accented letter is the same whether it's typed as one
   character or two.
 - A pilot who takes a ship goes to the back at once, and is unavailable until that job is finished.
@@ -50,6 +45,13 @@
   can pass them on. It never refuses them for that.
 - A change of voters waits until each newcomer, and a majority of the new group, is in contact with
   the leader and at most 32 entries behind. Other requests, and later changes, go ahead meanwhile.
+- A later change of voters cancels nothing. Only `withdraw N` does, if it's confirmed before change N,
+  even if no node has heard N yet. It's answered "#N is withdrawn", and so is any later withdrawal of N.
+- A withdrawn change waits for no newcomer. If a node holds it, or it's repeated, it's confirmed as the
+  refusal "this change was withdrawn", whatever it asked for.
+- If N was confirmed before any withdrawal of it, even as a refusal or with its answer still to come,
+  the answer is "it's too late to withdraw #N", and nothing changes.
+- Withdrawing anything but an earlier change of voters is a mistake in the script.
 - A node counts as in contact for half a second after it was last heard. So the vote can be handed to a
   newcomer that has only just gone down, and if it's needed for a majority, everything waits for it.
 - A confirmed change counts as not answered until the node that was asked knows that rule 11 is met.

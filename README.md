@@ -36,6 +36,7 @@ Its actions follow. Time only passes in `wait` and `settle`.
 | `ask Quay finish Aurora` | That ship's pilot is back, and free again. |
 | `ask Quay off Ada`, `ask Quay on Ada` | Take a pilot off duty, or put them back on. |
 | `ask Quay voters +Osprey -Head` | Have any number of voters join and leave at once. |
+| `ask Quay withdraw 3` | Call off request 3, an earlier change of voters, unless it's confirmed first. |
 | `repeat 2 at Tern` | Make request 2 again, at any node. |
 | `crash Head`, `start Head` | Stop a node, or start it with only what it saved. |
 | `split Head Quay` | Cut these nodes off from all the others. |

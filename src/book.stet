@@ -8,17 +8,24 @@ pub type Order =
   | finish(ship: Text)
   | set_duty(pilot: Text, is_on_duty: Bool)
   | change_voters(Change)
+  | withdraw(id: Size)  // Calls off that change of voters.
 
 // Whoever makes a request gives it an id of its own, and uses that id again to repeat it.
 pub data Request { id: Size, order: Order }
 
-pub type Answer = roster(Outcome) | voters(List<NodeId>) | no_voters_left
+pub type Answer =
+  | roster(Outcome)
+  | voters(List<NodeId>)
+  | no_voters_left
+  | change_withdrawn     // To the change itself.
+  | withdrawn(id: Size)  // To its withdrawal.
+  | too_late(id: Size)
 
 spec fn is_refusal(answer: Answer) -> Bool {
   match answer {
-    :roster(:assigned(_) | :released(_) | :duty_set) | :voters(_) => false
+    :roster(:assigned(_) | :released(_) | :duty_set) | :voters(_) | :withdrawn(_) => false
     :roster(:already_assigned(_) | :no_pilot_available | :no_pilot_aboard | :unknown_pilot) => true
-    :no_voters_left => true
+    :no_voters_left | :change_withdrawn | :too_late(_) => true
   }
 }
 
@@ -26,11 +33,12 @@ pub type Book {
   pub readonly roster: Roster,
   pub readonly voters: List<NodeId>,
   pub readonly answers: Map<Size, Answer> = Map(),
+  pub readonly withdrawn: Set<Size> = Set(),  // The changes that were called off in time.
 }
 
 pub fn Book.new(pilots: [Text], founders: [NodeId]) -> Book {
   claim identical(result.roster, Roster.new(pilots))
-  claim result.voters == founders and result.answers.is_empty()
+  claim result.voters == founders and result.answers.is_empty() and result.withdrawn.is_empty()
 
   Book { roster: Roster.new(pilots), voters: founders }
 }
@@ -55,20 +63,33 @@ pub spec fn has_id(requests: [Request], id: Size) -> Bool {
   any request in requests { request.id == id }
 }
 
-// The voters that these requests ask for. A repeat doesn't count, nor does a change to no voters.
+// One of these requests withdraws the one with this id, and comes before it.
+pub spec fn is_withdrawn(requests: [Request], id: Size) -> Bool {
+  last = requests.last() else return false
+  earlier = requests[..requests.size - 1]
+  is_withdrawn(earlier, id)
+    or (last.order == :withdraw(id) and not has_id(earlier, last.id) and not has_id(earlier, id))
+}
+
+// The voters that these requests ask for. A repeat doesn't count, nor does a change that has been
+// withdrawn, or one to no voters.
 pub spec fn voters_after(founders: [NodeId], requests: [Request]) -> [NodeId] {
   last = requests.last() else return founders
   earlier = requests[..requests.size - 1]
   voters = voters_after(founders, earlier)
   :change_voters(change) = last.order else return voters
-  if has_id(earlier, last.id) or change.wanted(voters).is_empty() { return voters }
-  change.wanted(voters)
+  if has_id(earlier, last.id) or is_withdrawn(earlier, last.id) { return voters }
+  if change.wanted(voters).is_empty() { voters } else { change.wanted(voters) }
 }
 
 // The book that these requests add up to.
 pub spec fn replayed(pilots: [Text], founders: [NodeId], requests: [Request]) -> Book? {
   claim if result is some(book) {
     every id: Size { book.answers.has(id) == has_id(requests, id) }
+  }
+
+  claim if result is some(book) {
+    every id: Size { book.withdrawn.has(id) == is_withdrawn(requests, id) }
   }
 
   claim if result is some(book) { book.voters == voters_after(founders, requests) }
@@ -128,11 +149,27 @@ pub fn Book.apply(edit self, request: Request) -> Answer {
   }
 
   claim if request.order is :change_voters(change) and not (old @answers).has(request.id) {
-    if change.wanted(old @voters).is_empty() {
+    if (old @withdrawn).has(request.id) {
+      result == :change_withdrawn
+    } else if change.wanted(old @voters).is_empty() {
       result == :no_voters_left
     } else {
       @voters == change.wanted(old @voters) and result == :voters(@voters)
     }
+  }
+
+  // A withdrawal is in time unless its change came first. Nothing else withdraws one, or undoes
+  // that.
+  claim if request.order is :withdraw(id) and not (old @answers).has(request.id) {
+    if (old @answers).has(id) and not (old @withdrawn).has(id) {
+      result == :too_late(id) and @withdrawn == old @withdrawn
+    } else {
+      result == :withdrawn(id) and every other: Size {
+        @withdrawn.has(other) == (other == id or (old @withdrawn).has(other))
+      }
+    }
+  } else {
+    @withdrawn == old @withdrawn
   }
 
   // Nobody gains or loses a place, and no ship is served, unless the answer is an assignment.
@@ -142,6 +179,7 @@ pub fn Book.apply(edit self, request: Request) -> Answer {
 
   // A refusal changes neither the roster nor the voters, and no request changes both.
   claim if is_refusal(result) { @roster == old @roster and @voters == old @voters }
+  claim if request.order is :withdraw(_) { identical(@roster, old @roster) }
   claim if request.order is :change_voters(_) {
     identical(@roster, old @roster)
   } else {
@@ -158,14 +196,22 @@ pub fn Book.apply(edit self, request: Request) -> Answer {
     :assign(ship) => :roster(@roster.assign(ship))
     :finish(ship) => :roster(@roster.finish(ship))
     :set_duty(pilot, is_on_duty) => :roster(@roster.set_duty(pilot, is_on_duty))
-    :change_voters(change) => @change_voters(change)
+    :change_voters(change) => @change_voters(request.id, change)
+    :withdraw(id) => @withdraw(id)
   }
 
   @answers[request.id] = answer
   answer
 }
 
-fn Book.change_voters(edit self, change: Change) -> Answer {
+fn Book.change_voters(edit self, id: Size, change: Change) -> Answer {
+  if @withdrawn.has(id) { return :change_withdrawn }
   @voters = change.applied_to(@voters) else return :no_voters_left
   :voters(@voters)
+}
+
+fn Book.withdraw(edit self, id: Size) -> Answer {
+  if @answers.has(id) and not @withdrawn.has(id) { return :too_late(id) }
+  @withdrawn.add(id)
+  :withdrawn(id)
 }

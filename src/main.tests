@@ -315,6 +315,151 @@ test "a ship is the same in capitals, and is spelled as it first was, but a pilo
   })
 }
 
+test "a change that's waiting for a newcomer can be withdrawn" with scenarios {
+  input = """
+    pilots Ada Bo
+    voters A
+    newcomers D
+    wait 1s
+    ask A voters +D -A
+    wait 1s
+    ask A withdraw 1
+    wait 1s
+    show
+    """
+
+  stdout = """
+      0.000s > wait 1s
+      0.535s     A leads, in round 1
+      1.000s > ask A voters +D -A  (#1)
+      1.000s > wait 1s
+      2.000s > ask A withdraw 1  (#2)
+      2.000s > wait 1s
+      2.000s     #2 is confirmed by A: #1 is withdrawn
+      2.000s     A answers #2: #1 is withdrawn
+      2.000s     #1 is confirmed by A: this change was withdrawn
+      2.000s     A answers #1: this change was withdrawn
+
+      node  state    entries  voters  pilots in turn
+      A     leading        2  A       Ada, Bo
+      D     down           0  A       Ada, Bo
+
+    2 requests confirmed, 0 changes of voters, 1 election, 0 crashes.
+    62 messages sent, 62 lost, 0 repeated.
+    No promise was broken.
+
+    """
+
+  with_tool(() => {
+    expect run_command("run -", input: input) == CommandResult { stdout }
+  })
+}
+
+test "a change can be withdrawn before any node has heard it, and withdrawn again" with scenarios {
+  input = """
+    pilots Ada
+    voters A
+    crash A
+    ask A voters -A
+    start A
+    ask A withdraw 1
+    wait 1s
+    crash A
+    start A
+    repeat 1 at A
+    wait 1s
+    ask A withdraw 1
+    wait 1s
+    show
+    """
+
+  stdout = """
+      0.000s > crash A
+      0.000s > ask A voters -A  (#1)
+      0.000s     A is down, and doesn't hear #1
+      0.000s > start A
+      0.000s > ask A withdraw 1  (#2)
+      0.000s > wait 1s
+      0.535s     A leads, in round 1
+      0.535s     #2 is confirmed by A: #1 is withdrawn
+      0.535s     A answers #2: #1 is withdrawn
+      1.000s > crash A
+      1.000s > start A
+      1.000s > repeat 1 at A
+      1.000s > wait 1s
+      1.535s     A leads, in round 2
+      1.535s     #1 is confirmed by A: this change was withdrawn
+      1.535s     A answers #1: this change was withdrawn
+      2.000s > ask A withdraw 1  (#3)
+      2.000s > wait 1s
+      2.000s     #3 is confirmed by A: #1 is withdrawn
+      2.000s     A answers #3: #1 is withdrawn
+
+      node  state    entries  voters  pilots in turn
+      A     leading        3  A       Ada
+
+    3 requests confirmed, 0 changes of voters, 2 elections, 2 crashes.
+    0 messages sent, 0 lost, 0 repeated.
+    No promise was broken.
+
+    """
+
+  with_tool(() => {
+    expect run_command("run -", input: input) == CommandResult { stdout }
+  })
+}
+
+test "it's too late to withdraw a change that's confirmed, even as a refusal" with scenarios {
+  input = """
+    pilots Ada
+    voters A
+    ask A voters -A
+    wait 1s
+    ask A withdraw 1
+    wait 1s
+    repeat 1 at A
+    show
+    """
+
+  stdout = """
+      0.000s > ask A voters -A  (#1)
+      0.000s > wait 1s
+      0.535s     A leads, in round 1
+      0.535s     #1 is confirmed by A: the voters can't all leave
+      0.535s     A answers #1: the voters can't all leave
+      1.000s > ask A withdraw 1  (#2)
+      1.000s > wait 1s
+      1.000s     #2 is confirmed by A: it's too late to withdraw #1
+      1.000s     A answers #2: it's too late to withdraw #1
+      2.000s > repeat 1 at A
+      2.000s     A answers #1: the voters can't all leave
+
+      node  state    entries  voters  pilots in turn
+      A     leading        2  A       Ada
+
+    2 requests confirmed, 0 changes of voters, 1 election, 0 crashes.
+    0 messages sent, 0 lost, 0 repeated.
+    No promise was broken.
+
+    """
+
+  with_tool(() => {
+    expect run_command("run -", input: input) == CommandResult { stdout }
+  })
+}
+
+test "withdrawing anything but an earlier change of voters exits with 2" with scenarios {
+  (requests, reason) = each(
+    ("ask A assign S1\nask A withdraw 1", "request 1 isn't a change of voters"),
+    ("ask A voters -A\nask A withdraw 2", "there's no request 2 yet"),
+  )
+
+  with_tool(() => {
+    expect run_command("run -", input: "pilots Ada\nvoters A\n{requests}\n")
+      == CommandResult { exit_code: 2, stderr: "pilots: line 4: {reason}\n" }
+  })
+}
+
 test "mistakes in the input exit with 2" with scenarios {
   with_tool(() => {
     expect run_command("run x")

@@ -15,6 +15,7 @@ pub type Model {
   pub readonly served: Map<Text, Text> = Map(),
   pub readonly voters: List<NodeId>,
   pub readonly answers: Map<Size, Answer> = Map(),
+  pub readonly withdrawn: Set<Size> = Set(),
 }
 
 pub fn Model.new(pilots: [Text], voters: [NodeId]) -> Model {
@@ -33,7 +34,12 @@ pub fn Model.apply(edit self, request: Request) {
     :assign(ship) => :roster(@assign(ship))
     :finish(ship) => :roster(@finish(ship))
     :set_duty(name, is_on_duty) => :roster(@set_duty(name, is_on_duty))
+    :change_voters(_) if @withdrawn.has(request.id) => :change_withdrawn
     :change_voters(change) => @change_voters(change)
+    :withdraw(id) => {
+      if not @answers.has(id) { @withdrawn.add(id) }
+      if @withdrawn.has(id) { :withdrawn(id) } else { :too_late(id) }
+    }
   }
 
   @answers[request.id] = answer

@@ -2,8 +2,14 @@ import ./book { Book, Order }
 
 // With few names and ids, requests often collide.
 type Few = Int where 0 <= it <= 3
-type Move = assign(Few) | finish(Few) | set_duty(Few, Bool) | change(join: Few, leave: Few, Few)
 type RequestId = Int where 0 <= it <= 40
+
+type Move =
+  | assign(Few)
+  | finish(Few)
+  | set_duty(Few, Bool)
+  | change(join: Few, leave: Few, Few)
+  | withdraw(RequestId)
 
 test "the book agrees with the model" (moves: List<(RequestId, Move)>) {
   pilots: List<Text> = ["P0", "P1", "P2"]
@@ -15,11 +21,13 @@ test "the book agrees with the model" (moves: List<(RequestId, Move)>) {
       :set_duty(pilot, is_on_duty) => :set_duty("P{pilot}", is_on_duty)
       :change(join, first, second) =>
         :change_voters(Change { join: [join], leave: [first, second] })
+      :withdraw(earlier) => :withdraw(earlier)
     }
 
     model.apply(Request { id, order })
     expect book.apply(Request { id, order }) == model.answers[id]
     expect book.roster.rotation == model.rotation() and book.voters == model.voters
     expect book.roster.jobs == model.served and book.answers == model.answers
+    expect book.withdrawn == model.withdrawn
   }
 }

@@ -259,18 +259,23 @@ fn Node.advance(edit self) {
   if @replica.propose(entry) is not none { @canvass() }
 }
 
-// All that's waiting, apart from changes of voters that the new group isn't ready for.
+// All that's waiting, apart from changes of voters that the new group isn't ready for. A change
+// that has been withdrawn, even earlier in this entry, will be refused and so needn't wait.
 fn Node.next_entry(self) -> Entry {
   claim @replica.saved.diary.has_requests(result.requests)
   claim names_wanted_voters(result, @applied, @harbor.founders, @replica.saved.log)
 
   spec confirmed = requests_in(@replica.saved.log, @applied)
   var entry = Entry { requests: [], next_voters: @book.voters }
+  var withdrawn_here = Set<Size>()
   for _, request in @waiting {
     invariant entry.next_voters == voters_after(@harbor.founders, confirmed + entry.requests)
     invariant every taken in entry.requests { not _rest.has(taken.id) }
 
+    if request.order is :withdraw(id) { withdrawn_here.add(id) }
     if request.order is :change_voters(change)
+        and not @book.withdrawn.has(request.id)
+        and not withdrawn_here.has(request.id)
         and change.applied_to(entry.next_voters) is some(group) {
       if not @is_ready(group, entry.next_voters) { continue }
       entry.next_voters = group

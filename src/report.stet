@@ -94,7 +94,7 @@ fn describe(script: Script, simulation: Simulation, event: Event) -> List<Text> 
 fn answer_text(script: Script, order: Order, answer: Answer) -> Text {
   subject: Str = match order {
     :assign(name) | :finish(name) | :set_duty(name, _) => name
-    :change_voters(_) => "the voters"
+    :change_voters(_) | :withdraw(_) => "the voters"
   }
 
   match answer {
@@ -108,6 +108,9 @@ fn answer_text(script: Script, order: Order, answer: Answer) -> Text {
     :roster(:unknown_pilot) => "there's no pilot called {subject}"
     :voters(group) => "{subject} are {script.spell(group)}"
     :no_voters_left => "{subject} can't all leave"
+    :change_withdrawn => "this change was withdrawn"
+    :withdrawn(id) => "#{id} is withdrawn"
+    :too_late(id) => "it's too late to withdraw #{id}"
   }
 }
 

@@ -27,7 +27,7 @@ type Parser {
   founders: List<NodeId> = [],
   seed: Int = 1,
   commands: List<Command> = [],
-  request_count: Size = 0,
+  orders: List<Order> = [],        // One for each request.
   ships: Map<Text, Text> = Map(),  // Each one's first spelling, by its `ship_key`.
 }
 
@@ -76,7 +76,7 @@ fn Parser.read(edit self, line: Str) {
     else => {
       if @missing_setup() is some(reason) { fail Problem { reason } }
       command: Command = if words is ["show"] { :show } else { :act(@action(words)) }
-      if command is :act(:ask(_, _)) { @request_count += 1 }
+      if command is :act(:ask(_, order)) { @orders.push(order) }
       @commands.push(command)
     }
   }
@@ -130,6 +130,7 @@ fn Parser.order(edit self, words: [Str]) -> Order {
     ["on", pilot] => :set_duty(pilot, true)
     ["off", pilot] => :set_duty(pilot, false)
     ["voters", _, ..] => :change_voters(@change(words[1..]))
+    ["withdraw", id] => :withdraw(@change_id(id))
     else => fail not_understood(words)
   }
 }
@@ -165,8 +166,14 @@ fn Parser.node(self, name: Str) -> NodeId {
 }
 
 fn Parser.request_id(self, word: Str) -> Size {
-  if word.to_int() is some(id) and 1 <= id <= @request_count { return id }
+  if word.to_int() is some(id) and 1 <= id <= @orders.size { return id }
   fail Problem { reason: "there's no request {word} yet" }
+}
+
+fn Parser.change_id(self, word: Str) -> Size {
+  id = @request_id(word)
+  if @orders[id - 1] is :change_voters(_) { return id }
+  fail Problem { reason: "request {word} isn't a change of voters" }
 }
 
 fn conditions(words: [Str]) -> Conditions {
@@ -252,5 +259,6 @@ fn Script.order_text(self, order: Order) -> Text {
       leaving = change.leave.map(node => "-{@names[node]}")
       "voters {(joining + leaving).join(" ")}"
     }
+    :withdraw(id) => "withdraw {id}"
   }
 }

@@ -10,6 +10,7 @@ const every_line = """
   ask Tern on Ada
   ask Head voters +Tern -Head
   repeat 5 at Quay
+  ask Tern withdraw 5
   crash Head
   start Tern
   split Head Tern
@@ -149,6 +150,18 @@ test problem_with {
   "network loss"                 => "3: can't understand: loss"
   "wait -1s"                     => "3: -1s isn't a length of time, such as 250ms or 2s"
   "ask A assign \u{1b}[2J"       => "3: the line has a control character"
+}
+
+test "only an earlier change of voters can be withdrawn" {
+  earlier = "ask A assign S\nask A voters -B\nask A withdraw 2\nask B withdraw"
+  expect problem_with("{earlier} 2") is none
+  for id in [1, 3] {
+    expect problem_with("{earlier} {id}") == "6: request {id} isn't a change of voters"
+  }
+
+  for id in [-1, 0, 4, 5] {
+    expect problem_with("{earlier} {id}") == "6: there's no request {id} yet"
+  }
 }
 
 expect parse("") fails Invalid { line_number: 1, reason: "expected a line such as: pilots Ada Bo" }

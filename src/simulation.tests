@@ -128,6 +128,51 @@ test "settling expects that answer even of nodes that lack a majority of the lat
   }
 }
 
+test "a change and its withdrawal that share an entry go by their order in it" {
+  var simulation = five_nodes(1)
+  change = Order.change_voters(Change { join: [3] })
+
+  // The leader is busy with the first request, and node 4 doesn't hear the second.
+  simulation.play([:crash(4), :ask(0, :assign("Aurora")), :ask(4, change)])
+  (withdrawal, repeat) = (Action.ask(0, :withdraw(2)), Action.repeat(2, 0))
+  is_in_time = each(true, false)
+  simulation.play(if is_in_time { [withdrawal, repeat] } else { [repeat, withdrawal] })
+  simulation.perform(:wait(1s))
+  book = simulation.cluster.nodes[0].book
+  expect simulation.audit.agreed.size == 2 and simulation.unanswered() == []
+  expect (book.answers[2], book.answers[3])
+    == if is_in_time {
+      (:change_withdrawn, :withdrawn(2))
+    } else {
+      (:voters([0, 1, 2, 3]), :too_late(2))
+    }
+
+  expect book.voters.has(3) == not is_in_time
+}
+
+test "a withdrawn change stays withdrawn when its newcomer starts, and everyone has crashed" {
+  var simulation = five_nodes(each(0..3))
+  change = Change { join: [3], leave: [0, 1, 2] }
+  simulation.play([:crash(3), :wait(1s), :split([2]), :ask(2, :change_voters(change))])
+  simulation.play([:ask(1, :withdraw(1)), :wait(1s)])
+  expect simulation.unanswered() == [1]
+  for node in 0..5 { simulation.play([:crash(node), :start(node)]) }
+  for node in 0..5 { simulation.perform(:repeat(1, node)) }
+  simulation.perform(:settle)
+  for node in simulation.cluster.nodes {
+    expect node.book.voters == [0, 1, 2] and node.book.answers[1] == :change_withdrawn
+  }
+}
+
+test "a later change doesn't call off one that's waiting" {
+  var simulation = five_nodes(1)
+  simulation.play([:crash(3), :wait(1s), :ask(0, :change_voters(Change { join: [3] }))])
+  simulation.play([:ask(0, :change_voters(Change { leave: [3] })), :wait(1s)])
+  expect simulation.unanswered() == [1]
+  simulation.perform(:settle)
+  expect simulation.audit.model.voters == [0, 1, 2, 3]
+}
+
 test "every node asks for the same ship at once, twice, and only one turn is used" {
   var simulation = five_nodes(each(0..3))
   simulation.perform(:network(Conditions { loss: 30, repeats: 50, most_delay: 200ms }))

@@ -16,6 +16,7 @@ pub table Fault    | message: Str {
   early_answer     | "answered a request that isn't confirmed"
   wrong_answer     | "gave the wrong answer to a request"
   early_handover   | "answered a change of voters before a majority of them had saved it"
+  not_withdrawn    | "let a change of voters take effect, though it was answered as withdrawn"
   stalled          | "stopped making progress, though the nodes it needed were running and in contact"
 }
 
@@ -38,6 +39,7 @@ pub type Audit {
   asked: Map<Size, Order> = Map(),
   votes: Set<Vote> = Set(),
   handovers: List<Handover> = [],  // In the order of the log.
+  called_off: Set<Size> = Set(),   // The changes that some node has answered are withdrawn.
 }
 
 pub fn Audit.new(harbor: Harbor) -> Audit {
@@ -82,6 +84,11 @@ pub fn Audit.recheck_node(edit self, node: NodeId, log: [Tally], book: Book) {
 
 // The request has to be in the log of the node that replies.
 pub fn Audit.check_reply(edit self, node: NodeId, reply: Reply) {
+  if reply.answer is :withdrawn(id) {
+    if @place_of(id) is not none { fail Violation { node, fault: :not_withdrawn } }
+    @called_off.add(id)
+  }
+
   answers = @copies[node].model.answers
   expected = answers.get(reply.id) else fail Violation { node, fault: :early_answer }
   if reply.answer != expected { fail Violation { node, fault: :wrong_answer } }
@@ -101,8 +108,13 @@ fn Audit.holders(self, id: Size) -> List<NodeId> {
 
 // The group has a majority of this change's voters, or of any later ones in this many entries.
 fn Audit.can_take_over(self, group: [NodeId], id: Size, entry_count: Size) -> Bool {
-  place = @handovers.find_last_where(handover => handover.id == id) else return false
+  place = @place_of(id) else return false
   @handovers[place..].any(later => later.slot < entry_count and suffices(group, later.voters))
+}
+
+// Where this request is among the handovers, if it's one of them.
+fn Audit.place_of(self, id: Size) -> Size? {
+  @handovers.find_last_where(handover => handover.id == id)
 }
 
 pub fn Audit.is_owed(self, node: NodeId, id: Size) -> Bool { @copies[node].owed.has(id) }
@@ -121,6 +133,7 @@ pub fn Audit.straggler(self, group: [NodeId]) -> NodeId? {
   group.first_where(node => @copies[node].entry_count < entry_count)
     else group.first_where(node => @copies[node].owed.any(id => {
       match furthest.model.answers.get(id) {
+        none if furthest.model.withdrawn.has(id) => has_majority
         none => has_majority and can_confirm(group, @asked[id], furthest.model.voters)
         some(:voters(_)) => @can_take_over(group, id, entry_count)
         some(_) => true
@@ -146,26 +159,26 @@ fn suffices(group: [NodeId], voters: [NodeId]) -> Bool {
   absent == 0 or absent < voters.size - absent
 }
 
-// Compares a book with the node's model. Of the answers and the ships served, it compares how many
-// there are, and those that these entries are about.
+// Compares a book with the node's model. Of the answers, the ships served and the changes
+// withdrawn, it compares how many there are, and those that these entries are about.
 fn Audit.check_book(self, node: NodeId, book: Book, entries: [Entry]) {
   model = @copies[node].model
   if book.roster.rotation != model.rotation()
       or book.voters != model.voters
       or book.answers.size != model.answers.size
       or book.roster.jobs.size != model.served.size
+      or book.withdrawn.size != model.withdrawn.size
       or not entries.all(entry => entry.requests.all(request => agree_on(request, book, model))) {
     fail Violation { node, fault: :wrong_roster }
   }
 }
 
 fn agree_on(request: Request, book: Book, model: Model) -> Bool {
-  book.answers.get(request.id) == model.answers.get(request.id)
-    and if request.order is :assign(ship) {
-      book.roster.jobs.get(ship) == model.served.get(ship)
-    } else {
-      true
-    }
+  book.answers.get(request.id) == model.answers.get(request.id) and match request.order {
+    :assign(ship) => book.roster.jobs.get(ship) == model.served.get(ship)
+    :withdraw(id) => book.withdrawn.has(id) == model.withdrawn.has(id)
+    else => true
+  }
 }
 
 // Checks an entry that no node had confirmed before.
@@ -178,6 +191,7 @@ fn Audit.admit(edit self, node: NodeId, tally: Tally) {
     if @model.answers.has(request.id) { continue }
     @model.apply(request)
     if @model.answers[request.id] is :voters(voters) {
+      if @called_off.has(request.id) { fail Violation { node, fault: :not_withdrawn } }
       @handovers.push(Handover { id: request.id, slot, voters })
     }
   }

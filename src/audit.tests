@@ -246,3 +246,44 @@ test "a group owes the answer to a confirmed change just if it has such a majori
   audit.saw_node_hear(0, id)
   expect audit.straggler(group) == if is_due { 0 } else { none }
 }
+
+test "a change that has taken effect can't be answered as withdrawn" {
+  expect audit_of_handovers([0])
+    .check_reply(0, Reply { id: 3, answer: :withdrawn(1) }) fails Violation {
+      node: 0,
+      fault: :not_withdrawn,
+    }
+}
+
+const join = Request { id: 1, order: :change_voters(Change { join: [4] }) }
+const withdrawal = Request { id: 2, order: :withdraw(1) }
+
+// Node 0 has confirmed and answered the withdrawal, and there are enough votes for a second slot.
+fn audit_of_withdrawal() -> Audit {
+  var audit = audit_with_votes([0, 1, 2])
+  for request in [join, withdrawal] { audit.saw_request(request) }
+  for from in 0..3 { audit.saw_vote(Vote { from, slot: 1, ballot }) }
+  audit.check_node(0, log_of(withdrawal), book_of(withdrawal))
+  audit.check_reply(0, Reply { id: 2, answer: :withdrawn(1) })
+  audit
+}
+
+test "a change that's answered as withdrawn can't take effect, even if the model would let it" {
+  var audit = audit_of_withdrawal()
+  book = book_after([withdrawal, join], voters: [0, 1, 2, 3])
+  log = log_of(withdrawal) + log_of(join, [0, 1, 2, 3, 4])
+  expect audit_of_withdrawal().check_node(0, log_of(withdrawal) + log_of(join), book) succeeds
+  expect audit_of_withdrawal().check_node(0, log, book) fails Violation { fault: :wrong_voters, .. }
+  audit.model = Model(["Ada", "Bo"], [0, 1, 2, 3])
+  expect audit.check_node(0, log, book) fails Violation { node: 0, fault: :not_withdrawn }
+}
+
+test "a majority owes the answer to a withdrawn change, though its newcomer is absent" {
+  var audit = audit_of_withdrawal()
+  for node in 1..3 {
+    audit.check_node(node, log_of(withdrawal), book_of(withdrawal))
+  }
+
+  audit.saw_node_hear(1, join.id)
+  expect audit.straggler([0, 1, 2]) == 1 and audit.straggler([0, 1]) is none
+}

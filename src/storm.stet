@@ -19,6 +19,7 @@ table Move      | weight: F64 {
   set_duty      | 5.0
   repeat        | 8.0
   change_voters | 8.0
+  withdraw      | 3.0
   crash         | 4.0
   reboot        | 6.0
   power_cut     | 1.0
@@ -36,6 +37,7 @@ pub type Storm {
   pub readonly violation: Violation? = none,  // The storm stops at the first.
   rng: random.Rng,
   ship_count: Size = 0,
+  changes: List<Size> = [],  // The id of each request to change the voters.
 }
 
 pub fn blow(seed: Int, moves: Size) -> Storm {
@@ -86,6 +88,7 @@ fn Storm.make(edit self, move: Move) {
       @act(:repeat(@rng.between(1, @simulation.request_count()), @any_node()))
     }
     :change_voters => @change_voters()
+    :withdraw => @withdraw()
     :crash => @act(:crash(@victim()))
     :reboot => @reboot([@victim()])
     :power_cut => @reboot(@nodes_where(is_up: true))
@@ -147,10 +150,19 @@ fn Storm.change_voters(edit self) {
   }
 
   @ask(:change_voters(change))
+  @changes.push(@simulation.request_count())
+  if @rng.chance(0.15) { @ask(:withdraw(@simulation.request_count())) }
   if @rng.chance(0.3) { return }
   @act(:wait_until(@pick(Milestone.all)))
   @act(:wait(@pick([0ms, 0ms, 5ms, 20ms])))
   if @rng.chance(0.7) { @split() } else { @reboot([@victim()]) }
+}
+
+// Most are of a change that has yet to be answered, if there is one.
+fn Storm.withdraw(edit self) {
+  unanswered = @simulation.unanswered().filter(id => @changes.has(id))
+  choices = if unanswered.is_empty() or @rng.chance(0.3) { @changes } else { unanswered }
+  if @rng.choice(choices) is some(id) { @ask(:withdraw(id)) }
 }
 
 fn Storm.split(edit self) {

@@ -24,3 +24,9 @@ test "a long storm has every kind of trouble, and still gets work done" {
 }
 
 expect blow(1, 200).script.commands.any(command => command is :act(:settle_among(_)))
+
+test "a long storm withdraws changes, both in time and too late" {
+  answers = blow(1, 200).simulation.audit.model.answers.values()
+  expect answers.any(answer => answer is :withdrawn(_)) and answers.has(:change_withdrawn)
+  expect answers.any(answer => answer is :too_late(_))
+}

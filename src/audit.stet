@@ -128,15 +128,15 @@ pub fn Audit.has_majority(self, group: [NodeId]) -> Bool {
 // One of these nodes that has work left which needs no help from outside them.
 pub fn Audit.straggler(self, group: [NodeId]) -> NodeId? {
   furthest = @furthest(group)
+  model = furthest.model
   has_majority = @has_majority(group)
   entry_count = if has_majority { @agreed.size } else { furthest.entry_count }
   group.first_where(node => @copies[node].entry_count < entry_count)
     else group.first_where(node => @copies[node].owed.any(id => {
-      match furthest.model.answers.get(id) {
-        none if furthest.model.withdrawn.has(id) => has_majority
-        none => has_majority and can_confirm(group, @asked[id], furthest.model.voters)
-        some(:voters(_)) => @can_take_over(group, id, entry_count)
-        some(_) => true
+      if model.answers.get(id) is some(answer) {
+        answer is not :voters(_) or @can_take_over(group, id, entry_count)
+      } else {
+        has_majority and (model.withdrawn.has(id) or can_confirm(group, @asked[id], model.voters))
       }
     }))
 }

@@ -2,7 +2,7 @@
 // be promised or confirmed to its replica. It has no clock, disk or network: whoever runs it passes
 // it ticks, messages and requests, saves `replica.saved`, and then sends what it has to say.
 import ./ballots { Ballot, Entry, Promise, Proposal, Tally, Vote }
-import ./book { Answer, Book, Request, replayed, voters_after }
+import ./book { Answer, Book, Request, has_id, is_withdrawn, replayed, voters_after }
 import ./contacts { Contacts, Stance, Status, timeout_ticks }
 import ./diary { Diary, Fact, facts_in, names_wanted_voters, requests_in }
 import ./history { History }
@@ -271,6 +271,16 @@ fn Node.next_entry(self) -> Entry {
   for _, request in @waiting {
     invariant entry.next_voters == voters_after(@harbor.founders, confirmed + entry.requests)
     invariant every taken in entry.requests { not _rest.has(taken.id) }
+    invariant every id: Size {
+      if _rest.has(id) {
+        is_withdrawn(confirmed + entry.requests, id)
+          == (@book.withdrawn.has(id) or withdrawn_here.has(id))
+      }
+    }
+
+    prove not has_id(confirmed + entry.requests, request.id)
+    prove (confirmed + (entry.requests + [request]))[..confirmed.size + entry.requests.size]
+      == confirmed + entry.requests
 
     if request.order is :withdraw(id) { withdrawn_here.add(id) }
     if request.order is :change_voters(change)

@@ -35,6 +35,13 @@ pub type Book {
   pub readonly answers: Map<Size, Answer> = Map(),
   pub readonly withdrawn: Set<Size> = Set(),  // The changes that were called off in time.
 }
+  // A change that's said to be withdrawn is never answered with new voters.
+  claim every _, answer in @answers {
+    if answer is :withdrawn(id) { @withdrawn.has(id) }
+  }
+  claim every id, answer in @answers {
+    if answer is :voters(_) { not @withdrawn.has(id) }
+  }
 
 pub fn Book.new(pilots: [Text], founders: [NodeId]) -> Book {
   claim identical(result.roster, Roster.new(pilots))

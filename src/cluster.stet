@@ -199,6 +199,23 @@ pub proof fn replied_assignments_stand(cluster: Cluster, id: NodeId, reply: Repl
   }
 }
 
+// Once any node has said that a change is withdrawn, it changes the voters in no node's log.
+pub proof fn withdrawals_stand(cluster: Cluster, a: NodeId, reply: Reply, b: NodeId, at: Size) {
+  require cluster.has_replied(a, reply), b < cluster.nodes.size
+
+  spec past = cluster.nodes[b].history()
+  claim if past.requests.get(at) is some(request) and reply.answer == :withdrawn(request.id) {
+    past.keeps_voters(at)
+  }
+
+  if at < past.requests.size { history.changes_are_answered(past, at) }
+  if cluster.nodes[a].applied <= cluster.nodes[b].applied {
+    later_books_follow(cluster, a, b)
+  } else {
+    later_books_follow(cluster, b, a)
+  }
+}
+
 pub fn Cluster.new(harbor: Harbor) -> Cluster {
   claim result.harbor == harbor and result.asked.is_empty()
 

@@ -1,6 +1,6 @@
 // What follows for a book from the requests that it has applied. None of this is built into the
 // program.
-import ./book { Answer, Book, Request, replayed }
+import ./book { Answer, Book, Request, replayed, voters_after }
 import ./node { Harbor }
 import ./roster { is_next_in_turn }
 
@@ -64,6 +64,25 @@ pub proof fn assignments_stand(history: History, at: Int, id: Size, name: Text) 
   claim history.was_turn_of(at, name)
   claim if history.book_after(history.requests.size) is some(book) {
     history.requests[at].order is :assign(ship) and book.roster.jobs.get(ship) == name
+  }
+
+  prove history.requests[..at + 1][..at] == history.requests[..at]
+
+  books_only_grow(history, at + 1, history.requests.size)
+}
+
+// The voters after the request at this place are the same as before it.
+pub spec fn History.keeps_voters(self, at: Int) -> Bool {
+  0 <= at < @requests.size
+    and voters_after(@harbor.founders, @requests[..at + 1])
+      == voters_after(@harbor.founders, @requests[..at])
+}
+
+// A request only changes the voters if the last book has them as its answer.
+pub proof fn changes_are_answered(history: History, at: Int) {
+  require 0 <= at < history.requests.size
+  claim if history.book_after(history.requests.size) is some(book) {
+    history.keeps_voters(at) or book.answers.get(history.requests[at].id) is some(:voters(_))
   }
 
   prove history.requests[..at + 1][..at] == history.requests[..at]

@@ -5,7 +5,7 @@ import ./ballots { Vote }
 import ./book { Request, voters_after }
 import ./diary { has_majority, requests_in, voters_for }
 import ./history
-import ./node { Envelope, Harbor, Message, Node, Reply }
+import ./node { Envelope, Harbor, Message, Node, Reply, can_take_over }
 import ./replica { Saved }
 import ./voters { NodeId }
 
@@ -64,6 +64,33 @@ pub spec fn Cluster.was_asked(self, request: Request) -> Bool { @asked.has(reque
 
 spec fn Cluster.has_recorded(self, step: Step) -> Bool {
   every reply in step.replies { @has_replied(step.node, reply) }
+}
+
+// The nodes that have this slot in their saved logs, and so all the slots before it.
+spec fn Cluster.holders(self, slot: Int) -> [NodeId] {
+  @nodes.filter(node => node.replica.saved.log.size > slot).map(node => node.id())
+}
+
+// If this reply names new voters, a majority of them has saved the entry with that change. Or else
+// a majority of later voters has: those of a later change in the entry, or those of a later slot.
+spec fn Cluster.is_handed_over(self, id: NodeId, reply: Reply) -> Bool {
+  opaque
+
+  saved = @nodes[id].replica.saved
+  every slot, tally in saved.log {
+    every at, request in tally.proposal.entry.requests {
+      if request.id == reply.id
+          and request.order is :change_voters(_)
+          and reply.answer is :voters(_) {
+        can_take_over(@holders(slot), tally.proposal.entry.requests, at, @nodes[id].book)
+          or has_majority(@holders(slot), tally.proposal.entry.next_voters)
+      }
+    }
+  }
+}
+
+spec fn Cluster.hands_over_safely(self, step: Step) -> Bool {
+  step.node < @nodes.size and every reply in step.replies { @is_handed_over(step.node, reply) }
 }
 
 spec fn saved_by(nodes: [Node]) -> [Saved] { nodes.map(node => node.replica.saved) }
@@ -216,6 +243,62 @@ pub proof fn withdrawals_stand(cluster: Cluster, a: NodeId, reply: Reply, b: Nod
   }
 }
 
+// Those who voted in a slot had saved the slot before it.
+proof fn voters_were_caught_up(cluster: Cluster, id: NodeId, slot: Size) {
+  require id < cluster.nodes.size, slot + 1 < cluster.nodes[id].replica.saved.log.size
+
+  spec log = cluster.nodes[id].replica.saved.log
+  claim has_majority(cluster.holders(slot), log[slot].proposal.entry.next_voters)
+
+  a_majority_voted(cluster, id, slot + 1)
+  prove every from in log[slot + 1].ayes { cluster.holders(slot).has(from) } by {
+    is_holder(cluster, from, slot)
+  }
+
+  more_nodes_keep_majority(
+    log[slot + 1].ayes,
+    cluster.holders(slot),
+    log[slot].proposal.entry.next_voters,
+  )
+}
+
+proof fn is_holder(cluster: Cluster, id: NodeId, slot: Int) {
+  claim if id < cluster.nodes.size and cluster.nodes[id].replica.saved.log.size > slot {
+    cluster.holders(slot).has(id)
+  }
+}
+
+proof fn more_nodes_keep_majority(fewer: [NodeId], more: [NodeId], voters: [NodeId]) {
+  require every node in fewer { more.has(node) }
+  claim if has_majority(fewer, voters) { has_majority(more, voters) }
+}
+
+// What a node knows of the others' logs is true, so it only answers a handover that's safe.
+proof fn handovers_are_saved(cluster: Cluster, id: NodeId, replies: [Reply]) {
+  require id < cluster.nodes.size
+  claim every reply in replies {
+    if cluster.nodes[id].may_give(reply) { cluster.is_handed_over(id, reply) }
+  }
+
+  log = cluster.nodes[id].replica.saved.log
+  prove every slot in 0..log.size - 1 {
+    has_majority(cluster.holders(slot), log[slot].proposal.entry.next_voters)
+  } by {
+    voters_were_caught_up(cluster, id, slot)
+  }
+
+  known = cluster.nodes[id].contacts.holders_of(log.size - 1) + [id]
+  prove every from in known { cluster.holders(log.size - 1).has(from) } by {
+    is_holder(cluster, from, log.size - 1)
+  }
+
+  prove every group: List<NodeId> {
+    if has_majority(known, group) { has_majority(cluster.holders(log.size - 1), group) }
+  } by {
+    more_nodes_keep_majority(known, cluster.holders(log.size - 1), group)
+  }
+}
+
 pub fn Cluster.new(harbor: Harbor) -> Cluster {
   claim result.harbor == harbor and result.asked.is_empty()
 
@@ -226,6 +309,7 @@ pub fn Cluster.new(harbor: Harbor) -> Cluster {
 
 pub fn Cluster.tick(edit self, id: NodeId) -> Step {
   claim @has_recorded(result)
+  claim @hands_over_safely(result)
 
   @nodes[id].tick()
   @collect(id)
@@ -233,6 +317,7 @@ pub fn Cluster.tick(edit self, id: NodeId) -> Step {
 
 pub fn Cluster.submit(edit self, id: NodeId, request: Request) -> Step {
   claim @has_recorded(result)
+  claim @hands_over_safely(result)
   claim @asked == (old @asked).with_key(request)
 
   @asked = proof_only(@asked.with_key(request))
@@ -248,6 +333,7 @@ pub fn Cluster.submit(edit self, id: NodeId, request: Request) -> Step {
 // The packet is kept, and may be delivered again until it's discarded.
 pub fn Cluster.deliver(edit self, packet: PacketId) -> Step {
   claim @has_recorded(result)
+  claim @hands_over_safely(result)
 
   Envelope { from, to, message } = @packets[packet]
   spec before = saved_by(@nodes)
@@ -270,6 +356,7 @@ pub fn Cluster.crash(edit self, id: NodeId) {
 
 fn Cluster.collect(edit self, id: NodeId) -> Step {
   claim @has_recorded(result)
+  claim @hands_over_safely(result)
 
   var sent = List<PacketId>()
   for envelope in @nodes[id].take_outbox() {
@@ -280,5 +367,6 @@ fn Cluster.collect(edit self, id: NodeId) -> Step {
 
   replies = @nodes[id].take_replies()
   @told = proof_only(@told.union(SpecSet.of(replies.map(reply => Told { node: id, reply }))))
+  proof handovers_are_saved(self, id, replies)
   Step { node: id, sent, replies }
 }

@@ -10,14 +10,15 @@ pub const timeout_ticks = 10
 pub type Stance = leading | following | adrift
 
 // Each node sends this to every node, itself included, at each tick.
-pub data Status { stance: Stance, log_size: Size, promised: Ballot }
+pub data Status { from: NodeId, stance: Stance, log_size: Size, promised: Ballot }
 
 data Contact { heard_at: Size, status: Status }
 
 pub type Contacts {
   now: Size = 0,                         // In ticks since this node started.
   latest: Map<NodeId, Contact> = Map(),  // Only those who are in contact.
-  log_sizes: Map<NodeId, Size> = Map(),  // The most that each has reported, in contact or not.
+  // The most that each has reported, in contact or not.
+  pub readonly log_sizes: Map<NodeId, Size> = Map(),
   leader_heard_at: Size = 0,
   pub readonly highest_ballot: Ballot = Ballot { round: 0, owner: 0 },
 }
@@ -30,7 +31,8 @@ pub fn Contacts.tick(edit self) {
   @latest.retain((_, contact) => now - contact.heard_at < timeout_ticks)
 }
 
-pub fn Contacts.note(edit self, from: NodeId, status: Status) {
+pub fn Contacts.note(edit self, status: Status) {
+  from = status.from
   @latest[from] = Contact { heard_at: @now, status }
   @log_sizes[from] = max(@log_sizes.get(from) else 0, status.log_size)
   @highest_ballot = max(@highest_ballot, status.promised)
@@ -51,6 +53,8 @@ pub fn Contacts.with_log_of(self, least_size: Int) -> List<NodeId> {
 
 // Those who are known to have saved this slot. That can't go stale, since a log never shrinks.
 pub fn Contacts.holders_of(self, slot: Int) -> List<NodeId> {
+  claim every node in result { @log_sizes.get(node) is some(size) and size > slot }
+
   @log_sizes.keys().filter(node => @log_sizes[node] > slot)
 }
 

@@ -1,12 +1,12 @@
-fn status(stance: Stance, log_size: Size = 0, round: Size = 0) -> Status {
-  Status { stance, log_size, promised: Ballot { round, owner: 0 } }
+fn status(from: NodeId, stance: Stance, log_size: Size = 0, round: Size = 0) -> Status {
+  Status { from, stance, log_size, promised: Ballot { round, owner: 0 } }
 }
 
 test "a silent node drops out of contact, but its ballot is remembered" {
   var contacts = Contacts.new()
-  contacts.note(1, status(:leading, round: 4))
+  contacts.note(status(1, :leading, round: 4))
   for _ in 1..timeout_ticks { contacts.tick() }
-  contacts.note(2, status(:following, round: 3))
+  contacts.note(status(2, :following, round: 3))
   expect contacts.all() == [1, 2] and contacts.with_stance(:leading) == [1]
   contacts.tick()
   expect contacts.all() == [2] and contacts.ticks_without_leader() == timeout_ticks
@@ -15,9 +15,9 @@ test "a silent node drops out of contact, but its ballot is remembered" {
 
 test "entries are fetched from a node that has them and was heard lately" {
   var contacts = Contacts.new()
-  contacts.note(1, status(:following, log_size: 9))
+  contacts.note(status(1, :following, log_size: 9))
   contacts.tick()
-  contacts.note(2, status(:following, log_size: 5))
+  contacts.note(status(2, :following, log_size: 5))
   expect contacts.source_for(4) == 2
   expect contacts.source_for(5) == 1
   expect contacts.source_for(9) is none
@@ -25,8 +25,8 @@ test "entries are fetched from a node that has them and was heard lately" {
 
 test "what a node has saved is remembered through a late status, and once it's out of contact" {
   var contacts = Contacts.new()
-  contacts.note(1, status(:following, log_size: 9))
-  contacts.note(1, status(:following, log_size: 5))
+  contacts.note(status(1, :following, log_size: 9))
+  contacts.note(status(1, :following, log_size: 5))
   for _ in 0..timeout_ticks { contacts.tick() }
   expect contacts.all() == [] and contacts.holders_of(8) == [1] and contacts.holders_of(9) == []
 }

@@ -7,13 +7,18 @@ import ./ballots { Ballot, Entry, Promise, Proposal, Tally, Vote }
 import ./book { Request, voters_after }
 import ./voters { NodeId }
 
-pub type Fact = promised(Promise) | proposed(Proposal) | voted(Vote)
+pub type Fact =
+  | promised(Promise)
+  | proposed(Proposal)
+  | voted(Vote)
+  | saved(from: NodeId, log_size: Size)
 
 pub spec fn author(fact: Fact) -> NodeId {
   match fact {
     :promised(promise) => promise.from
     :proposed(proposal) => proposal.ballot.owner
     :voted(vote) => vote.from
+    :saved(from, _) => from
   }
 }
 

@@ -4,7 +4,7 @@
 import ./ballots { Ballot, Entry, Promise, Proposal, Tally, Vote }
 import ./book { Answer, Book, Request, has_id, is_withdrawn, replayed, voters_after }
 import ./contacts { Contacts, Stance, Status, timeout_ticks }
-import ./diary { Diary, Fact, facts_in, names_wanted_voters, requests_in }
+import ./diary { Diary, Fact, facts_in, has_majority, names_wanted_voters, requests_in }
 import ./history { History }
 import ./replica { Replica, Saved }
 import ./voters { NodeId, is_majority }
@@ -22,7 +22,7 @@ pub type Message =
   | fetch(slot: Size)
   | confirmed(List<Tally>)
 
-// The promises, proposals and votes that a message reports.
+// The promises, proposals, votes and saved entries that a message reports.
 pub spec fn Message.facts(self) -> [Fact] {
   match self {
     :promise(promise) => [Fact.promised(promise)]
@@ -30,7 +30,8 @@ pub spec fn Message.facts(self) -> [Fact] {
     :propose(proposal, some(previous)) => [Fact.proposed(proposal)] + facts_in(previous)
     :vote(vote) => [Fact.voted(vote)]
     :confirmed(page) => page.flat_map(tally => facts_in(tally))
-    :status(_) | :requests(_) | :prepare(_) | :fetch(_) => []
+    :status(status) => [Fact.saved(status.from, status.log_size)]
+    :requests(_) | :prepare(_) | :fetch(_) => []
   }
 }
 
@@ -55,7 +56,7 @@ pub type Node {
   pub readonly book: Book,
   pub readonly harbor: Harbor,
   pub readonly applied: Size = 0,  // How many of the log's entries are in the book.
-  contacts: Contacts = Contacts.new(),
+  pub readonly contacts: Contacts = Contacts.new(),
   waiting: Map<Size, Request> = Map(),  // Not yet confirmed, oldest first.
   asked_here: Set<Size> = Set(),        // Those of them that this node owes a reply.
   outbox: List<Envelope> = [],
@@ -64,6 +65,9 @@ pub type Node {
   // A node makes nothing up. It only sends what it has said itself or has heard.
   claim every envelope in @outbox { envelope.message.is_in(@replica.saved.diary) }
   claim every _, request in @waiting { @replica.saved.diary.requests.has(request) }
+  claim every from, log_size in @contacts.log_sizes {
+    @replica.saved.diary.heard.has(:saved(from, log_size))
+  }
   claim every method except [hear] { @replica.saved.follows(old @replica.saved) }
   claim every method { @harbor == old @harbor }
   claim @replica.saved.founders == @harbor.founders
@@ -87,6 +91,31 @@ pub spec fn is_book_for(book: Book, harbor: Harbor, requests: [Request]) -> Bool
 pub spec fn Node.history(self) -> History {
   log = @replica.saved.log
   History { harbor: @harbor, requests: requests_in(log, log.size) }
+}
+
+// These nodes are a majority of the voters that were the answer to the request at this place, or to
+// a later one.
+pub spec fn can_take_over(nodes: [NodeId], requests: [Request], at: Int, book: Book) -> Bool {
+  any later, request in requests {
+    later >= at
+      and book.answers.get(request.id) is some(:voters(group))
+      and has_majority(nodes, group)
+  }
+}
+
+// If this is the reply to a change in its last entry, enough nodes have said that they saved that.
+pub spec fn Node.may_give(self, reply: Reply) -> Bool {
+  opaque
+
+  last = @replica.saved.log.last() else return true
+  requests = last.proposal.entry.requests
+  every at, request in requests {
+    if request.id == reply.id
+        and request.order is :change_voters(_)
+        and reply.answer is :voters(_) {
+      can_take_over(@contacts.holders_of(last.proposal.slot) + [@id()], requests, at, @book)
+    }
+  }
 }
 
 pub fn Node.start(harbor: Harbor, take saved: Saved) -> Node {
@@ -115,6 +144,7 @@ pub fn Node.take_outbox(edit self) -> List<Envelope> {
 // The reply to a change of voters is kept back until the old voters are no longer needed.
 pub fn Node.take_replies(edit self) -> List<Reply> {
   claim every reply in result { @book.answers.get(reply.id) == reply.answer }
+  claim every reply in result { @may_give(reply) }
 
   if @replies.is_empty() { return [] }
   pending = @pending_handovers()
@@ -126,6 +156,8 @@ pub fn Node.take_replies(edit self) -> List<Reply> {
 // The confirmed changes that no majority of their voters, or of later ones, is known to have saved.
 // They can only be in the last entry, since those who voted for it had saved all that's before it.
 fn Node.pending_handovers(self) -> Set<Size> {
+  claim every id, answer in @book.answers { result.has(id) or @may_give(Reply { id, answer }) }
+
   var pending = Set<Size>()
   last = @replica.saved.log.last() else return pending
   for request in reverse last.proposal.entry.requests {
@@ -162,8 +194,8 @@ pub fn Node.tick(edit self) {
   @contacts.tick()
   if @should_stand() { @replica.stand(@contacts.highest_ballot) }
   @advance()
-  saved = @replica.saved
-  status = Status { stance: @stance(), log_size: saved.log.size, promised: saved.promised }
+  log_size = @replica.report_log_size()
+  status = Status { from: @id(), stance: @stance(), log_size, promised: @replica.saved.promised }
   @broadcast(:status(status))
   if @contacts.source_for(@applied) is some(source) { @send([source], :fetch(@applied)) }
   if @replica.campaign is none { @forward_waiting() } else { @canvass() }
@@ -184,7 +216,7 @@ pub fn Node.receive(edit self, from: NodeId, message: Message) {
   claim @is_up_to_date()
 
   match message {
-    :status(status) => @contacts.note(from, status)
+    :status(status) => @contacts.note(status)
     :requests(requests) => @hold(requests)
     :prepare(ballot) => if @replica.promise(ballot) is some(promise) {
       @send([from], :promise(promise))

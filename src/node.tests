@@ -115,7 +115,7 @@ test "a change waits for each newcomer to be at most 32 entries behind, but not 
 
   // The leader hears from the newcomer, which hears nothing back and so can't catch up.
   for log_size in 0..=1 {
-    status = Status { stance: :adrift, log_size, promised: Ballot { round: 0, owner: 0 } }
+    status = Status { from: 4, stance: :adrift, log_size, promised: Ballot { round: 0, owner: 0 } }
     bench.nodes[0].receive(4, :status(status))
     bench.run(2)
     expect bench.answers.get(0) == if log_size == 1 { :voters([0, 1, 2, 3, 4]) } else { none }

@@ -26,6 +26,10 @@ pub type Saved {
       and @diary.vouches_for(tally)
       and has_majority(tally.ayes, voters_for(slot, @founders, @log))
   }
+  // It has as many entries as it ever said that it had.
+  claim every log_size: Size {
+    if @diary.said.has(:saved(@id, log_size)) { log_size <= @log.size }
+  }
   // It never breaks a promise.
   claim every promise: Promise, vote: Vote {
     if @diary.said.has(:promised(promise)) and @diary.said.has(:voted(vote)) {
@@ -134,6 +138,14 @@ pub fn Replica.hear(
       requests: @saved.diary.requests.union(requests),
     }
   )
+}
+
+// How many entries this node may tell the others that it has saved.
+pub fn Replica.report_log_size(edit self) -> Size {
+  claim @saved.diary.heard.has(:saved(@saved.id, result))
+
+  @saved.diary = proof_only(@saved.diary.saying(:saved(@saved.id, @saved.log.size)))
+  @saved.log.size
 }
 
 // Starts to campaign, with a ballot that beats the rival's and all that this node has promised.

@@ -66,8 +66,6 @@ pub proof fn assignments_stand(history: History, at: Int, id: Size, name: Text) 
     history.requests[at].order is :assign(ship) and book.roster.jobs.get(ship) == name
   }
 
-  prove history.requests[..at + 1][..at] == history.requests[..at]
-
   books_only_grow(history, at + 1, history.requests.size)
 }
 

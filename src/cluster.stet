@@ -262,6 +262,14 @@ proof fn voters_were_caught_up(cluster: Cluster, id: NodeId, slot: Size) {
   )
 }
 
+// A node has at least as many entries as any other has heard that it has.
+proof fn reports_are_true(cluster: Cluster, id: NodeId, from: NodeId) {
+  require id < cluster.nodes.size
+  claim if cluster.nodes[id].contacts.log_sizes.get(from) is some(log_size) {
+    from < cluster.nodes.size and log_size <= cluster.nodes[from].replica.saved.log.size
+  }
+}
+
 proof fn is_holder(cluster: Cluster, id: NodeId, slot: Int) {
   claim if id < cluster.nodes.size and cluster.nodes[id].replica.saved.log.size > slot {
     cluster.holders(slot).has(id)
@@ -273,7 +281,8 @@ proof fn more_nodes_keep_majority(fewer: [NodeId], more: [NodeId], voters: [Node
   claim if has_majority(fewer, voters) { has_majority(more, voters) }
 }
 
-// What a node knows of the others' logs is true, so it only answers a handover that's safe.
+// A change in a node's last entry is safe by what the others reported, and an earlier one by the
+// votes for the entry after it.
 proof fn handovers_are_saved(cluster: Cluster, id: NodeId, replies: [Reply]) {
   require id < cluster.nodes.size
   claim every reply in replies {
@@ -289,6 +298,7 @@ proof fn handovers_are_saved(cluster: Cluster, id: NodeId, replies: [Reply]) {
 
   known = cluster.nodes[id].contacts.holders_of(log.size - 1) + [id]
   prove every from in known { cluster.holders(log.size - 1).has(from) } by {
+    reports_are_true(cluster, id, from)
     is_holder(cluster, from, log.size - 1)
   }
 

@@ -26,3 +26,21 @@ names() { awk -v from="$1" -v to="$2" 'BEGIN { for (i = from; i <= to; i++) prin
 printf 'pilots Ada\nvoters%s\nwait 1s\nask N100 assign S\nsettle%s\n' "$(names 1 100)" "$(names 50 100)" \
   | "$PROGRAM" run - > out
 grep -q 'N100 answers #1: Ada takes S' out
+
+# The answer to a handover waits for a minute, while 40,000 others in its entry go ahead.
+{
+  printf 'pilots Ada\nvoters A B C\nnewcomers D\nstart D\nwait 2s\ncrash D\n'
+  printf 'ask A off Ada\nask A voters +D -A -B -C\n'
+  awk 'BEGIN { for (i = 0; i < 40000; i++) print "ask A assign S" i }'
+  printf 'wait 60s\nsettle\n'
+} | "$PROGRAM" run - > out
+grep -q '^  2\..* A answers #40002: no pilot is available for S39999' out
+grep -q '^ 62\..* A answers #2: the voters are D' out
+
+# 10,000 changes are withdrawn while their newcomer is off, and none takes effect once it's on.
+{
+  printf 'pilots Ada\nvoters A B C\nnewcomers D\nwait 1s\n'
+  awk 'BEGIN { for (i = 1; i < 20000; i += 2) print "ask B voters +D\nask C withdraw " i "\nwait 100ms" }'
+  printf 'settle\n'
+} | "$PROGRAM" run - > out
+grep -q '^20,000 requests confirmed, 0 changes of voters' out

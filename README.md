@@ -35,7 +35,7 @@ Its actions follow. Time only passes in `wait` and `settle`.
 | `ask Quay assign Aurora` | Ask Quay for a pilot for the ship Aurora. Requests are numbered from 1. |
 | `ask Quay finish Aurora` | That ship's pilot is back, and free again. |
 | `ask Quay off Ada`, `ask Quay on Ada` | Take a pilot off duty, or put them back on. |
-| `ask Quay voters +Osprey -Head` | Have any number of voters join and leave at once. |
+| `ask Quay voters +Osprey -Head` | Have any number of voters join and leave at once. The answer "the voters are …" only comes once a majority of them, or of later voters, has saved the change. |
 | `ask Quay withdraw 3` | Call off request 3, an earlier change of voters, unless it's confirmed first. |
 | `repeat 2 at Tern` | Make request 2 again, at any node. |
 | `crash Head`, `start Head` | Stop a node, or start it with only what it saved. |
@@ -45,7 +45,7 @@ Its actions follow. Time only passes in `wait` and `settle`.
 | `wait 2s` | Let time pass. |
 | `wait until change proposed`, `wait until change confirmed` | Stop just as a leader has done that to a change of voters, before anyone else knows. It gives up after 5s. |
 | `settle` | End all faults, start every node and repeat the unanswered requests that a crash lost. Then check that each node answers all it was asked, and that every node catches up. |
-| `settle Quay Tern` | The same for just these nodes, which are cut off from the rest. If they include a majority of the voters, they have to answer all but the changes of voters that need the rest. If not, they only have to catch up with each other. |
+| `settle Quay Tern` | The same for just these nodes, which are cut off from the rest. If they include a majority of the voters, they have to answer all but the changes of voters that need the rest. If not, they only have to catch up with each other. Either way, they have to answer a confirmed change if they include a majority of its voters, or of later ones. |
 | `show` | Print each node's own copy, and whether it's down, listening, voting, standing for leader or leading. |
 
 ## How it works
@@ -54,6 +54,8 @@ The nodes agree on a log by Multi-Paxos, one slot at a time. Each entry holds a 
 names the voters for the next slot. So no slot ever has two voting groups, and any change of voters
 takes one entry. Every running node follows the log, whether or not it votes. One that's behind
 fetches 32 entries at a time, and checks each one's tally against the voters that the one before named.
+Nodes keep telling each other how long their logs are, which is how one knows that new voters have
+saved their change.
 
 In src/, `replica` has the voting rules, `node` has elections, retries and catching up, and `roster`
 and `book` have the harbor's rules. `cluster` holds the nodes and their messages, `simulation` runs
@@ -73,7 +75,7 @@ Logs and voters:
   node's roster, voters and remembered answers as they were.
 - A log holds only requests that were made at some node.
 - Each confirmed entry was voted for by a majority of its slot's voters. Those are the first voters,
-  changed just as the requests in the earlier entries asked.
+  changed just as the requests in the earlier entries asked, leaving out any that were withdrawn first.
 - The voters in a node's book, which `show` prints, are the ones whose votes it counts.
 
 What a station is told:
@@ -82,6 +84,9 @@ What a station is told:
 - Two replies to one request are the same, whoever gave them and whenever.
 - If a node has replied that a pilot takes a ship, that pilot was next in turn. They stay that ship's
   pilot in the roster of that node, and of every node that's as far on.
+- When a node replies "the voters are …", a majority of them, or of later voters, has that change and
+  all the entries before it in their saved logs.
+- Once any node has replied that a change is withdrawn, that change alters the voters in no node's log.
 
 Applying a request:
 
@@ -90,7 +95,10 @@ Applying a request:
 - Applying a request again changes nothing, and gives its first answer. A ship that has had a pilot
   uses no more turns, and who that pilot was never changes. No ship has two pilots aboard.
 - Finishing a job frees just the pilot aboard that ship. A change of duty sets just the named pilot's.
-- A change of voters adds and removes just those that it names, unless it would leave none.
+- A change of voters adds and removes just those that it names, unless it would leave none or has
+  been withdrawn.
+- A withdrawal is too late just if its change was applied before any withdrawal of it. Otherwise that
+  change is withdrawn for good, and is refused whatever it asks for.
 - Nothing but an assignment changes the order of turns. A refusal changes neither the roster nor the
   voters.
 
@@ -121,11 +129,15 @@ to five voters, and the one that's last in line to lead in some larger groups.
 - As an entry is first confirmed, it counts the votes that were sent, and checks the entry's requests
   and voters. It compares each other node's entry with that one.
 - Whenever a node's log grows, even if the node is still behind, it compares the node's rotation, its
-  voters, its counts of answers and ships served, and the answers and ships in the new entries.
+  voters, its counts of answers, ships served and changes withdrawn, and those in the new entries.
 - Before and after a crash, and at the end of a run, it compares the node's whole log and book.
 - It compares each reply with the answer that follows from that node's log.
+- At each reply that names new voters, it counts who has that change in their log.
+- It checks that no change takes effect, either before or after a reply that it's withdrawn.
 
-The wait for newcomers, the simulated faults, the audit itself, reading scripts, the printed report, and
-that a seed always gives the same run, are only tested. Logs are never shortened, so memory grows with
-a run, and so does the time that each crash takes to replay and audit one. A storm of 5,000 moves takes
-about a second, and one of 40,000 about a minute.
+The wait for newcomers, that a withdrawal ends it, and that no other answer waits for a handover, are
+only tested. So are the simulated faults, the audit itself, reading scripts (with their comments and
+capitals), the printed report, and that a seed always gives the same run.
+
+Logs are never shortened, so memory grows with a run, and so does the time that each crash takes to
+replay and audit one. A storm of 5,000 moves takes about a second, and one of 40,000 about a minute.

@@ -1,11 +1,7 @@
 # Notes
 
 ## Open questions about the spec
-- **Are `Straße` and `STRASSE` one ship?** Here they're two, since names are compared letter by letter.
-  So are names that lose an accent in capitals, as Greek ones often do. Those use two turns, unless
-  ß were to match ss and accents were ignored.
-- **Are `Kır` and `Kir` one ship?** Here they are. `KIR` is the capital form of both, one in Turkish and
-  one in English, so rule 12 needs i, ı, I and İ to count as one letter.
+None.
 
 ## Rules that must always hold
 1. Once an assignment is confirmed, no crash or change of voters takes it back.
@@ -27,17 +23,31 @@
 12. One ship never uses two turns, however its name is capitalized.
 13. Once any node answers "#N is withdrawn", N never changes the voters, whatever crashes, splits or
     repeats follow.
+14. No ship waits while a pilot is available, and no ship gets a pilot while another is ahead of it in
+    line.
+15. A ship that was told it waits stays in the line, exactly once, through every crash, split and change
+    of voters, until it gets a pilot or is cancelled.
+16. Once any node answers "S is cancelled", S has no pilot in any node's roster, then or later.
 
 ## Other rules
 - A ship's name stands for one call at the port. A new request for a ship that has had a pilot is a
-  repeat, so its next call needs another name, such as `Aurora-2`.
+  repeat, so its next call needs another name, such as `Aurora-2`. So does a cancelled ship's.
 - A pilot who is passed over keeps their place, and is first in turn as soon as they're available.
-- A ship is refused when no pilot is available. No turn is used, and it takes a new request.
+- When no pilot is available, a new ship joins the back of the line, and uses no turn. An urgent one goes
+  behind the urgent ships and ahead of all others. So does a waiting ship that becomes urgent.
+- Any other `assign` for a waiting ship only gives its place, so an urgent ship stays urgent. Places count
+  from 1, as they stand just after that request.
+- A pilot whom `finish` or `on` makes available takes the first ship in line within that request. Only
+  that request's answer says so: the node that asked for the ship has to `assign` again to find out.
+- `finish` for a waiting ship changes nothing.
+- `cancel` is too late for a ship that has had a pilot, even if that job is finished. Any other ship is
+  cancelled for good, even one that nobody has asked for, and the rest of the line keeps its order.
 - Any kind of space ends a name, and an accented letter is the same whether it's typed as one
   character or two.
 - A pilot who takes a ship goes to the back at once, and is unavailable until that job is finished.
 - A pilot who goes off duty while aboard still finishes that job, and then stays off duty.
-- A refusal is an answer like any other, so repeating that request gives the same refusal.
+- A refusal is an answer like any other, so repeating that request gives the same refusal. A repeat
+  also gives its first place in line, even if the line has moved since.
 - Requests take effect in the order that they're confirmed, which needn't be the order of asking.
 - A node that's down doesn't hear a request. One that crashes forgets the requests it had yet to
   answer, though they may still be confirmed. Repeating one is safe, and gets its answer.

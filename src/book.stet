@@ -1,6 +1,9 @@
 // What the confirmed requests add up to: the roster, the voters, and the answer to each request.
 // Every node works out its own book, by applying the same requests in the same order.
-import ./roster { Outcome, Pilot, Roster, is_duty_set, is_finished, is_next_in_turn, same_order }
+import ./roster {
+  Outcome, Pilot, Roster, is_duty_set, is_finished, is_next_in_turn, is_lined_up,
+  is_nobody_available, same_order,
+}
 import ./voters { Change, NodeId }
 
 pub type Order =
@@ -23,8 +26,9 @@ pub type Answer =
 
 spec fn is_refusal(answer: Answer) -> Bool {
   match answer {
-    :roster(:assigned(_) | :released(_) | :duty_set) | :voters(_) | :withdrawn(_) => false
-    :roster(:already_assigned(_) | :no_pilot_available | :no_pilot_aboard | :unknown_pilot) => true
+    :roster(:assigned(_) | :waits(_) | :released(_, _) | :duty_set(_)) => false
+    :voters(_) | :withdrawn(_) => false
+    :roster(:already_assigned(_) | :already_waiting(_) | :no_pilot_aboard | :unknown_pilot) => true
     :no_voters_left | :change_withdrawn | :too_late(_) => true
   }
 }
@@ -135,24 +139,20 @@ pub fn Book.apply(edit self, request: Request) -> Answer {
 
   claim every ship, name in old @roster.jobs { @roster.jobs.get(ship) == name }
 
-  // Any other ship is refused if nobody is available.
+  // Any other ship waits if nobody is available.
   claim if request.order is :assign(ship) and not (old @answers).has(request.id) {
-    if not (old @roster.jobs).has(ship) and every pilot in old @roster.rotation {
-      not pilot.is_on_duty or pilot.aboard is not none
-    } {
-      result == :roster(:no_pilot_available)
+    if not (old @roster.jobs).has(ship) and is_nobody_available(old @roster.rotation) {
+      result is :roster(outcome) and is_lined_up(ship, old @roster, @roster, outcome)
     }
   }
 
   // Each other kind of new request does what it asks.
   claim if request.order is :finish(ship) and not (old @answers).has(request.id) {
-    result is :roster(outcome)
-      and is_finished(ship, old @roster.rotation, @roster.rotation, outcome)
+    result is :roster(outcome) and is_finished(ship, old @roster, @roster, outcome)
   }
 
   claim if request.order is :set_duty(name, is_on_duty) and not (old @answers).has(request.id) {
-    result is :roster(outcome)
-      and is_duty_set(name, is_on_duty, old @roster.rotation, @roster.rotation, outcome)
+    result is :roster(outcome) and is_duty_set(name, is_on_duty, old @roster, @roster, outcome)
   }
 
   claim if request.order is :change_voters(change) and not (old @answers).has(request.id) {
@@ -180,7 +180,7 @@ pub fn Book.apply(edit self, request: Request) -> Answer {
   }
 
   // Nobody gains or loses a place, and no ship is served, unless the answer is an assignment.
-  claim if request.order is not :assign(_) or result is not :roster(:assigned(_)) {
+  claim if result is not :roster(:assigned(_) | :released(_, some(_)) | :duty_set(some(_))) {
     same_order(@roster.rotation, old @roster.rotation) and identical(@roster.jobs, old @roster.jobs)
   }
 

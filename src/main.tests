@@ -56,9 +56,9 @@ test "refusals are explained" with scenarios {
   with_tool(() => {
     expect answers(run_command("run -", input: input)) == [
       "A answers #1: Ada takes X",
-      "A answers #2: no pilot is available for Y",
+      "A answers #2: Y waits, number 1 in line",
       "A answers #3: no pilot is aboard Y",
-      "A answers #4: Ada is back from X",
+      "A answers #4: Ada is back from X; Ada takes Y",
       "A answers #5: there's no pilot called Zed",
       "A answers #6: the voters can't all leave",
     ]

@@ -13,6 +13,9 @@ pub type Model {
   holders: List<Holder>,
   next_ticket: Int,
   pub readonly served: Map<Text, Text> = Map(),
+  arrivals: List<Text> = [],              // The ship that drew each ticket for the line.
+  ship_tickets: Map<Text, Size> = Map(),  // Each waiting ship's.
+  waiting: List<Size> = [],               // The tickets that are still in line, lowest first.
   pub readonly voters: List<NodeId>,
   pub readonly answers: Map<Size, Answer> = Map(),
   pub readonly withdrawn: Set<Size> = Set(),
@@ -26,6 +29,13 @@ pub fn Model.new(pilots: [Text], voters: [NodeId]) -> Model {
 
 pub fn Model.rotation(self) -> List<Pilot> {
   @holders.sorted_by(holder => holder.ticket).map(holder => holder.pilot)
+}
+
+pub fn Model.line(self) -> List<Text> { @waiting.map(ticket => @arrivals[ticket]) }
+
+pub fn Model.number_in_line(self, ship: Text) -> Int? {
+  ticket = try @ship_tickets.get(ship)
+  @waiting.partition_point(other => other <= ticket)
 }
 
 pub fn Model.apply(edit self, request: Request) {
@@ -47,8 +57,30 @@ pub fn Model.apply(edit self, request: Request) {
 
 fn Model.assign(edit self, ship: Text) -> Outcome {
   if @served.get(ship) is some(name) { return :already_assigned(name) }
+  if @number_in_line(ship) is some(number) { return :already_waiting(number) }
+
+  // Every ship joins the line here, even if it's then served at once.
+  @join_line(ship)
+  _ = @serve()
+  if @number_in_line(ship) is some(number) { :waits(number) } else { :assigned(@served[ship]) }
+}
+
+fn Model.join_line(edit self, ship: Text) {
+  @ship_tickets[ship] = @arrivals.size
+  @waiting.push(@arrivals.size)
+  @arrivals.push(ship)
+}
+
+fn Model.leave_line(edit self, ship: Text) {
+  ticket = @ship_tickets.swap_remove(ship) else return
+  _ = @waiting.remove(@waiting.partition_point(other => other < ticket))
+}
+
+// If a ship is waiting and a pilot is free, the first of each go together. Returns that ship.
+fn Model.serve(edit self) -> Text? {
+  ship = @arrivals[try @waiting.first()]
   free = @holders.filter(holder => holder.pilot.is_on_duty and holder.pilot.aboard is none)
-  next = free.min_by(holder => holder.ticket) else return :no_pilot_available
+  next = try free.min_by(holder => holder.ticket)
   for edit holder in @holders {
     if holder.ticket == next.ticket {
       holder.pilot.aboard = ship
@@ -58,29 +90,22 @@ fn Model.assign(edit self, ship: Text) -> Outcome {
 
   @next_ticket += 1
   @served[ship] = next.pilot.name
-  :assigned(next.pilot.name)
+  @leave_line(ship)
+  ship
 }
 
 fn Model.finish(edit self, ship: Text) -> Outcome {
-  for edit holder in @holders {
-    if holder.pilot.aboard == ship {
-      holder.pilot.aboard = none
-      return :released(holder.pilot.name)
-    }
-  }
-
-  :no_pilot_aboard
+  edit holder =
+    @holders.first_where(holder => holder.pilot.aboard == ship) else return :no_pilot_aboard
+  holder.pilot.aboard = none
+  name = copy holder.pilot.name
+  :released(name, @serve())
 }
 
 fn Model.set_duty(edit self, name: Text, is_on_duty: Bool) -> Outcome {
-  for edit holder in @holders {
-    if holder.pilot.name == name {
-      holder.pilot.is_on_duty = is_on_duty
-      return :duty_set
-    }
-  }
-
-  :unknown_pilot
+  edit holder = @holders.first_where(holder => holder.pilot.name == name) else return :unknown_pilot
+  holder.pilot.is_on_duty = is_on_duty
+  :duty_set(@serve())
 }
 
 fn Model.change_voters(edit self, change: Change) -> Answer {

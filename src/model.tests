@@ -28,6 +28,6 @@ test "the book agrees with the model" (moves: List<(RequestId, Move)>) {
     expect book.apply(Request { id, order }) == model.answers[id]
     expect book.roster.rotation == model.rotation() and book.voters == model.voters
     expect book.roster.jobs == model.served and book.answers == model.answers
-    expect book.withdrawn == model.withdrawn
+    expect book.withdrawn == model.withdrawn and book.roster.line.ships == model.line()
   }
 }

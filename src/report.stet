@@ -100,11 +100,14 @@ fn answer_text(script: Script, order: Order, answer: Answer) -> Text {
   match answer {
     :roster(:assigned(pilot)) => "{pilot} takes {subject}"
     :roster(:already_assigned(pilot)) => "{subject} was already given to {pilot}"
-    :roster(:no_pilot_available) => "no pilot is available for {subject}"
-    :roster(:released(pilot)) => "{pilot} is back from {subject}"
+    :roster(:waits(number)) => "{subject} waits, number {number} in line"
+    :roster(:already_waiting(number)) => "{subject} is already waiting, number {number} in line"
+    :roster(:released(pilot, next)) => "{pilot} is back from {subject}{next_job_text(pilot, next)}"
     :roster(:no_pilot_aboard) => "no pilot is aboard {subject}"
-    :roster(:duty_set) =>
-      "{subject} is {if order is :set_duty(_, true) { "on" } else { "off" }} duty"
+    :roster(:duty_set(next)) => {
+      duty = if order is :set_duty(_, true) { "on" } else { "off" }
+      "{subject} is {duty} duty{next_job_text(subject, next)}"
+    }
     :roster(:unknown_pilot) => "there's no pilot called {subject}"
     :voters(group) => "{subject} are {script.spell(group)}"
     :no_voters_left => "{subject} can't all leave"
@@ -112,6 +115,10 @@ fn answer_text(script: Script, order: Order, answer: Answer) -> Text {
     :withdrawn(id) => "#{id} is withdrawn"
     :too_late(id) => "it's too late to withdraw #{id}"
   }
+}
+
+fn next_job_text(pilot: Str, next: Text?) -> Text {
+  if next is some(ship) { "; {pilot} takes {ship}" } else { "" }
 }
 
 // A table of each node's own copy. For a node that's down, it's what that node has saved.

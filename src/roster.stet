@@ -1,4 +1,5 @@
-// The rotation of pilots. It knows nothing of nodes or votes.
+// The rotation of pilots, and the ships that wait for them. It knows nothing of nodes or votes.
+import ./line { Line }
 
 pub data Pilot { name: Text, is_on_duty: Bool = true, aboard: Text? = none }
 
@@ -7,6 +8,7 @@ pub fn Pilot.is_available(self) -> Bool { @is_on_duty and @aboard is none }
 pub type Roster {
   pub readonly rotation: List<Pilot>,          // The first is next in turn.
   pub readonly jobs: Map<Text, Text> = Map(),  // Each ship that has had a pilot, and who it was.
+  pub readonly line: Line = Line.new(),
 }
   // A pilot is only ever aboard a ship that they were given, and no ship has two.
   claim every pilot in @rotation {
@@ -18,13 +20,15 @@ pub type Roster {
     }
   }
 
+// Numbers in line count from 1. `next` is the waiting ship that the pilot went on to take.
 pub type Outcome =
   | assigned(Text)
   | already_assigned(Text)
-  | no_pilot_available
-  | released(Text)
+  | waits(number: Int)
+  | already_waiting(number: Int)
+  | released(Text, next: Text?)
   | no_pilot_aboard
-  | duty_set
+  | duty_set(next: Text?)
   | unknown_pilot
 
 pub fn Roster.new(names: [Text]) -> Roster {
@@ -46,6 +50,23 @@ pub spec fn is_next_in_turn(rotation: [Pilot], place: Int) -> Bool {
     }
 }
 
+pub spec fn is_nobody_available(rotation: [Pilot]) -> Bool {
+  every pilot in rotation { not pilot.is_on_duty or pilot.aboard is not none }
+}
+
+// The ship is told its place in line, which it joins if it's new. Nothing else changed.
+pub spec fn is_lined_up(ship: Text, before: Roster, after: Roster, outcome: Outcome) -> Bool {
+  after.rotation == before.rotation
+    and identical(after.jobs, before.jobs)
+    and if before.line.ships.find(ship) is some(place) {
+      outcome is :already_waiting(number) and number == place + 1 and identical(after, before)
+    } else {
+      outcome is :waits(number)
+        and number == after.line.ships.size
+        and after.line.ships == before.line.ships + [ship]
+    }
+}
+
 // Gives the ship to the available pilot who is next in turn, and sends that pilot to the back.
 pub fn Roster.assign(edit self, ship: Text) -> Outcome {
   // A ship that has had a pilot is told who it was, and uses no turn.
@@ -62,10 +83,9 @@ pub fn Roster.assign(edit self, ship: Text) -> Outcome {
     }
   }
 
-  // If nobody is available, the ship is told so and nothing changes.
-  claim if not (old @jobs).has(ship)
-      and every pilot in old @rotation { not pilot.is_on_duty or pilot.aboard is not none } {
-    result == :no_pilot_available and identical(self, old self)
+  // If nobody is available, the ship waits, and uses no turn.
+  claim if not (old @jobs).has(ship) and is_nobody_available(old @rotation) {
+    is_lined_up(ship, old self, self, result)
   }
 
   // No pilot is taken off a ship, or called out while off duty.
@@ -78,62 +98,106 @@ pub fn Roster.assign(edit self, ship: Text) -> Outcome {
   claim every other, _ in @jobs { other == ship or (old @jobs).has(other) }
 
   if @jobs.get(ship) is some(name) { return :already_assigned(name) }
-  place = @rotation.find_where(pilot => pilot.is_available()) else return :no_pilot_available
-  pilot = @rotation.remove(place)
-  @jobs[ship] = pilot.name
-  @rotation.push(Pilot { ..pilot, aboard: ship })
-  :assigned(pilot.name)
+  if @rotation.find_where(pilot => pilot.is_available()) is some(place) {
+    return :assigned(@send_aboard(place, ship))
+  }
+
+  place = @line.place_of(ship) else return :waits(@line.join(ship) + 1)
+  :already_waiting(place + 1)
 }
 
-// The pilot who was aboard this ship, if any, is named and no longer aboard. Nothing else changed.
-pub spec fn is_finished(ship: Text, before: [Pilot], after: [Pilot], outcome: Outcome) -> Bool {
-  (every place, pilot in before {
+// The pilot at this place takes the ship, and goes to the back. Returns their name.
+fn Roster.send_aboard(edit self, place: Size, ship: Text) -> Text {
+  name = @rotation.remove(place).name
+  @jobs[ship] = name
+  @rotation.push(Pilot { name, aboard: ship })
+  name
+}
+
+// The pilot at this place became `pilot`. If that made them available while a ship was waiting,
+// they took the first in line, which is `next`, and went to the back.
+pub spec fn is_updated(
+  place: Int,
+  pilot: Pilot,
+  before: Roster,
+  after: Roster,
+  next: Text?,
+) -> Bool {
+  0 <= place < before.rotation.size
+    and if pilot.is_on_duty and pilot.aboard is none and before.line.ships.first() is some(ship) {
+      next == ship
+        and after.rotation == before.rotation.without(place) + [Pilot { ..pilot, aboard: ship }]
+        and after.jobs.get(ship) == pilot.name
+        and after.line.ships == before.line.ships[1..]
+    } else {
+      next is none
+        and after.rotation == before.rotation.with_item_at(place, pilot)
+        and identical(after.jobs, before.jobs)
+        and identical(after.line, before.line)
+    }
+}
+
+// Returns the waiting ship that the pilot takes, if any. Nobody else is available while a ship
+// waits, so it's their turn.
+fn Roster.update_pilot(edit self, place: Size, take pilot: Pilot) -> Text? {
+  if @line.ships.is_empty() or not pilot.is_available() {
+    @rotation[place] = pilot
+    return none
+  }
+
+  ship = @line.remove(0)
+  _ = @send_aboard(place, ship)
+  ship
+}
+
+// The pilot who was aboard this ship is named and has left it. If there's none, nothing changed.
+pub spec fn is_finished(ship: Text, before: Roster, after: Roster, outcome: Outcome) -> Bool {
+  (every place, pilot in before.rotation {
     if pilot.aboard == ship {
-      outcome == :released(pilot.name)
-        and after == before.with_item_at(place, Pilot { ..pilot, aboard: none })
+      outcome is :released(name, next)
+        and name == pilot.name
+        and is_updated(place, Pilot { ..pilot, aboard: none }, before, after, next)
     }
   })
-    and if every pilot in before { pilot.aboard != ship } {
-      outcome == :no_pilot_aboard and after == before
+    and if every pilot in before.rotation { pilot.aboard != ship } {
+      outcome == :no_pilot_aboard and identical(after, before)
     }
 }
 
 // Frees the pilot who is aboard the ship.
 pub fn Roster.finish(edit self, ship: Text) -> Outcome {
-  claim identical(@jobs, old @jobs) and same_order(@rotation, old @rotation)
-  claim is_finished(ship, old @rotation, @rotation, result)
+  claim is_finished(ship, old self, self, result)
 
   place = @rotation.find_where(pilot => pilot.aboard == ship) else return :no_pilot_aboard
-  @rotation[place].aboard = none
-  :released(@rotation[place].name)
+  freed = Pilot { ..@rotation[place], aboard: none }
+  :released(freed.name, @update_pilot(place, freed))
 }
 
-// The first pilot of this name, if any, is on or off duty as asked. Nothing else changed.
+// The first pilot of this name is on or off duty as asked. If there's none, nothing changed.
 pub spec fn is_duty_set(
   name: Text,
   is_on_duty: Bool,
-  before: [Pilot],
-  after: [Pilot],
+  before: Roster,
+  after: Roster,
   outcome: Outcome,
 ) -> Bool {
-  (every place, pilot in before {
-    if pilot.name == name and every ahead in 0..place { before[ahead].name != name } {
-      outcome == :duty_set and after == before.with_item_at(place, Pilot { ..pilot, is_on_duty })
+  (every place, pilot in before.rotation {
+    if pilot.name == name and every ahead in 0..place { before.rotation[ahead].name != name } {
+      outcome is :duty_set(next)
+        and is_updated(place, Pilot { ..pilot, is_on_duty }, before, after, next)
     }
   })
-    and if every pilot in before { pilot.name != name } {
-      outcome == :unknown_pilot and after == before
+    and if every pilot in before.rotation { pilot.name != name } {
+      outcome == :unknown_pilot and identical(after, before)
     }
 }
 
 // A pilot who goes off duty while aboard a ship still finishes that job.
 pub fn Roster.set_duty(edit self, name: Text, is_on_duty: Bool) -> Outcome {
-  claim identical(@jobs, old @jobs) and same_order(@rotation, old @rotation)
-  claim is_duty_set(name, is_on_duty, old @rotation, @rotation, result)
+  claim is_duty_set(name, is_on_duty, old self, self, result)
 
   place = @rotation.find_where(pilot => pilot.name == name) else return :unknown_pilot
-  @rotation[place].is_on_duty = is_on_duty
-  :duty_set
+  :duty_set(@update_pilot(place, Pilot { ..@rotation[place], is_on_duty }))
 }
 
 pub spec fn same_order(a: [Pilot], b: [Pilot]) -> Bool {

@@ -34,7 +34,7 @@ grep -q 'N100 answers #1: Ada takes S' out
   awk 'BEGIN { for (i = 0; i < 40000; i++) print "ask A assign S" i }'
   printf 'wait 60s\nsettle\n'
 } | "$PROGRAM" run - > out
-grep -q '^  2\..* A answers #40002: no pilot is available for S39999' out
+grep -q '^  2\..* A answers #40002: S39999 waits, number 40000 in line' out
 grep -q '^ 62\..* A answers #2: the voters are D' out
 
 # 10,000 changes are withdrawn while their newcomer is off, and none takes effect once it's on.

@@ -2,6 +2,7 @@
 import unicode
 import ./audit { Violation }
 import ./book { Answer, Order }
+import ./line { Line }
 import ./roster { Pilot }
 import ./script { Script }
 import ./simulation { Event, Simulation, Totals, milestone_patience }
@@ -134,6 +135,12 @@ fn copies(script: Script, simulation: Simulation) -> Text {
     ])
   }
 
+  nodes = simulation.cluster.nodes
+  if nodes.any(node => not node.book.roster.line.ships.is_empty()) {
+    rows[0].push("waiting")
+    for id, node in nodes { rows[id + 1].push(line_text(node.book.roster.line)) }
+  }
+
   unicode.format_table(rows, [:left, :left, :right])
 }
 
@@ -152,4 +159,9 @@ fn pilot_text(pilot: Pilot) -> Text {
   if pilot.aboard is some(ship) { text.add(" (aboard {ship})") }
   if not pilot.is_on_duty { text.add(" (off)") }
   text
+}
+
+fn line_text(line: Line) -> Text {
+  if line.ships.is_empty() { return "-" }
+  line.ships.join(", ")
 }

@@ -175,7 +175,7 @@ fn Audit.check_book(self, node: NodeId, book: Book, entries: [Entry]) {
 
 fn agree_on(request: Request, book: Book, model: Model) -> Bool {
   book.answers.get(request.id) == model.answers.get(request.id) and match request.order {
-    :assign(ship) => book.roster.jobs.get(ship) == model.served.get(ship)
+    :assign(ship, _) => book.roster.jobs.get(ship) == model.served.get(ship)
     :withdraw(id) => book.withdrawn.has(id) == model.withdrawn.has(id)
     else => true
   }

@@ -3,8 +3,8 @@ import ./ballots { Ballot, Proposal }
 import ./voters { Change }
 
 const ballot = Ballot { round: 1, owner: 0 }
-const aurora = Request { id: 1, order: :assign("Aurora") }
-const borealis = Request { id: 2, order: :assign("Borealis") }
+const aurora = Request { id: 1, order: :assign("Aurora", :ordinary) }
+const borealis = Request { id: 2, order: :assign("Borealis", :ordinary) }
 
 // It has seen both requests, and these nodes' votes in the first slot.
 fn audit_with_votes(ayes: [NodeId]) -> Audit {
@@ -36,7 +36,7 @@ test "a first confirmation needs real votes, a real request and the right voters
       ..,
     }
 
-  forged = Request { id: 1, order: :assign("Calypso") }
+  forged = Request { id: 1, order: :assign("Calypso", :ordinary) }
   expect audit_with_votes([0, 1, 2])
     .check_node(0, log_of(forged), book_of(forged)) fails Violation { fault: :invented_request, .. }
 }
@@ -135,7 +135,7 @@ fn flawed_book(flaw: Flaw, requests: [Request]) -> Book {
     :extra_answer => book_after(requests + [Request { id: 9, order: :finish("Zephyr") }])
     :ship => {
       renamed: List<Request> = [
-        Request { id: 1, order: :assign("Calypso") },
+        Request { id: 1, order: :assign("Calypso", :ordinary) },
         Request { id: 2, order: :finish("Calypso") },
       ]
 
@@ -172,8 +172,8 @@ test "a recheck compares the book of a node that has no entries" {
 test "a group only owes the answers that need nobody else" {
   // The voters are 0, 1, 2 and 3.
   cases: List<(List<NodeId>, Order, Bool)> = [
-    ([0, 1, 2], :assign("Aurora"), true),
-    ([0, 1, 4], :assign("Aurora"), false),
+    ([0, 1, 2], :assign("Aurora", :ordinary), true),
+    ([0, 1, 4], :assign("Aurora", :ordinary), false),
     ([0, 1, 2], :change_voters(Change { leave: [3] }), true),
     ([0, 1, 2], :change_voters(Change { leave: [1] }), true),
     ([0, 1, 2], :change_voters(Change { leave: [1, 2] }), false),

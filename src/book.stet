@@ -1,5 +1,6 @@
 // What the confirmed requests add up to: the roster, the voters, and the answer to each request.
 // Every node works out its own book, by applying the same requests in the same order.
+import ./line { Priority }
 import ./roster {
   Outcome, Pilot, Roster, is_duty_set, is_finished, is_next_in_turn, is_lined_up,
   is_nobody_available, same_order,
@@ -7,7 +8,7 @@ import ./roster {
 import ./voters { Change, NodeId }
 
 pub type Order =
-  | assign(ship: Text)
+  | assign(ship: Text, Priority)
   | finish(ship: Text)
   | set_duty(pilot: Text, is_on_duty: Bool)
   | change_voters(Change)
@@ -26,7 +27,7 @@ pub type Answer =
 
 spec fn is_refusal(answer: Answer) -> Bool {
   match answer {
-    :roster(:assigned(_) | :waits(_) | :released(_, _) | :duty_set(_)) => false
+    :roster(:assigned(_) | :waits(_) | :now_urgent(_) | :released(_, _) | :duty_set(_)) => false
     :voters(_) | :withdrawn(_) => false
     :roster(:already_assigned(_) | :already_waiting(_) | :no_pilot_aboard | :unknown_pilot) => true
     :no_voters_left | :change_withdrawn | :too_late(_) => true
@@ -117,7 +118,7 @@ pub fn Book.apply(edit self, request: Request) -> Answer {
 
   // A new request for a new ship gets the available pilot who is next in turn, who goes to the
   // back.
-  claim if request.order is :assign(ship) and not (old @answers).has(request.id) {
+  claim if request.order is :assign(ship, _) and not (old @answers).has(request.id) {
     every place, pilot in old @roster.rotation {
       if not (old @roster.jobs).has(ship) and is_next_in_turn(old @roster.rotation, place) {
         result == :roster(:assigned(pilot.name))
@@ -129,20 +130,20 @@ pub fn Book.apply(edit self, request: Request) -> Answer {
   }
 
   // A ship that has had a pilot uses no more turns, and no request changes who that was.
-  claim if request.order is :assign(ship) and (old @roster.jobs).has(ship) {
+  claim if request.order is :assign(ship, _) and (old @roster.jobs).has(ship) {
     identical(@roster, old @roster)
   }
 
-  claim if request.order is :assign(ship) and not (old @answers).has(request.id) {
+  claim if request.order is :assign(ship, _) and not (old @answers).has(request.id) {
     if (old @roster.jobs).get(ship) is some(name) { result == :roster(:already_assigned(name)) }
   }
 
   claim every ship, name in old @roster.jobs { @roster.jobs.get(ship) == name }
 
   // Any other ship waits if nobody is available.
-  claim if request.order is :assign(ship) and not (old @answers).has(request.id) {
+  claim if request.order is :assign(ship, priority) and not (old @answers).has(request.id) {
     if not (old @roster.jobs).has(ship) and is_nobody_available(old @roster.rotation) {
-      result is :roster(outcome) and is_lined_up(ship, old @roster, @roster, outcome)
+      result is :roster(outcome) and is_lined_up(ship, priority, old @roster, @roster, outcome)
     }
   }
 
@@ -200,7 +201,7 @@ pub fn Book.apply(edit self, request: Request) -> Answer {
 
   if @answers.get(request.id) is some(first) { return first }
   answer: Answer = match request.order {
-    :assign(ship) => :roster(@roster.assign(ship))
+    :assign(ship, priority) => :roster(@roster.assign(ship, priority))
     :finish(ship) => :roster(@roster.finish(ship))
     :set_duty(pilot, is_on_duty) => :roster(@roster.set_duty(pilot, is_on_duty))
     :change_voters(change) => @change_voters(request.id, change)

@@ -210,7 +210,7 @@ pub proof fn replied_assignments_stand(cluster: Cluster, id: NodeId, reply: Repl
   claim any at, request in past.requests {
     request.id == reply.id
       and past.was_turn_of(at, pilot)
-      and request.order is :assign(ship)
+      and request.order is :assign(ship, _)
       and cluster.nodes[id].book.roster.jobs.get(ship) == pilot
   }
 
@@ -218,7 +218,7 @@ pub proof fn replied_assignments_stand(cluster: Cluster, id: NodeId, reply: Repl
   prove every at, request in past.requests {
     if past.gave(at, reply.id, reply.answer) {
       past.was_turn_of(at, pilot)
-        and request.order is :assign(ship)
+        and request.order is :assign(ship, _)
         and cluster.nodes[id].book.roster.jobs.get(ship) == pilot
     }
   } by {

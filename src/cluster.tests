@@ -10,10 +10,10 @@ fn is_one_log(cluster: Cluster) -> Bool {
 
 test "a crash loses a request that's only waiting, but not one that's confirmed" {
   var cluster = Cluster(Harbor { node_count: 1, founders: [0], pilots: ["Ada", "Bo"] })
-  aurora = Request { id: 1, order: :assign("Aurora") }
+  aurora = Request { id: 1, order: :assign("Aurora", :ordinary) }
   _ = cluster.submit(0, aurora)
   expect cluster.run_alone() == [Reply { id: 1, answer: :roster(:assigned("Ada")) }]
-  _ = cluster.submit(0, Request { id: 2, order: :assign("Borealis") })
+  _ = cluster.submit(0, Request { id: 2, order: :assign("Borealis", :ordinary) })
   for packet in cluster.packets.keys() { cluster.discard(packet) }
   cluster.crash(0)
   expect cluster.nodes[0].replica.campaign is none
@@ -44,7 +44,12 @@ test "nodes agree when their clocks, messages and crashes follow no order at all
     if rng.below(150) == 0 { cluster.crash(node) }
     if rng.below(30) == 0 {
       change = Change { join: [rng.below(4)], leave: [rng.below(4)] }
-      order: Order = if rng.chance(0.5) { :change_voters(change) } else { :assign("Ship-{id}") }
+      order: Order = if rng.chance(0.5) {
+        :change_voters(change)
+      } else {
+        :assign("Ship-{id}", :ordinary)
+      }
+
       _ = cluster.submit(node, Request { id, order })
     }
 

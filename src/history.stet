@@ -50,7 +50,7 @@ pub proof fn answers_were_given(history: History, count: Int, id: Size) {
 // The request at this place was for a ship that had had no pilot, and this one was next in turn.
 pub spec fn History.was_turn_of(self, at: Int, name: Text) -> Bool {
   0 <= at < @requests.size
-    and @requests[at].order is :assign(ship)
+    and @requests[at].order is :assign(ship, _)
     and @book_after(at) is some(before)
     and not before.roster.jobs.has(ship)
     and any place, pilot in before.roster.rotation {
@@ -63,7 +63,7 @@ pub proof fn assignments_stand(history: History, at: Int, id: Size, name: Text) 
   require history.gave(at, id, :roster(:assigned(name)))
   claim history.was_turn_of(at, name)
   claim if history.book_after(history.requests.size) is some(book) {
-    history.requests[at].order is :assign(ship) and book.roster.jobs.get(ship) == name
+    history.requests[at].order is :assign(ship, _) and book.roster.jobs.get(ship) == name
   }
 
   books_only_grow(history, at + 1, history.requests.size)

@@ -1,7 +1,10 @@
 // The line of ships that are waiting for a pilot. Places count from 0 here.
 
+pub type Priority = ordinary | urgent
+
 pub type Line {
   pub readonly ships: List<Text> = [],  // The first is next to be served.
+  pub readonly urgent_count: Size = 0,  // This many at the front are urgent.
   members: Set<Text> = Set(),           // So that a new ship needn't search the whole line.
 }
 
@@ -11,15 +14,20 @@ pub fn Line.place_of(self, ship: Text) -> Size? {
   if @members.has(ship) { @ships.find(ship) } else { none }
 }
 
-// Returns the ship's place.
-pub fn Line.join(edit self, ship: Text) -> Size {
-  @ships.push(ship)
+pub fn Line.is_urgent(self, place: Int) -> Bool { place < @urgent_count }
+
+// An urgent ship goes behind the urgent ones, and any other at the back. Returns its place.
+pub fn Line.join(edit self, ship: Text, priority: Priority) -> Size {
+  place = if priority == :urgent { @urgent_count } else { @ships.size }
+  @ships.insert(place, ship)
   @members.add(ship)
-  @ships.size - 1
+  if priority == :urgent { @urgent_count += 1 }
+  place
 }
 
 pub fn Line.remove(edit self, place: Size) -> Text {
   ship = @ships.remove(place)
   _ = @members.swap_remove(ship)
+  if place < @urgent_count { @urgent_count -= 1 }
   ship
 }

@@ -4,18 +4,24 @@
 //
 // Where the roster keeps a queue, this gives out numbered tickets, and the lowest is next in turn.
 import ./book { Answer, Request }
+import ./line { Priority }
 import ./roster { Outcome, Pilot }
 import ./voters { Change, NodeId }
 
 data Holder { pilot: Pilot, ticket: Int }
 
+// Urgent tickets sort before ordinary ones, and then by when they were drawn.
+data ShipTicket { is_ordinary: Bool, number: Size }
+
+ShipTicket is Ordered
+
 pub type Model {
   holders: List<Holder>,
   next_ticket: Int,
   pub readonly served: Map<Text, Text> = Map(),
-  arrivals: List<Text> = [],              // The ship that drew each ticket for the line.
-  ship_tickets: Map<Text, Size> = Map(),  // Each waiting ship's.
-  waiting: List<Size> = [],               // The tickets that are still in line, lowest first.
+  arrivals: List<Text> = [],                    // The ship that drew each ticket for the line.
+  ship_tickets: Map<Text, ShipTicket> = Map(),  // Each waiting ship's.
+  waiting: List<ShipTicket> = [],               // The tickets that are still in line, lowest first.
   pub readonly voters: List<NodeId>,
   pub readonly answers: Map<Size, Answer> = Map(),
   pub readonly withdrawn: Set<Size> = Set(),
@@ -31,7 +37,11 @@ pub fn Model.rotation(self) -> List<Pilot> {
   @holders.sorted_by(holder => holder.ticket).map(holder => holder.pilot)
 }
 
-pub fn Model.line(self) -> List<Text> { @waiting.map(ticket => @arrivals[ticket]) }
+pub fn Model.line(self) -> List<Text> { @waiting.map(ticket => @arrivals[ticket.number]) }
+
+pub fn Model.urgent_count(self) -> Int {
+  @waiting.partition_point(ticket => not ticket.is_ordinary)
+}
 
 pub fn Model.number_in_line(self, ship: Text) -> Int? {
   ticket = try @ship_tickets.get(ship)
@@ -41,7 +51,7 @@ pub fn Model.number_in_line(self, ship: Text) -> Int? {
 pub fn Model.apply(edit self, request: Request) {
   if @answers.has(request.id) { return }
   answer: Answer = match request.order {
-    :assign(ship) => :roster(@assign(ship))
+    :assign(ship, priority) => :roster(@assign(ship, priority))
     :finish(ship) => :roster(@finish(ship))
     :set_duty(name, is_on_duty) => :roster(@set_duty(name, is_on_duty))
     :change_voters(_) if @withdrawn.has(request.id) => :change_withdrawn
@@ -55,20 +65,30 @@ pub fn Model.apply(edit self, request: Request) {
   @answers[request.id] = answer
 }
 
-fn Model.assign(edit self, ship: Text) -> Outcome {
+fn Model.assign(edit self, ship: Text, priority: Priority) -> Outcome {
   if @served.get(ship) is some(name) { return :already_assigned(name) }
-  if @number_in_line(ship) is some(number) { return :already_waiting(number) }
+  if @number_in_line(ship) is some(number) {
+    if not (priority == :urgent and @ship_tickets[ship].is_ordinary) {
+      return :already_waiting(number)
+    }
+
+    @leave_line(ship)
+    return :now_urgent(@join_line(ship, :urgent))
+  }
 
   // Every ship joins the line here, even if it's then served at once.
-  @join_line(ship)
-  _ = @serve()
-  if @number_in_line(ship) is some(number) { :waits(number) } else { :assigned(@served[ship]) }
+  number = @join_line(ship, priority)
+  if @serve() == ship { :assigned(@served[ship]) } else { :waits(number) }
 }
 
-fn Model.join_line(edit self, ship: Text) {
-  @ship_tickets[ship] = @arrivals.size
-  @waiting.push(@arrivals.size)
+// Returns the ship's number in line.
+fn Model.join_line(edit self, ship: Text, priority: Priority) -> Int {
+  ticket = ShipTicket { is_ordinary: priority == :ordinary, number: @arrivals.size }
+  ahead = @waiting.partition_point(other => other < ticket)
+  @waiting.insert(ahead, ticket)
+  @ship_tickets[ship] = ticket
   @arrivals.push(ship)
+  ahead + 1
 }
 
 fn Model.leave_line(edit self, ship: Text) {
@@ -78,7 +98,7 @@ fn Model.leave_line(edit self, ship: Text) {
 
 // If a ship is waiting and a pilot is free, the first of each go together. Returns that ship.
 fn Model.serve(edit self) -> Text? {
-  ship = @arrivals[try @waiting.first()]
+  ship = @arrivals[(try @waiting.first()).number]
   free = @holders.filter(holder => holder.pilot.is_on_duty and holder.pilot.aboard is none)
   next = try free.min_by(holder => holder.ticket)
   for edit holder in @holders {

@@ -56,8 +56,8 @@ fn Bench.leaders(self) -> List<NodeId> {
 test "voters and others can both ask, and all keep the same roster" {
   var bench = Bench(4, [0, 1, 2])
   expect bench.leaders() == [0]
-  expect bench.ask(1, 1, :assign("Aurora")) == :roster(:assigned("Ada"))
-  expect bench.ask(3, 2, :assign("Borealis")) == :roster(:assigned("Bo"))
+  expect bench.ask(1, 1, :assign("Aurora", :ordinary)) == :roster(:assigned("Ada"))
+  expect bench.ask(3, 2, :assign("Borealis", :ordinary)) == :roster(:assigned("Bo"))
   expect bench.nodes.all(
     node => node.book.roster.rotation.map(it => it.name) == ["Cy", "Ada", "Bo"]
   )
@@ -66,10 +66,10 @@ test "voters and others can both ask, and all keep the same roster" {
 test "a leader that's cut off is replaced, and its request is answered once it's back" {
   var bench = Bench(3, [0, 1, 2])
   bench.cut = [(0, 1), (0, 2)]
-  expect bench.ask(0, 1, :assign("Aurora")) is none
+  expect bench.ask(0, 1, :assign("Aurora", :ordinary)) is none
   bench.run(20)
   expect bench.leaders() == [1]
-  expect bench.ask(2, 2, :assign("Borealis")) == :roster(:assigned("Ada"))
+  expect bench.ask(2, 2, :assign("Borealis", :ordinary)) == :roster(:assigned("Ada"))
   bench.cut = []
   bench.run(4)
   expect bench.answers.get(1) == :roster(:assigned("Bo")) and bench.leaders() == [1]
@@ -79,7 +79,7 @@ test "a node that can't reach the leader asks through another, and doesn't unsea
   var bench = Bench(3, [0, 1, 2])
   bench.cut = [(0, 2)]
   bench.run(40)
-  expect bench.ask(2, 1, :assign("Aurora")) == :roster(:assigned("Ada"))
+  expect bench.ask(2, 1, :assign("Aurora", :ordinary)) == :roster(:assigned("Ada"))
   expect bench.nodes.all(node => node.replica.saved.promised == Ballot { round: 1, owner: 0 })
 }
 
@@ -94,7 +94,7 @@ test "a newcomer only becomes a voter once it has caught up, and holds up nothin
   expect not bench.answers.has(0)
   bench.run(20)
   expect bench.answers.get(0) == :voters([1]) and bench.leaders() == [1]
-  expect bench.ask(0, 101, :assign("Aurora")) == :roster(:assigned("Ada"))
+  expect bench.ask(0, 101, :assign("Aurora", :ordinary)) == :roster(:assigned("Ada"))
 }
 
 test "a voter can't leave while too few of the rest are in contact" {

@@ -4,7 +4,7 @@ fn five_replicas() -> List<Replica> {
 }
 
 fn assignment(ship: Str) -> Entry {
-  Entry { requests: [Request { id: 1, order: :assign(ship) }], next_voters: [0, 1, 2] }
+  Entry { requests: [Request { id: 1, order: :assign(ship, :ordinary) }], next_voters: [0, 1, 2] }
 }
 
 fn gather_promises(edit replicas: List<Replica>, leader: NodeId, backers: [NodeId]) {

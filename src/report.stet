@@ -94,7 +94,7 @@ fn describe(script: Script, simulation: Simulation, event: Event) -> List<Text> 
 
 fn answer_text(script: Script, order: Order, answer: Answer) -> Text {
   subject: Str = match order {
-    :assign(name) | :finish(name) | :set_duty(name, _) => name
+    :assign(name, _) | :finish(name) | :set_duty(name, _) => name
     :change_voters(_) | :withdraw(_) => "the voters"
   }
 
@@ -102,6 +102,7 @@ fn answer_text(script: Script, order: Order, answer: Answer) -> Text {
     :roster(:assigned(pilot)) => "{pilot} takes {subject}"
     :roster(:already_assigned(pilot)) => "{subject} was already given to {pilot}"
     :roster(:waits(number)) => "{subject} waits, number {number} in line"
+    :roster(:now_urgent(number)) => "{subject} is now urgent, number {number} in line"
     :roster(:already_waiting(number)) => "{subject} is already waiting, number {number} in line"
     :roster(:released(pilot, next)) => "{pilot} is back from {subject}{next_job_text(pilot, next)}"
     :roster(:no_pilot_aboard) => "no pilot is aboard {subject}"
@@ -163,5 +164,6 @@ fn pilot_text(pilot: Pilot) -> Text {
 
 fn line_text(line: Line) -> Text {
   if line.ships.is_empty() { return "-" }
-  line.ships.join(", ")
+  urgent = line.ships[..line.urgent_count].map(ship => "{ship} (urgent)")
+  (urgent + line.ships[line.urgent_count..]).join(", ")
 }

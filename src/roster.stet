@@ -1,5 +1,5 @@
 // The rotation of pilots, and the ships that wait for them. It knows nothing of nodes or votes.
-import ./line { Line }
+import ./line { Line, Priority }
 
 pub data Pilot { name: Text, is_on_duty: Bool = true, aboard: Text? = none }
 
@@ -25,6 +25,7 @@ pub type Outcome =
   | assigned(Text)
   | already_assigned(Text)
   | waits(number: Int)
+  | now_urgent(number: Int)
   | already_waiting(number: Int)
   | released(Text, next: Text?)
   | no_pilot_aboard
@@ -54,21 +55,39 @@ pub spec fn is_nobody_available(rotation: [Pilot]) -> Bool {
   every pilot in rotation { not pilot.is_on_duty or pilot.aboard is not none }
 }
 
-// The ship is told its place in line, which it joins if it's new. Nothing else changed.
-pub spec fn is_lined_up(ship: Text, before: Roster, after: Roster, outcome: Outcome) -> Bool {
+// The ship is told its place in line. It joins if it's new, and moves up if it has just become
+// urgent. The other ships keep their order, and no turn is used.
+pub spec fn is_lined_up(
+  ship: Text,
+  priority: Priority,
+  before: Roster,
+  after: Roster,
+  outcome: Outcome,
+) -> Bool {
+  (ships, urgent_count) = (before.line.ships, before.line.urgent_count)
+  place = ships.find(ship)
   after.rotation == before.rotation
     and identical(after.jobs, before.jobs)
-    and if before.line.ships.find(ship) is some(place) {
-      outcome is :already_waiting(number) and number == place + 1 and identical(after, before)
-    } else {
+    and if place is some(at) and (priority == :ordinary or at < urgent_count) {
+      outcome is :already_waiting(number) and number == at + 1 and identical(after, before)
+    } else if priority == :ordinary {
       outcome is :waits(number)
-        and number == after.line.ships.size
-        and after.line.ships == before.line.ships + [ship]
+        and number == ships.size + 1
+        and after.line.ships == ships + [ship]
+        and after.line.urgent_count == urgent_count
+    } else {
+      others = if place is some(at) { ships.without(at) } else { ships }
+      outcome is :waits(number) | :now_urgent(number)
+        and (outcome is :waits(_)) == (place is none)
+        and number == urgent_count + 1
+        and urgent_count <= others.size
+        and after.line.ships == others[..urgent_count] + [ship] + others[urgent_count..]
+        and after.line.urgent_count == urgent_count + 1
     }
 }
 
 // Gives the ship to the available pilot who is next in turn, and sends that pilot to the back.
-pub fn Roster.assign(edit self, ship: Text) -> Outcome {
+pub fn Roster.assign(edit self, ship: Text, priority: Priority) -> Outcome {
   // A ship that has had a pilot is told who it was, and uses no turn.
   claim if (old @jobs).get(ship) is some(name) {
     result == :already_assigned(name) and identical(self, old self)
@@ -85,7 +104,7 @@ pub fn Roster.assign(edit self, ship: Text) -> Outcome {
 
   // If nobody is available, the ship waits, and uses no turn.
   claim if not (old @jobs).has(ship) and is_nobody_available(old @rotation) {
-    is_lined_up(ship, old self, self, result)
+    is_lined_up(ship, priority, old self, self, result)
   }
 
   // No pilot is taken off a ship, or called out while off duty.
@@ -102,8 +121,10 @@ pub fn Roster.assign(edit self, ship: Text) -> Outcome {
     return :assigned(@send_aboard(place, ship))
   }
 
-  place = @line.place_of(ship) else return :waits(@line.join(ship) + 1)
-  :already_waiting(place + 1)
+  place = @line.place_of(ship) else return :waits(@line.join(ship, priority) + 1)
+  if priority == :ordinary or @line.is_urgent(place) { return :already_waiting(place + 1) }
+  _ = @line.remove(place)
+  :now_urgent(@line.join(ship, :urgent) + 1)
 }
 
 // The pilot at this place takes the ship, and goes to the back. Returns their name.

@@ -125,7 +125,8 @@ fn Parser.action(edit self, words: [Str]) -> Action {
 
 fn Parser.order(edit self, words: [Str]) -> Order {
   match words {
-    ["assign", ship] => :assign(@ship(ship))
+    ["assign", ship] => :assign(@ship(ship), :ordinary)
+    ["assign", ship, "urgent"] => :assign(@ship(ship), :urgent)
     ["finish", ship] => :finish(@ship(ship))
     ["on", pilot] => :set_duty(pilot, true)
     ["off", pilot] => :set_duty(pilot, false)
@@ -250,7 +251,8 @@ pub fn Script.action_text(self, action: Action) -> Text {
 
 fn Script.order_text(self, order: Order) -> Text {
   match order {
-    :assign(ship) => "assign {ship}"
+    :assign(ship, :ordinary) => "assign {ship}"
+    :assign(ship, :urgent) => "assign {ship} urgent"
     :finish(ship) => "finish {ship}"
     :set_duty(pilot, true) => "on {pilot}"
     :set_duty(pilot, false) => "off {pilot}"

@@ -11,6 +11,7 @@ const every_line = """
   ask Head voters +Tern -Head
   repeat 5 at Quay
   ask Tern withdraw 5
+  ask Head assign Borealis urgent
   crash Head
   start Tern
   split Head Tern
@@ -65,7 +66,7 @@ test "every name is read whole, and every comment is skipped" (rest: List<NameCh
 fn ships_in(requests: [Text]) -> List<Text> {
   lines = requests.map(request => "ask A {request}\n")
   parse("pilots Ada\nvoters A\n{lines.join("")}").commands.filter_map(command => {
-    if command is :act(:ask(_, :assign(ship) | :finish(ship))) { ship } else { none }
+    if command is :act(:ask(_, :assign(ship, _) | :finish(ship))) { ship } else { none }
   })
 }
 
@@ -142,6 +143,9 @@ test problem_with {
   "crash C"                      => "3: there's no node called C"
   "settle A C"                   => "3: there's no node called C"
   "ask A sink Aurora"            => "3: can't understand: sink Aurora"
+  "ask A assign S1 soon"         => "3: can't understand: assign S1 soon"
+  "ask A assign S1 URGENT"       => "3: can't understand: assign S1 URGENT"
+  "ask A assign S urgent urgent" => "3: can't understand: assign S urgent urgent"
   "ask A voters B"               => "3: expected +B to join or -B to leave"
   "ask A voters +B -B"           => "3: B is listed twice"
   "ask A off Ada\nrepeat 2 at A" => "4: there's no request 2 yet"

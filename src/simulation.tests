@@ -19,11 +19,17 @@ fn Simulation.jobs(self, node: NodeId) -> List<Text> {
 
 test "an assignment survives everyone crashing, and then every voter being replaced" {
   var simulation = five_nodes(each(0..3))
-  simulation.play([:ask(1, :assign("Aurora")), :wait(300ms)])
+  simulation.play([:ask(1, :assign("Aurora", :ordinary)), :wait(300ms)])
   expect simulation.unanswered() == []
   for node in 0..5 { simulation.play([:crash(node), :start(node)]) }
   simulation.play([:ask(3, :change_voters(Change { join: [3, 4], leave: [0, 1, 2] })), :wait(2s)])
-  simulation.play([:crash(0), :crash(1), :crash(2), :ask(4, :assign("Borealis")), :wait(2s)])
+  simulation.play([
+    :crash(0),
+    :crash(1),
+    :crash(2),
+    :ask(4, :assign("Borealis", :ordinary)),
+    :wait(2s),
+  ])
   expect simulation.jobs(3) == ["Ada Aurora", "Bo Borealis"]
 }
 
@@ -35,8 +41,8 @@ test "only one side confirms anything, wherever the network splits during a chan
     :ask(0, :change_voters(Change { join: [3, 4], leave: [0, 1] })),
     :wait_until(each(Milestone.all)),
     :split(group),
-    :ask(group[0], :assign("Aurora")),
-    :ask(4, :assign("Borealis")),
+    :ask(group[0], :assign("Aurora", :ordinary)),
+    :ask(4, :assign("Borealis", :ordinary)),
     :wait(2s),
   ])
 
@@ -81,7 +87,10 @@ test "a node that has restarted by itself only answers a handover if it has a la
   var simulation = halfway_handover()
   simulation.play([:start(4), :wait(2s)])
   has_later_entry = each(false, true)
-  if has_later_entry { simulation.play([:ask(3, :assign("Aurora")), :wait(1s)]) }
+  if has_later_entry {
+    simulation.play([:ask(3, :assign("Aurora", :ordinary)), :wait(1s)])
+  }
+
   _ = simulation.take_answers()
   simulation.play([:split([1]), :crash(1), :start(1), :repeat(1, 1), :wait(1s)])
   expect simulation.take_answers().has((1, 1)) == has_later_entry
@@ -89,13 +98,13 @@ test "a node that has restarted by itself only answers a handover if it has a la
 
 test "no other answer waits for a handover, and later voters can stand in for its own" {
   var simulation = five_nodes(1)
-  simulation.play([:crash(3), :ask(0, :assign("Aurora"))])
+  simulation.play([:crash(3), :ask(0, :assign("Aurora", :ordinary))])
 
   // These three share the next entry. Node 3 never hears of it.
   simulation.play([
     :ask(0, :change_voters(Change { join: [3], leave: [0, 1, 2] })),
     :ask(0, :change_voters(Change { join: [4], leave: [3] })),
-    :ask(0, :assign("Borealis")),
+    :ask(0, :assign("Borealis", :ordinary)),
     :wait(1s),
   ])
 
@@ -112,7 +121,7 @@ test "settling waits for the answer to a handover just if it takes in enough of 
 
 test "settling expects that answer even of nodes that lack a majority of the latest voters" {
   var simulation = five_nodes(1)
-  simulation.play([:crash(3), :crash(4), :ask(0, :assign("Aurora"))])
+  simulation.play([:crash(3), :crash(4), :ask(0, :assign("Aurora", :ordinary))])
   simulation.play([
     :ask(0, :change_voters(Change { join: [3], leave: [0, 1, 2] })),
     :ask(0, :change_voters(Change { join: [4], leave: [3] })),
@@ -133,7 +142,7 @@ test "a change and its withdrawal that share an entry go by their order in it" {
   change = Order.change_voters(Change { join: [3] })
 
   // The leader is busy with the first request, and node 4 doesn't hear the second.
-  simulation.play([:crash(4), :ask(0, :assign("Aurora")), :ask(4, change)])
+  simulation.play([:crash(4), :ask(0, :assign("Aurora", :ordinary)), :ask(4, change)])
   (withdrawal, repeat) = (Action.ask(0, :withdraw(2)), Action.repeat(2, 0))
   is_in_time = each(true, false)
   simulation.play(if is_in_time { [withdrawal, repeat] } else { [repeat, withdrawal] })
@@ -177,10 +186,10 @@ test "every node asks for the same ship at once, twice, and only one turn is use
   var simulation = five_nodes(each(0..3))
   simulation.perform(:network(Conditions { loss: 30, repeats: 50, most_delay: 200ms }))
   for node in 0..5 {
-    simulation.play([:ask(node, :assign("Aurora")), :repeat(node + 1, (node + 1) % 5)])
+    simulation.play([:ask(node, :assign("Aurora", :ordinary)), :repeat(node + 1, (node + 1) % 5)])
   }
 
-  simulation.play([:wait(2s), :settle, :ask(0, :assign("Borealis")), :settle])
+  simulation.play([:wait(2s), :settle, :ask(0, :assign("Borealis", :ordinary)), :settle])
   for node in 0..5 {
     expect simulation.jobs(node) == ["Ada Aurora", "Bo Borealis"]
   }
@@ -188,7 +197,7 @@ test "every node asks for the same ship at once, twice, and only one turn is use
 
 test "nothing is confirmed while a majority is down" {
   var simulation = five_nodes(1)
-  simulation.play([:crash(1), :crash(2), :ask(0, :assign("Aurora")), :wait(3s)])
+  simulation.play([:crash(1), :crash(2), :ask(0, :assign("Aurora", :ordinary)), :wait(3s)])
   expect simulation.unanswered() == [1] and simulation.audit.agreed == []
   simulation.play([:start(2), :wait(2s)])
   expect simulation.unanswered() == []
@@ -196,7 +205,7 @@ test "nothing is confirmed while a majority is down" {
 
 test "settling fails if the cluster can't make progress" {
   var simulation = Simulation(Harbor { node_count: 1, founders: [], pilots: ["Ada"] }, 1)
-  expect simulation.play([:ask(0, :assign("Aurora")), :settle]) fails Violation {
+  expect simulation.play([:ask(0, :assign("Aurora", :ordinary)), :settle]) fails Violation {
     node: 0,
     fault: :stalled,
   }
@@ -222,10 +231,10 @@ test "the audit is shown each entry, reply and crash, and the end of a run" {
   var simulation = Simulation(harbor, 1)
   simulation.audit = Audit(Harbor { ..harbor, pilots: ["Bo"] })
   match each("entry", "reply", "crash", "end") {
-    "entry" => expect simulation.play([:ask(0, :assign("Aurora")), :wait(2s)]) fails Violation {
-      fault: :wrong_roster,
-      ..,
-    }
+    "entry" => expect simulation.play([
+      :ask(0, :assign("Aurora", :ordinary)),
+      :wait(2s),
+    ]) fails Violation { fault: :wrong_roster, .. }
     "reply" => {
       step = Step { node: 0, sent: [], replies: [Reply { id: 1, answer: :no_voters_left }] }
       expect simulation.follow(step) fails Violation { fault: :early_answer, .. }
@@ -238,7 +247,7 @@ test "the audit is shown each entry, reply and crash, and the end of a run" {
 test "settling fails if a node drops a request without crashing, even one that was a repeat" {
   var simulation = five_nodes(1)
   forgetful = each(1, 2)
-  simulation.play([:split([1, 2]), :ask(1, :assign("Aurora")), :repeat(1, 2)])
+  simulation.play([:split([1, 2]), :ask(1, :assign("Aurora", :ordinary)), :repeat(1, 2)])
   simulation.cluster.crash(forgetful)  // The simulation doesn't know of this.
   expect simulation.perform(:settle) fails Violation { fault: :stalled, .. }
 }
@@ -247,9 +256,9 @@ test "settling repeats the requests that a crash lost, or that a node was down f
   var simulation = five_nodes(1)
   simulation.play([
     :split([1]),
-    :ask(1, :assign("Aurora")),
+    :ask(1, :assign("Aurora", :ordinary)),
     :crash(1),
-    :ask(1, :assign("Borealis")),
+    :ask(1, :assign("Borealis", :ordinary)),
   ])
   simulation.perform(:settle)
   expect simulation.unanswered() == [] and simulation.jobs(1) == ["Ada Aurora", "Bo Borealis"]
@@ -257,7 +266,7 @@ test "settling repeats the requests that a crash lost, or that a node was down f
 
 test "settling repeats a lost request at a node that it was repeated at, if the first is left out" {
   var simulation = five_nodes(1)
-  simulation.play([:crash(0), :ask(0, :assign("Aurora")), :repeat(1, 1), :crash(1)])
+  simulation.play([:crash(0), :ask(0, :assign("Aurora", :ordinary)), :repeat(1, 1), :crash(1)])
   simulation.perform(:settle_among([1, 2]))
   expect simulation.unanswered() == [] and simulation.jobs(1) == ["Ada Aurora"]
 }
@@ -291,7 +300,7 @@ test "any bare majority answers at each of its nodes, with no repeats and no hel
   }
 
   earlier = simulation.request_count()
-  simulation.play(group.map(node => :ask(node, :assign("Aurora"))))
+  simulation.play(group.map(node => :ask(node, :assign("Aurora", :ordinary))))
   simulation.perform(:wait(1500ms))
   expect simulation.unanswered().all(id => id <= earlier)
   for node in group { expect simulation.jobs(node) == ["Ada Aurora"] }
@@ -306,21 +315,21 @@ test "a majority that settles by itself finishes what only an absent leader knew
 
 test "settling a majority fails if it drops a request, though the rest are down" {
   var simulation = five_nodes(1)
-  simulation.play([:crash(0), :crash(3), :crash(4), :ask(2, :assign("Aurora"))])
+  simulation.play([:crash(0), :crash(3), :crash(4), :ask(2, :assign("Aurora", :ordinary))])
   simulation.cluster.crash(2)  // The simulation doesn't know of this.
   expect simulation.perform(:settle_among([1, 2])) fails Violation { node: 2, fault: :stalled }
 }
 
 test "a minority that settles only catches up with itself" {
   var simulation = five_nodes(1)
-  simulation.play([:crash(3), :ask(2, :assign("Aurora")), :wait(1s)])
-  simulation.play([:ask(2, :assign("Borealis")), :settle_among([2, 3]), :wait(2s)])
+  simulation.play([:crash(3), :ask(2, :assign("Aurora", :ordinary)), :wait(1s)])
+  simulation.play([:ask(2, :assign("Borealis", :ordinary)), :settle_among([2, 3]), :wait(2s)])
   expect simulation.jobs(3) == ["Ada Aurora"] and simulation.unanswered() == [2]
 }
 
 test "settling some nodes doesn't mend a cut between two of the others" {
   var simulation = five_nodes(1)
-  simulation.play([:crash(2), :cut(0, 1), :ask(0, :assign("Aurora")), :wait(1s)])
+  simulation.play([:crash(2), :cut(0, 1), :ask(0, :assign("Aurora", :ordinary)), :wait(1s)])
   simulation.play([:settle_among([3, 4]), :wait(2s)])
   expect simulation.unanswered() == [1]
 }
@@ -331,7 +340,7 @@ test "in a larger group, the bare majority that's last in line to lead keeps wor
   var simulation = Simulation(Harbor { node_count: voter_count, founders, pilots: ["Ada"] }, 1)
   first_left = (voter_count - 1) / 2
   simulation.play(founders[..first_left].map(node => :crash(node)))
-  simulation.play([:ask(voter_count - 1, :assign("Aurora")), :wait(2s)])
+  simulation.play([:ask(voter_count - 1, :assign("Aurora", :ordinary)), :wait(2s)])
   expect simulation.unanswered() == [] and simulation.jobs(first_left) == ["Ada Aurora"]
 }
 
@@ -339,7 +348,7 @@ test "in a larger group, the bare majority that's last in line to lead keeps wor
 test "settling allows for the wait behind each voter that's left out" {
   founders = List.filled_by(15, node => NodeId(node))
   var simulation = Simulation(Harbor { node_count: 15, founders, pilots: ["Ada"] }, 1)
-  simulation.perform(:ask(14, :assign("Aurora")))
+  simulation.perform(:ask(14, :assign("Aurora", :ordinary)))
   simulation.settle(founders[7..], patience: 800ms)
   expect simulation.unanswered() == [] and simulation.now > 1200ms
 }
@@ -347,7 +356,11 @@ test "settling allows for the wait behind each voter that's left out" {
 // Every other check would pass if a fault were only pretended, so these look for each one's effect.
 test "a crash leaves a node with only what it saved" {
   var simulation = five_nodes(1)
-  simulation.play([:split([0]), :ask(0, :assign("Aurora")), :ask(0, :assign("Borealis"))])
+  simulation.play([
+    :split([0]),
+    :ask(0, :assign("Aurora", :ordinary)),
+    :ask(0, :assign("Borealis", :ordinary)),
+  ])
   expect simulation.cluster.nodes[0].replica.campaign is not none
   simulation.play([:crash(0), :start(0)])
   expect simulation.cluster.nodes[0].replica.campaign is none
@@ -362,7 +375,7 @@ test "cut links carry nothing until they're healed" {
     :cut(1, 4),
     :cut(4, 2),
     :cut(4, 3),
-    :ask(4, :assign("Aurora")),
+    :ask(4, :assign("Aurora", :ordinary)),
     :wait(2s),
   ])
   expect simulation.audit.agreed == []
@@ -373,7 +386,7 @@ test "cut links carry nothing until they're healed" {
 test "even a short cut loses the messages that were on their way, or were sent into it" {
   var simulation = five_nodes(1)
   simulation.perform(:network(Conditions { least_delay: 200ms, most_delay: 200ms }))
-  (propose, cut_off) = (Action.ask(0, :assign("Aurora")), Action.split([0]))
+  (propose, cut_off) = (Action.ask(0, :assign("Aurora", :ordinary)), Action.split([0]))
   simulation.play(if each(true, false) { [propose, cut_off] } else { [cut_off, propose] })
   simulation.play([:crash(0), :wait(100ms), :heal, :wait(3s)])
   expect simulation.jobs(1) == []
@@ -384,7 +397,7 @@ test "messages take as long as the network says" {
   simulation.perform(:network(Conditions { least_delay: 200ms, most_delay: 200ms }))
 
   // The leader needs one round trip.
-  simulation.play([:ask(0, :assign("Aurora")), :wait(399ms)])
+  simulation.play([:ask(0, :assign("Aurora", :ordinary)), :wait(399ms)])
   expect simulation.unanswered() == [1]
   simulation.perform(:wait(2ms))
   expect simulation.unanswered() == []
@@ -396,14 +409,24 @@ test "a repeated message arrives again" {
   simulation.perform(:network(Conditions { repeats }))
 
   // The leader's proposal first arrives while the voters are down.
-  simulation.play([:crash(1), :ask(0, :assign("Aurora")), :crash(0), :crash(2), :wait(25ms)])
+  simulation.play([
+    :crash(1),
+    :ask(0, :assign("Aurora", :ordinary)),
+    :crash(0),
+    :crash(2),
+    :wait(25ms),
+  ])
   simulation.play([:start(1), :wait(3s)])
   expect (simulation.cluster.nodes[1].replica.saved.last_vote is not none) == (repeats == 100)
 }
 
 test "a lost message never arrives" {
   var simulation = five_nodes(1)
-  simulation.play([:network(Conditions { loss: 100 }), :ask(0, :assign("Aurora")), :wait(2s)])
+  simulation.play([
+    :network(Conditions { loss: 100 }),
+    :ask(0, :assign("Aurora", :ordinary)),
+    :wait(2s),
+  ])
   expect simulation.cluster.nodes[1].replica.saved.last_vote is none
 }
 
@@ -490,7 +513,7 @@ type Requests = List<(Move, Some)> where it.size <= 6
 test "a majority that settles answers all that was put to any of its nodes" (requests: Requests) {
   var simulation = five_nodes(1)
   for index, (move, nodes) in requests {
-    simulation.play([move.action(), :ask(nodes[0], :assign("Ship-{index}"))])
+    simulation.play([move.action(), :ask(nodes[0], :assign("Ship-{index}", :ordinary))])
     for node in nodes[1..] { simulation.perform(:repeat(index + 1, node)) }
   }
 

@@ -128,7 +128,7 @@ fn Storm.leave_bare_majority(edit self) {
 // Most are for a new ship.
 fn Storm.assignment(edit self) -> Order {
   if @ship_count == 0 or @rng.chance(0.8) { @ship_count += 1 }
-  :assign("Ship-{@ship_count}")
+  :assign("Ship-{@ship_count}", :ordinary)
 }
 
 // Any number of voters may join and leave at once, and a fault usually strikes halfway through.

@@ -2,13 +2,14 @@
 // Every node works out its own book, by applying the same requests in the same order.
 import ./line { Priority }
 import ./roster {
-  Outcome, Pilot, Roster, is_duty_set, is_finished, is_next_in_turn, is_lined_up,
+  Outcome, Pilot, Roster, is_cancelled, is_duty_set, is_finished, is_next_in_turn, is_lined_up,
   is_nobody_available, same_order,
 }
 import ./voters { Change, NodeId }
 
 pub type Order =
   | assign(ship: Text, Priority)
+  | cancel(ship: Text)
   | finish(ship: Text)
   | set_duty(pilot: Text, is_on_duty: Bool)
   | change_voters(Change)
@@ -28,7 +29,8 @@ pub type Answer =
 spec fn is_refusal(answer: Answer) -> Bool {
   match answer {
     :roster(:assigned(_) | :waits(_) | :now_urgent(_) | :released(_, _) | :duty_set(_)) => false
-    :voters(_) | :withdrawn(_) => false
+    :roster(:cancelled) | :voters(_) | :withdrawn(_) => false
+    :roster(:was_cancelled | :too_late_to_cancel(_)) => true
     :roster(:already_assigned(_) | :already_waiting(_) | :no_pilot_aboard | :unknown_pilot) => true
     :no_voters_left | :change_withdrawn | :too_late(_) => true
   }
@@ -120,7 +122,7 @@ pub fn Book.apply(edit self, request: Request) -> Answer {
   // back.
   claim if request.order is :assign(ship, _) and not (old @answers).has(request.id) {
     every place, pilot in old @roster.rotation {
-      if not (old @roster.jobs).has(ship) and is_next_in_turn(old @roster.rotation, place) {
+      if (old @roster).needs_pilot(ship) and is_next_in_turn(old @roster.rotation, place) {
         result == :roster(:assigned(pilot.name))
           and @roster.jobs.get(ship) == pilot.name
           and @roster.rotation
@@ -140,14 +142,25 @@ pub fn Book.apply(edit self, request: Request) -> Answer {
 
   claim every ship, name in old @roster.jobs { @roster.jobs.get(ship) == name }
 
+  // A cancelled ship is refused.
+  claim if request.order is :assign(ship, _) and not (old @answers).has(request.id) {
+    if (old @roster.cancelled).has(ship) { result == :roster(:was_cancelled) }
+  }
+
   // Any other ship waits if nobody is available.
   claim if request.order is :assign(ship, priority) and not (old @answers).has(request.id) {
-    if not (old @roster.jobs).has(ship) and is_nobody_available(old @roster.rotation) {
+    if (old @roster).needs_pilot(ship) and is_nobody_available(old @roster.rotation) {
       result is :roster(outcome) and is_lined_up(ship, priority, old @roster, @roster, outcome)
     }
   }
 
   // Each other kind of new request does what it asks.
+  claim if request.order is :cancel(ship) and not (old @answers).has(request.id) {
+    result is :roster(outcome) and is_cancelled(ship, old @roster, @roster, outcome)
+  } else {
+    identical(@roster.cancelled, old @roster.cancelled)
+  }
+
   claim if request.order is :finish(ship) and not (old @answers).has(request.id) {
     result is :roster(outcome) and is_finished(ship, old @roster, @roster, outcome)
   }
@@ -202,6 +215,7 @@ pub fn Book.apply(edit self, request: Request) -> Answer {
   if @answers.get(request.id) is some(first) { return first }
   answer: Answer = match request.order {
     :assign(ship, priority) => :roster(@roster.assign(ship, priority))
+    :cancel(ship) => :roster(@roster.cancel(ship))
     :finish(ship) => :roster(@roster.finish(ship))
     :set_duty(pilot, is_on_duty) => :roster(@roster.set_duty(pilot, is_on_duty))
     :change_voters(change) => @change_voters(request.id, change)

@@ -25,6 +25,13 @@ pub fn Line.join(edit self, ship: Text, priority: Priority) -> Size {
   place
 }
 
+// The ship at this place has left the line. The rest keep their order, and are as urgent as before.
+pub spec fn Line.is_without(self, before: Line, place: Int) -> Bool {
+  0 <= place < before.ships.size
+    and @ships == before.ships.without(place)
+    and @urgent_count == before.urgent_count - if place < before.urgent_count { 1 } else { 0 }
+}
+
 pub fn Line.remove(edit self, place: Size) -> Text {
   ship = @ships.remove(place)
   _ = @members.swap_remove(ship)

@@ -22,6 +22,7 @@ pub type Model {
   arrivals: List<Text> = [],                    // The ship that drew each ticket for the line.
   ship_tickets: Map<Text, ShipTicket> = Map(),  // Each waiting ship's.
   waiting: List<ShipTicket> = [],               // The tickets that are still in line, lowest first.
+  pub readonly cancelled: Set<Text> = Set(),
   pub readonly voters: List<NodeId>,
   pub readonly answers: Map<Size, Answer> = Map(),
   pub readonly withdrawn: Set<Size> = Set(),
@@ -52,6 +53,7 @@ pub fn Model.apply(edit self, request: Request) {
   if @answers.has(request.id) { return }
   answer: Answer = match request.order {
     :assign(ship, priority) => :roster(@assign(ship, priority))
+    :cancel(ship) => :roster(@cancel(ship))
     :finish(ship) => :roster(@finish(ship))
     :set_duty(name, is_on_duty) => :roster(@set_duty(name, is_on_duty))
     :change_voters(_) if @withdrawn.has(request.id) => :change_withdrawn
@@ -66,6 +68,7 @@ pub fn Model.apply(edit self, request: Request) {
 }
 
 fn Model.assign(edit self, ship: Text, priority: Priority) -> Outcome {
+  if @cancelled.has(ship) { return :was_cancelled }
   if @served.get(ship) is some(name) { return :already_assigned(name) }
   if @number_in_line(ship) is some(number) {
     if not (priority == :urgent and @ship_tickets[ship].is_ordinary) {
@@ -79,6 +82,13 @@ fn Model.assign(edit self, ship: Text, priority: Priority) -> Outcome {
   // Every ship joins the line here, even if it's then served at once.
   number = @join_line(ship, priority)
   if @serve() == ship { :assigned(@served[ship]) } else { :waits(number) }
+}
+
+fn Model.cancel(edit self, ship: Text) -> Outcome {
+  if @served.has(ship) { return :too_late_to_cancel(@served[ship]) }
+  @leave_line(ship)
+  @cancelled.add(ship)
+  :cancelled
 }
 
 // Returns the ship's number in line.

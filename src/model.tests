@@ -7,6 +7,7 @@ type RequestId = Int where 0 <= it <= 40
 
 type Move =
   | assign(Ship, Priority)
+  | cancel(Ship)
   | finish(Ship)
   | set_duty(Few, Bool)
   | change(join: Few, leave: Few, Few)
@@ -18,6 +19,7 @@ test "the book agrees with the model" (moves: List<(RequestId, Move)>) {
   for (id, move) in moves {
     order: Order = match move {
       :assign(ship, priority) => :assign("S{ship}", priority)
+      :cancel(ship) => :cancel("S{ship}")
       :finish(ship) => :finish("S{ship}")
       :set_duty(pilot, is_on_duty) => :set_duty("P{pilot}", is_on_duty)
       :change(join, first, second) =>
@@ -31,5 +33,6 @@ test "the book agrees with the model" (moves: List<(RequestId, Move)>) {
     expect book.roster.jobs == model.served and book.answers == model.answers
     expect book.withdrawn == model.withdrawn and book.roster.line.ships == model.line()
     expect book.roster.line.urgent_count == model.urgent_count()
+    expect book.roster.cancelled == model.cancelled
   }
 }

@@ -94,7 +94,7 @@ fn describe(script: Script, simulation: Simulation, event: Event) -> List<Text> 
 
 fn answer_text(script: Script, order: Order, answer: Answer) -> Text {
   subject: Str = match order {
-    :assign(name, _) | :finish(name) | :set_duty(name, _) => name
+    :assign(name, _) | :cancel(name) | :finish(name) | :set_duty(name, _) => name
     :change_voters(_) | :withdraw(_) => "the voters"
   }
 
@@ -104,6 +104,10 @@ fn answer_text(script: Script, order: Order, answer: Answer) -> Text {
     :roster(:waits(number)) => "{subject} waits, number {number} in line"
     :roster(:now_urgent(number)) => "{subject} is now urgent, number {number} in line"
     :roster(:already_waiting(number)) => "{subject} is already waiting, number {number} in line"
+    :roster(:was_cancelled) => "{subject} was cancelled"
+    :roster(:cancelled) => "{subject} is cancelled"
+    :roster(:too_late_to_cancel(pilot)) =>
+      "it's too late to cancel {subject}, which was given to {pilot}"
     :roster(:released(pilot, next)) => "{pilot} is back from {subject}{next_job_text(pilot, next)}"
     :roster(:no_pilot_aboard) => "no pilot is aboard {subject}"
     :roster(:duty_set(next)) => {

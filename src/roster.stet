@@ -9,6 +9,7 @@ pub type Roster {
   pub readonly rotation: List<Pilot>,          // The first is next in turn.
   pub readonly jobs: Map<Text, Text> = Map(),  // Each ship that has had a pilot, and who it was.
   pub readonly line: Line = Line.new(),
+  pub readonly cancelled: Set<Text> = Set(),
 }
   // A pilot is only ever aboard a ship that they were given, and no ship has two.
   claim every pilot in @rotation {
@@ -27,6 +28,9 @@ pub type Outcome =
   | waits(number: Int)
   | now_urgent(number: Int)
   | already_waiting(number: Int)
+  | was_cancelled
+  | cancelled
+  | too_late_to_cancel(Text)
   | released(Text, next: Text?)
   | no_pilot_aboard
   | duty_set(next: Text?)
@@ -39,6 +43,10 @@ pub fn Roster.new(names: [Text]) -> Roster {
   }
 
   Roster { rotation: names.map(name => Pilot { name }) }
+}
+
+pub spec fn Roster.needs_pilot(self, ship: Text) -> Bool {
+  not @jobs.has(ship) and not @cancelled.has(ship)
 }
 
 // The pilot at this place is on duty and free, and nobody ahead of them is.
@@ -93,9 +101,12 @@ pub fn Roster.assign(edit self, ship: Text, priority: Priority) -> Outcome {
     result == :already_assigned(name) and identical(self, old self)
   }
 
+  // A ship that was cancelled is refused.
+  claim if (old @cancelled).has(ship) { result == :was_cancelled and identical(self, old self) }
+
   // Any other ship gets the pilot who is next in turn, and the rest keep their order.
   claim every place, pilot in old @rotation {
-    if not (old @jobs).has(ship) and is_next_in_turn(old @rotation, place) {
+    if (old self).needs_pilot(ship) and is_next_in_turn(old @rotation, place) {
       result == :assigned(pilot.name)
         and @jobs.get(ship) == pilot.name
         and @rotation == (old @rotation).without(place) + [Pilot { ..pilot, aboard: ship }]
@@ -103,7 +114,7 @@ pub fn Roster.assign(edit self, ship: Text, priority: Priority) -> Outcome {
   }
 
   // If nobody is available, the ship waits, and uses no turn.
-  claim if not (old @jobs).has(ship) and is_nobody_available(old @rotation) {
+  claim if (old self).needs_pilot(ship) and is_nobody_available(old @rotation) {
     is_lined_up(ship, priority, old self, self, result)
   }
 
@@ -117,6 +128,7 @@ pub fn Roster.assign(edit self, ship: Text, priority: Priority) -> Outcome {
   claim every other, _ in @jobs { other == ship or (old @jobs).has(other) }
 
   if @jobs.get(ship) is some(name) { return :already_assigned(name) }
+  if @cancelled.has(ship) { return :was_cancelled }
   if @rotation.find_where(pilot => pilot.is_available()) is some(place) {
     return :assigned(@send_aboard(place, ship))
   }
@@ -149,7 +161,7 @@ pub spec fn is_updated(
       next == ship
         and after.rotation == before.rotation.without(place) + [Pilot { ..pilot, aboard: ship }]
         and after.jobs.get(ship) == pilot.name
-        and after.line.ships == before.line.ships[1..]
+        and after.line.is_without(before.line, 0)
     } else {
       next is none
         and after.rotation == before.rotation.with_item_at(place, pilot)
@@ -219,6 +231,33 @@ pub fn Roster.set_duty(edit self, name: Text, is_on_duty: Bool) -> Outcome {
 
   place = @rotation.find_where(pilot => pilot.name == name) else return :unknown_pilot
   :duty_set(@update_pilot(place, Pilot { ..@rotation[place], is_on_duty }))
+}
+
+// It's too late for a ship that has had a pilot. Any other is cancelled, and leaves the line.
+pub spec fn is_cancelled(ship: Text, before: Roster, after: Roster, outcome: Outcome) -> Bool {
+  if before.jobs.get(ship) is some(name) {
+    return outcome == :too_late_to_cancel(name) and identical(after, before)
+  }
+
+  outcome == :cancelled
+    and (every other: Text {
+      after.cancelled.has(other) == (other == ship or before.cancelled.has(other))
+    })
+    and if before.line.ships.find(ship) is some(place) {
+      after.line.is_without(before.line, place)
+    } else {
+      identical(after.line, before.line)
+    }
+}
+
+// Even a ship that nobody has asked for is remembered, since its request may be held up somewhere.
+pub fn Roster.cancel(edit self, ship: Text) -> Outcome {
+  claim is_cancelled(ship, old self, self, result)
+
+  if @jobs.get(ship) is some(name) { return :too_late_to_cancel(name) }
+  if @line.place_of(ship) is some(place) { _ = @line.remove(place) }
+  @cancelled.add(ship)
+  :cancelled
 }
 
 pub spec fn same_order(a: [Pilot], b: [Pilot]) -> Bool {

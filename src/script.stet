@@ -127,6 +127,7 @@ fn Parser.order(edit self, words: [Str]) -> Order {
   match words {
     ["assign", ship] => :assign(@ship(ship), :ordinary)
     ["assign", ship, "urgent"] => :assign(@ship(ship), :urgent)
+    ["cancel", ship] => :cancel(@ship(ship))
     ["finish", ship] => :finish(@ship(ship))
     ["on", pilot] => :set_duty(pilot, true)
     ["off", pilot] => :set_duty(pilot, false)
@@ -253,6 +254,7 @@ fn Script.order_text(self, order: Order) -> Text {
   match order {
     :assign(ship, :ordinary) => "assign {ship}"
     :assign(ship, :urgent) => "assign {ship} urgent"
+    :cancel(ship) => "cancel {ship}"
     :finish(ship) => "finish {ship}"
     :set_duty(pilot, true) => "on {pilot}"
     :set_duty(pilot, false) => "off {pilot}"

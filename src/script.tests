@@ -12,6 +12,7 @@ const every_line = """
   repeat 5 at Quay
   ask Tern withdraw 5
   ask Head assign Borealis urgent
+  ask Quay cancel Borealis
   crash Head
   start Tern
   split Head Tern
@@ -62,11 +63,15 @@ test "every name is read whole, and every comment is skipped" (rest: List<NameCh
   expect parse(commented.join("")).text() == lines.join("\n") + "\n"
 }
 
-// The ships that a script asks a pilot for, or finishes with, as the nodes are given them.
+// The ships that a script asks a pilot for, cancels or finishes with, as the nodes are given them.
 fn ships_in(requests: [Text]) -> List<Text> {
   lines = requests.map(request => "ask A {request}\n")
   parse("pilots Ada\nvoters A\n{lines.join("")}").commands.filter_map(command => {
-    if command is :act(:ask(_, :assign(ship, _) | :finish(ship))) { ship } else { none }
+    if command is :act(:ask(_, :assign(ship, _) | :cancel(ship) | :finish(ship))) {
+      ship
+    } else {
+      none
+    }
   })
 }
 
@@ -102,8 +107,8 @@ test "names are one ship just if their letters are the same in any case" (names:
   // Each name comes twice, with each letter in another case the second time.
   typed = names.map(name => spell(name, 0)) + names.map(name => spell(name, 1))
   rows = (names + names).map(name => rows_of(name))
-  verbs: List<Text> = ["finish", "assign", "assign"]
-  ships = ships_in(List.filled_by(typed.size, at => "{verbs[at % 3]} {typed[at]}"))
+  verbs: List<Text> = ["finish", "assign", "assign", "cancel"]
+  ships = ships_in(List.filled_by(typed.size, at => "{verbs[at % verbs.size]} {typed[at]}"))
   for at, ship in ships {
     first = rows.find(rows[at]) else panic("it's in the list")
     expect ship == unicode.nfc(typed[first])

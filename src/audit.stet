@@ -1,9 +1,10 @@
 // Watches a run from outside, and fails at the first broken promise. It trusts no node's counting:
 // it counts the votes that were sent, and works out the voters and the answers from its own model.
 import ./ballots { Entry, Tally, Vote }
-import ./book { Book, Order, Request }
+import ./book { Answer, Book, Order, Request }
 import ./model { Model }
 import ./node { Harbor, Reply }
+import ./roster { Pilot }
 import ./voters { NodeId }
 
 pub table Fault    | message: Str {
@@ -17,6 +18,9 @@ pub table Fault    | message: Str {
   wrong_answer     | "gave the wrong answer to a request"
   early_handover   | "answered a change of voters before a majority of them had saved it"
   not_withdrawn    | "let a change of voters take effect, though it was answered as withdrawn"
+  needless_wait    | "keeps a ship waiting while a pilot is available"
+  wrong_line       | "has a line of waiting ships that doesn't follow from its log"
+  not_cancelled    | "let a ship have a pilot, though it was answered as cancelled"
   stalled          | "stopped making progress, though the nodes it needed were running and in contact"
 }
 
@@ -40,6 +44,7 @@ pub type Audit {
   votes: Set<Vote> = Set(),
   handovers: List<Handover> = [],  // In the order of the log.
   called_off: Set<Size> = Set(),   // The changes that some node has answered are withdrawn.
+  cancelled: Set<Text> = Set(),    // The ships that some node has answered are cancelled.
 }
 
 pub fn Audit.new(harbor: Harbor) -> Audit {
@@ -80,6 +85,9 @@ pub fn Audit.recheck_node(edit self, node: NodeId, log: [Tally], book: Book) {
   }
 
   @check_book(node, book, @agreed[..log.size])
+  if book.roster.line.ships != @copies[node].model.line() {
+    fail Violation { node, fault: :wrong_line }
+  }
 }
 
 // The request has to be in the log of the node that replies.
@@ -87,6 +95,11 @@ pub fn Audit.check_reply(edit self, node: NodeId, reply: Reply) {
   if reply.answer is :withdrawn(id) {
     if @place_of(id) is not none { fail Violation { node, fault: :not_withdrawn } }
     @called_off.add(id)
+  }
+
+  if reply.answer == :roster(:cancelled) and @asked.get(reply.id) is some(:cancel(ship)) {
+    if @model.served.has(ship) { fail Violation { node, fault: :not_cancelled } }
+    @cancelled.add(ship)
   }
 
   answers = @copies[node].model.answers
@@ -159,25 +172,66 @@ fn suffices(group: [NodeId], voters: [NodeId]) -> Bool {
   absent == 0 or absent < voters.size - absent
 }
 
-// Compares a book with the node's model. Of the answers, the ships served and the changes
-// withdrawn, it compares how many there are, and those that these entries are about.
+// Compares a book with the node's model. Of the answers, the ships waiting, served and cancelled,
+// and the changes withdrawn, it compares how many there are, and those that these entries are
+// about.
 fn Audit.check_book(self, node: NodeId, book: Book, entries: [Entry]) {
   model = @copies[node].model
+  line = book.roster.line
+  check_nobody_idles(node, book.roster.rotation, line.ships)
   if book.roster.rotation != model.rotation()
       or book.voters != model.voters
       or book.answers.size != model.answers.size
       or book.roster.jobs.size != model.served.size
+      or book.roster.cancelled.size != model.cancelled.size
       or book.withdrawn.size != model.withdrawn.size
       or not entries.all(entry => entry.requests.all(request => agree_on(request, book, model))) {
     fail Violation { node, fault: :wrong_roster }
   }
+
+  if line.ships.size != model.waiting_count()
+      or line.urgent_count != model.urgent_count()
+      or not entries.all(
+        entry => entry.requests.all(request => is_in_place(request, line.ships, model))
+      ) {
+    fail Violation { node, fault: :wrong_line }
+  }
+}
+
+fn check_nobody_idles(node: NodeId, rotation: [Pilot], waiting: [Text]) {
+  if not waiting.is_empty() and rotation.any(pilot => pilot.is_on_duty and pilot.aboard is none) {
+    fail Violation { node, fault: :needless_wait }
+  }
 }
 
 fn agree_on(request: Request, book: Book, model: Model) -> Bool {
-  book.answers.get(request.id) == model.answers.get(request.id) and match request.order {
+  answer = model.answers[request.id]
+  if ship_served(request.order, answer) is some(ship)
+      and book.roster.jobs.get(ship) != model.served.get(ship) {
+    return false
+  }
+
+  book.answers.get(request.id) == answer and match request.order {
     :assign(ship, _) => book.roster.jobs.get(ship) == model.served.get(ship)
+    :cancel(ship) => book.roster.cancelled.has(ship) == model.cancelled.has(ship)
     :withdraw(id) => book.withdrawn.has(id) == model.withdrawn.has(id)
     else => true
+  }
+}
+
+// If the request is for a ship that should be waiting, that ship has the right place in this line.
+fn is_in_place(request: Request, waiting: [Text], model: Model) -> Bool {
+  :assign(ship, _) = request.order else return true
+  number = model.number_in_line(ship) else return true
+  waiting.get(number - 1) == ship
+}
+
+// The ship that this answer gave a pilot to, if any.
+fn ship_served(order: Order, answer: Answer) -> Str? {
+  match answer {
+    :roster(:released(_, some(ship)) | :duty_set(some(ship))) => ship
+    :roster(:assigned(_)) => if order is :assign(ship, _) { ship } else { none }
+    else => none
   }
 }
 
@@ -190,7 +244,12 @@ fn Audit.admit(edit self, node: NodeId, tally: Tally) {
     if @asked.get(request.id) != request.order { fail Violation { node, fault: :invented_request } }
     if @model.answers.has(request.id) { continue }
     @model.apply(request)
-    if @model.answers[request.id] is :voters(voters) {
+    answer = @model.answers[request.id]
+    if ship_served(request.order, answer) is some(ship) and @cancelled.has(ship) {
+      fail Violation { node, fault: :not_cancelled }
+    }
+
+    if answer is :voters(voters) {
       if @called_off.has(request.id) { fail Violation { node, fault: :not_withdrawn } }
       @handovers.push(Handover { id: request.id, slot, voters })
     }

@@ -287,3 +287,89 @@ test "a majority owes the answer to a withdrawn change, though its newcomer is a
   audit.saw_node_hear(1, join.id)
   expect audit.straggler([0, 1, 2]) == 1 and audit.straggler([0, 1]) is none
 }
+
+fn numbered(orders: [Order]) -> List<Request> {
+  List.filled_by(orders.size, at => Request { id: at + 1, order: orders[at] })
+}
+
+// An audit that has seen node 0, the only voter, vote for each order in a slot of its own, and that
+// log.
+fn audit_and_log(orders: [Order]) -> (Audit, List<Tally>) {
+  var audit = Audit(Harbor { node_count: 1, founders: [0], pilots: ["Ada"] }), log = List<Tally>()
+  for slot, request in numbered(orders) {
+    audit.saw_request(request)
+    audit.saw_vote(Vote { from: 0, slot, ballot })
+    log.append(log_of(request, [0]))
+  }
+
+  (audit, log)
+}
+
+fn adas_book(orders: [Order]) -> Book { book_after(numbered(orders), pilots: ["Ada"]) }
+
+fn assign(ship: Str) -> Order { :assign(ship, :ordinary) }
+
+test "no ship may wait while a pilot is on duty and free" {
+  busy: List<Pilot> = [Pilot { name: "Ada", aboard: "S1" }, Pilot { name: "Bo", is_on_duty: false }]
+  free = busy + [Pilot { name: "Cy" }]
+  expect check_nobody_idles(0, busy, ["S2"]) succeeds
+  expect check_nobody_idles(0, free, []) succeeds
+  expect check_nobody_idles(0, free, ["S2"]) fails Violation { fault: :needless_wait, .. }
+}
+
+test "a line is compared with the log, even if every answer is right" {
+  orders: List<Order> = [assign("S1"), assign("S2"), assign("S3")]
+  forgeries: List<List<Order>> = [
+    [assign("S1"), assign("S3"), assign("S2")],
+    [assign("S1"), assign("S2"), assign("S9")],
+    [assign("S1"), :assign("S2", :urgent), assign("S3")],
+  ]
+
+  forged = adas_book(each(forgeries))
+  expect forged.answers == adas_book(orders).answers
+  var (audit, log) = audit_and_log(orders)
+  if each(false, true) {
+    audit.check_node(0, log, adas_book(orders))
+    expect audit.recheck_node(0, log, forged) fails Violation { fault: :wrong_line, .. }
+  } else {
+    expect audit.check_node(0, log, forged) fails Violation { fault: :wrong_line, .. }
+  }
+}
+
+test "a ship can't be served ahead of its place, or cancelled in place of another" {
+  orders: List<Order> = [assign("S1"), assign("S2"), assign("S3"), :finish("S1"), :cancel("S8")]
+  forgeries: List<List<Order>> = [
+    [assign("S1"), assign("S3"), assign("S2"), :finish("S1"), :cancel("S8")],
+    [assign("S1"), assign("S2"), assign("S3"), :finish("S1"), :cancel("S9")],
+  ]
+
+  var (audit, log) = audit_and_log(orders)
+  audit.check_node(0, log[..3], adas_book(orders[..3]))
+  expect audit.check_node(0, log, adas_book(each(forgeries))) fails Violation {
+    fault: :wrong_roster,
+    ..,
+  }
+}
+
+test "a ship that has had a pilot can't be answered as cancelled" {
+  orders: List<Order> = [assign("S1"), :cancel("S1")]
+  var (audit, log) = audit_and_log(orders)
+  audit.check_node(0, log, adas_book(orders))
+  reply = Reply { id: 2, answer: :roster(:cancelled) }
+  expect audit.check_reply(0, reply) fails Violation { fault: :not_cancelled, .. }
+}
+
+test "a ship that's answered as cancelled can't get a pilot, even if the model would let it" {
+  ways: List<List<Order>> = [
+    [:cancel("S"), assign("S")],
+    [:cancel("S"), assign("First"), assign("S"), :finish("First")],
+    [:cancel("S"), :set_duty("Ada", false), assign("S"), :set_duty("Ada", true)],
+  ]
+
+  orders = each(ways)
+  var (audit, log) = audit_and_log(orders)
+  audit.check_node(0, log[..1], adas_book(orders[..1]))
+  audit.check_reply(0, Reply { id: 1, answer: :roster(:cancelled) })
+  audit.model = Model(["Ada"], [0])
+  expect audit.check_node(0, log, adas_book(orders)) fails Violation { fault: :not_cancelled, .. }
+}

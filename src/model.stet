@@ -40,6 +40,8 @@ pub fn Model.rotation(self) -> List<Pilot> {
 
 pub fn Model.line(self) -> List<Text> { @waiting.map(ticket => @arrivals[ticket.number]) }
 
+pub fn Model.waiting_count(self) -> Int { @waiting.size }
+
 pub fn Model.urgent_count(self) -> Int {
   @waiting.partition_point(ticket => not ticket.is_ordinary)
 }

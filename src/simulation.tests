@@ -195,6 +195,26 @@ test "every node asks for the same ship at once, twice, and only one turn is use
   }
 }
 
+test "every node asks, cancels and finishes at once, and each ship ends up in just one place" {
+  var simulation = five_nodes(each(0..4))
+  for ship in 5..8 { simulation.perform(:ask(0, :assign("S{ship}", :ordinary))) }
+  simulation.play([:settle, :network(Conditions { loss: 30, repeats: 50, most_delay: 200ms })])
+  for node in 0..5 {
+    simulation.perform(:ask(node, :assign("S{node}", :ordinary)))
+    simulation.perform(:ask(node, :assign("S{node / 2}", :urgent)))
+  }
+
+  simulation.play([:ask(2, :finish("S5")), :ask(3, :cancel("S0")), :ask(4, :cancel("S1"))])
+  simulation.play([:ask(1, :change_voters(Change { join: [3, 4], leave: [0] })), :wait(300ms)])
+  simulation.play([:split([0, 3]), :crash(1), :wait(1s), :settle])
+  for node in simulation.cluster.nodes {
+    roster = node.book.roster
+    expect roster.jobs.size == 4
+    expect (roster.line.ships + roster.jobs.keys() + roster.cancelled.keys()).sorted()
+      == List.filled_by(8, ship => "S{ship}")
+  }
+}
+
 test "nothing is confirmed while a majority is down" {
   var simulation = five_nodes(1)
   simulation.play([:crash(1), :crash(2), :ask(0, :assign("Aurora", :ordinary)), :wait(3s)])

@@ -4,6 +4,7 @@
 import random
 import ./audit { Violation }
 import ./book { Order }
+import ./line { Priority }
 import ./network { Conditions }
 import ./node { Harbor }
 import ./script { Script }
@@ -15,6 +16,7 @@ const pilot_names: List<Text> = ["Ada", "Bo", "Cy", "Dee", "Eli", "Flo"]
 
 table Move      | weight: F64 {
   assign        | 20.0
+  cancel        | 4.0
   finish        | 14.0
   set_duty      | 5.0
   repeat        | 8.0
@@ -79,6 +81,7 @@ fn Storm.make_moves(edit self, moves: Size) {
 fn Storm.make(edit self, move: Move) {
   match move {
     :assign => @ask(@assignment())
+    :cancel => @cancel()
     :finish => {
       ships = @simulation.audit.model.rotation().filter_map(pilot => pilot.aboard)
       if @rng.choice(ships) is some(ship) { @ask(:finish(ship)) }
@@ -125,10 +128,20 @@ fn Storm.leave_bare_majority(edit self) {
   @change_weather()
 }
 
-// Most are for a new ship.
+// The longer the line, the likelier this is for a ship that's in it. That lets the line run out at
+// times, which it has to for a ship to have a choice of pilots. Otherwise most are for a new ship.
 fn Storm.assignment(edit self) -> Order {
+  priority: Priority = if @rng.chance(0.3) { :urgent } else { :ordinary }
+  waiting = @simulation.audit.model.line()
+  if @rng.below(4) < waiting.size { return :assign(@pick(waiting), priority) }
   if @ship_count == 0 or @rng.chance(0.8) { @ship_count += 1 }
-  :assign("Ship-{@ship_count}", :ordinary)
+  :assign("Ship-{@ship_count}", priority)
+}
+
+// This is for a waiting ship, the latest one, whose request may still be on its way, or the next.
+fn Storm.cancel(edit self) {
+  recent: List<Text> = ["Ship-{@ship_count}", "Ship-{@ship_count + 1}"]
+  @ask(:cancel(@pick(@simulation.audit.model.line() + recent)))
 }
 
 // Any number of voters may join and leave at once, and a fault usually strikes halfway through.

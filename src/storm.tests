@@ -26,7 +26,16 @@ test "a long storm has every kind of trouble, and still gets work done" {
 expect blow(1, 200).script.commands.any(command => command is :act(:settle_among(_)))
 
 test "a long storm withdraws changes, both in time and too late" {
-  answers = blow(1, 200).simulation.audit.model.answers.values()
+  answers = blow(2, 200).simulation.audit.model.answers.values()
   expect answers.any(answer => answer is :withdrawn(_)) and answers.has(:change_withdrawn)
   expect answers.any(answer => answer is :too_late(_))
+}
+
+test "long storms have ships wait, become urgent, get served and get cancelled" {
+  answers = [1, 2, 3].flat_map(seed => blow(seed, 200).simulation.audit.model.answers.values())
+  expect answers.any(answer => answer is :roster(:waits(2)))
+  expect answers.any(answer => answer is :roster(:now_urgent(_)))
+  expect answers.any(answer => answer is :roster(:released(_, some(_))))
+  expect answers.any(answer => answer is :roster(:too_late_to_cancel(_)))
+  expect answers.has(:roster(:cancelled)) and answers.has(:roster(:was_cancelled))
 }

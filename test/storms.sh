@@ -44,3 +44,20 @@ grep -q '^ 62\..* A answers #2: the voters are D' out
   printf 'settle\n'
 } | "$PROGRAM" run - > out
 grep -q '^20,000 requests confirmed, 0 changes of voters' out
+
+# Of 20,000 ships in line, the last 5,000 become urgent, in reverse, and the first 5,000 are
+# cancelled. After a crash, the rest are served in order.
+{
+  printf 'pilots Ada\nvoters A B C\nwait 1s\n'
+  awk 'BEGIN {
+    for (i = 0; i <= 20000; i++) print "ask A assign S" i
+    for (i = 20000; i > 15000; i--) print "ask A assign S" i " urgent"
+    for (i = 1; i <= 5000; i++) print "ask A cancel S" i
+    print "settle\ncrash A\nsettle\nask A finish S0"
+    for (i = 20000; i > 15000; i--) print "ask A finish S" i
+    for (i = 5001; i <= 15000; i++) print "ask A finish S" i
+  }'
+  printf 'settle\n'
+} | "$PROGRAM" run - > out
+sed -n 's/.* answers .*; Ada takes S//p' out > served
+{ seq 20000 -1 15001; seq 5001 15000; } | cmp - served

@@ -57,10 +57,10 @@ pub fn Book.new(pilots: [Text], founders: [NodeId]) -> Book {
   Book { roster: Roster.new(pilots), voters: founders }
 }
 
-// The same book at a later time. It has forgotten no answer, and no ship's pilot.
+// The same book at a later time. It has forgotten no answer, and no ship.
 pub spec fn Book.follows(self, earlier: Book) -> Bool {
   (every id, answer in earlier.answers { @answers.get(id) == answer })
-    and every ship, name in earlier.roster.jobs { @roster.jobs.get(ship) == name }
+    and @roster.follows(earlier.roster)
 }
 
 // These two let a claim name the books that `new` and `apply` give. To a proof, the result is none
@@ -125,6 +125,7 @@ pub fn Book.apply(edit self, request: Request) -> Answer {
       if (old @roster).needs_pilot(ship) and is_next_in_turn(old @roster.rotation, place) {
         result == :roster(:assigned(pilot.name))
           and @roster.jobs.get(ship) == pilot.name
+          and @roster.line.ships.is_empty()
           and @roster.rotation
             == (old @roster.rotation).without(place) + [Pilot { ..pilot, aboard: ship }]
       }
@@ -197,6 +198,9 @@ pub fn Book.apply(edit self, request: Request) -> Answer {
   claim if result is not :roster(:assigned(_) | :released(_, some(_)) | :duty_set(some(_))) {
     same_order(@roster.rotation, old @roster.rotation) and identical(@roster.jobs, old @roster.jobs)
   }
+
+  // No ship is lost or overtaken.
+  claim @roster.follows(old @roster) and @roster.is_fair_after(old @roster)
 
   // A refusal changes neither the roster nor the voters, and no request changes both.
   claim if is_refusal(result) { @roster == old @roster and @voters == old @voters }

@@ -243,6 +243,54 @@ pub proof fn withdrawals_stand(cluster: Cluster, a: NodeId, reply: Reply, b: Nod
   }
 }
 
+// What a node has replied about a waiting or cancelled ship holds in every roster that's as far on.
+pub proof fn replies_about_the_line_stand(cluster: Cluster, a: NodeId, reply: Reply, b: NodeId) {
+  require cluster.has_replied(a, reply), b < cluster.nodes.size
+  require cluster.nodes[a].applied <= cluster.nodes[b].applied
+
+  spec past = cluster.nodes[a].history()
+  spec roster = cluster.nodes[b].book.roster
+  claim any at, request in past.requests {
+    past.gave(at, reply.id, reply.answer)
+      and history.is_borne_out(request.order, reply.answer, roster)
+  }
+
+  replies_were_confirmed(cluster, a, reply)
+  later_books_follow(cluster, a, b)
+  prove every at, request in past.requests {
+    if past.gave(at, reply.id, reply.answer) {
+      history.is_borne_out(request.order, reply.answer, roster)
+    }
+  } by {
+    history.answers_are_borne_out(past, at, reply.id, reply.answer)
+    history.later_rosters_bear_out(
+      request.order,
+      reply.answer,
+      cluster.nodes[a].book.roster,
+      roster,
+    )
+  }
+}
+
+// Once any node has said that a ship is cancelled, it has a pilot in no node's roster.
+pub proof fn cancellations_stand(cluster: Cluster, a: NodeId, reply: Reply, b: NodeId) {
+  require cluster.has_replied(a, reply), reply.answer == :roster(:cancelled), b < cluster.nodes.size
+
+  spec past = cluster.nodes[a].history()
+  claim any at, request in past.requests {
+    past.gave(at, reply.id, reply.answer)
+      and request.order is :cancel(ship)
+      and not cluster.nodes[b].book.roster.jobs.has(ship)
+  }
+
+  if cluster.nodes[a].applied <= cluster.nodes[b].applied {
+    replies_about_the_line_stand(cluster, a, reply, b)
+  } else {
+    replies_about_the_line_stand(cluster, a, reply, a)
+    later_books_follow(cluster, b, a)
+  }
+}
+
 // Those who voted in a slot had saved the slot before it.
 proof fn voters_were_caught_up(cluster: Cluster, id: NodeId, slot: Size) {
   require id < cluster.nodes.size, slot + 1 < cluster.nodes[id].replica.saved.log.size

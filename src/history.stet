@@ -1,8 +1,8 @@
 // What follows for a book from the requests that it has applied. None of this is built into the
 // program.
-import ./book { Answer, Book, Request, replayed, voters_after }
+import ./book { Answer, Book, Order, Request, replayed, voters_after }
 import ./node { Harbor }
-import ./roster { is_next_in_turn }
+import ./roster { Roster, is_next_in_turn }
 
 // A book's first pilots and voters, and all the requests that it has applied since.
 pub spec data History { harbor: Harbor, requests: List<Request> }
@@ -86,4 +86,32 @@ pub proof fn changes_are_answered(history: History, at: Int) {
   prove history.requests[..at + 1][..at] == history.requests[..at]
 
   books_only_grow(history, at + 1, history.requests.size)
+}
+
+// The roster bears out this answer to this order. A ship that was told it waits is still in line,
+// unless it has got a pilot or been cancelled. One that was told it's cancelled still is.
+pub spec fn is_borne_out(order: Order, answer: Answer, roster: Roster) -> Bool {
+  match answer {
+    :roster(:waits(_) | :now_urgent(_) | :already_waiting(_)) =>
+      order is :assign(ship, _) and roster.accounts_for(ship)
+    :roster(:cancelled) => order is :cancel(ship) and roster.cancelled.has(ship)
+    :roster(:released(pilot, some(ship))) => roster.jobs.get(ship) == pilot
+    :roster(:duty_set(some(ship))) =>
+      order is :set_duty(pilot, _) and roster.jobs.get(ship) == pilot
+    else => true
+  }
+}
+
+pub proof fn answers_are_borne_out(history: History, at: Int, id: Size, answer: Answer) {
+  require history.gave(at, id, answer)
+  claim if history.book_after(history.requests.size) is some(book) {
+    is_borne_out(history.requests[at].order, answer, book.roster)
+  }
+
+  books_only_grow(history, at + 1, history.requests.size)
+}
+
+pub proof fn later_rosters_bear_out(order: Order, answer: Answer, earlier: Roster, later: Roster) {
+  require is_borne_out(order, answer, earlier), later.follows(earlier)
+  claim is_borne_out(order, answer, later)
 }

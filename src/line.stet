@@ -7,10 +7,18 @@ pub type Line {
   pub readonly urgent_count: Size = 0,  // This many at the front are urgent.
   members: Set<Text> = Set(),           // So that a new ship needn't search the whole line.
 }
+  claim @urgent_count <= @ships.size
+  claim every ship: Text { @members.has(ship) == @ships.has(ship) }
+  // No ship is in line twice.
+  claim every a in 0..@ships.size {
+    every b in 0..a { @ships[a] != @ships[b] }
+  }
 
 pub fn Line.new() -> Line { Line {} }
 
 pub fn Line.place_of(self, ship: Text) -> Size? {
+  claim result == @ships.find(ship)
+
   if @members.has(ship) { @ships.find(ship) } else { none }
 }
 
@@ -18,6 +26,11 @@ pub fn Line.is_urgent(self, place: Int) -> Bool { place < @urgent_count }
 
 // An urgent ship goes behind the urgent ones, and any other at the back. Returns its place.
 pub fn Line.join(edit self, ship: Text, priority: Priority) -> Size {
+  proved require not @ships.has(ship)
+  claim every other: Text {
+    @ships.has(other) == (other == ship or (old @ships).has(other))
+  }
+
   place = if priority == :urgent { @urgent_count } else { @ships.size }
   @ships.insert(place, ship)
   @members.add(ship)
@@ -33,6 +46,11 @@ pub spec fn Line.is_without(self, before: Line, place: Int) -> Bool {
 }
 
 pub fn Line.remove(edit self, place: Size) -> Text {
+  claim @is_without(old self, place) and result == (old @ships)[place]
+  claim every other: Text {
+    @ships.has(other) == (other != result and (old @ships).has(other))
+  }
+
   ship = @ships.remove(place)
   _ = @members.swap_remove(ship)
   if place < @urgent_count { @urgent_count -= 1 }

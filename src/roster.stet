@@ -20,6 +20,14 @@ pub type Roster {
       @rotation[a].aboard is none or @rotation[a].aboard != @rotation[b].aboard
     }
   }
+  // No ship waits while a pilot is available.
+  claim @line.ships.is_empty() or is_nobody_available(@rotation)
+  // A ship is at most one of waiting, served and cancelled.
+  claim every ship in @line.ships { not @jobs.has(ship) and not @cancelled.has(ship) }
+  claim every ship in @cancelled { not @jobs.has(ship) }
+  // No ship is lost or overtaken. `send_aboard` is only half of a step, so its callers answer for
+  // it.
+  claim every method except [send_aboard] { @follows(old self) and @is_fair_after(old self) }
 
 // Numbers in line count from 1. `next` is the waiting ship that the pilot went on to take.
 pub type Outcome =
@@ -37,6 +45,7 @@ pub type Outcome =
   | unknown_pilot
 
 pub fn Roster.new(names: [Text]) -> Roster {
+  claim result.line.ships.is_empty() and result.cancelled.is_empty()
   claim result.jobs.is_empty() and result.rotation.size == names.size
   claim every place, pilot in result.rotation {
     pilot.name == names[place] and pilot.is_on_duty and pilot.aboard is none
@@ -47,6 +56,25 @@ pub fn Roster.new(names: [Text]) -> Roster {
 
 pub spec fn Roster.needs_pilot(self, ship: Text) -> Bool {
   not @jobs.has(ship) and not @cancelled.has(ship)
+}
+
+pub spec fn Roster.accounts_for(self, ship: Text) -> Bool {
+  @line.ships.has(ship) or @jobs.has(ship) or @cancelled.has(ship)
+}
+
+// The same roster at a later time. It has forgotten no ship's pilot and no cancellation, and a ship
+// has only left the line by getting a pilot or being cancelled.
+pub spec fn Roster.follows(self, earlier: Roster) -> Bool {
+  (every ship, name in earlier.jobs { @jobs.get(ship) == name })
+    and (every ship in earlier.cancelled { @cancelled.has(ship) })
+    and every ship in earlier.line.ships { @accounts_for(ship) }
+}
+
+// If a ship has just got a pilot, no other was ahead of it in line.
+pub spec fn Roster.is_fair_after(self, before: Roster) -> Bool {
+  every ship, _ in @jobs {
+    before.jobs.has(ship) or before.line.ships.is_empty() or before.line.ships[0] == ship
+  }
 }
 
 // The pilot at this place is on duty and free, and nobody ahead of them is.
@@ -141,6 +169,8 @@ pub fn Roster.assign(edit self, ship: Text, priority: Priority) -> Outcome {
 
 // The pilot at this place takes the ship, and goes to the back. Returns their name.
 fn Roster.send_aboard(edit self, place: Size, ship: Text) -> Text {
+  proved require @needs_pilot(ship), not @line.ships.has(ship)
+
   name = @rotation.remove(place).name
   @jobs[ship] = name
   @rotation.push(Pilot { name, aboard: ship })
@@ -173,6 +203,11 @@ pub spec fn is_updated(
 // Returns the waiting ship that the pilot takes, if any. Nobody else is available while a ship
 // waits, so it's their turn.
 fn Roster.update_pilot(edit self, place: Size, take pilot: Pilot) -> Text? {
+  proved require place < @rotation.size, pilot.name == @rotation[place].name
+  proved require pilot.aboard is none or pilot.aboard == @rotation[place].aboard
+  claim is_updated(place, old pilot, old self, self, result)
+  claim @follows(old self) and @is_fair_after(old self)
+
   if @line.ships.is_empty() or not pilot.is_available() {
     @rotation[place] = pilot
     return none

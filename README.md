@@ -1,8 +1,8 @@
 # pilots
 
-Shore stations and cutters keep one agreed rotation of harbor pilots, while voters join, leave, crash
-and lose contact. This program has the rules that each node follows, a repeatable simulation that
-loses, delays and repeats their messages, and a command that drives it.
+Shore stations and cutters keep one agreed rotation of harbor pilots, and one line of waiting ships,
+while voters join, leave, crash and lose contact. This program has the rules that each node follows, a
+repeatable simulation that loses, delays and repeats their messages, and a command that drives it.
 
     stet build && cp tmp/main tmp/pilots
 
@@ -21,6 +21,9 @@ of a line or after any kind of space. Elsewhere it's part of the word, as in `Ba
 Ships' names are compared letter by letter without regard to case, in any alphabet, and the report
 spells each ship as the script first did. Pilots' and nodes' names keep their case.
 
+Going letter by letter has a limit. `Straße` and `STRASSE` are two ships, and so are names that lose an
+accent in capitals. `Kır` and `Kir` are one, since `KIR` is the capital form of both.
+
 | Line | Meaning |
 |-|-|
 | `pilots Ada Bo Cy` | The pilots, in their first order. |
@@ -32,9 +35,11 @@ Its actions follow. Time only passes in `wait` and `settle`.
 
 | Line | Meaning |
 |-|-|
-| `ask Quay assign Aurora` | Ask Quay for a pilot for the ship Aurora. Requests are numbered from 1. |
-| `ask Quay finish Aurora` | That ship's pilot is back, and free again. |
-| `ask Quay off Ada`, `ask Quay on Ada` | Take a pilot off duty, or put them back on. |
+| `ask Quay assign Aurora` | Ask Quay for a pilot for the ship Aurora. If none is available, it waits at the back of the line. Asking again says how it stands now. Requests are numbered from 1. |
+| `ask Quay assign Aurora urgent` | The same, but it waits behind only the urgent ships. An ordinary ship that's already waiting moves there. |
+| `ask Quay cancel Aurora` | Call off a ship for good, unless it has had a pilot. It needn't have been asked for yet. |
+| `ask Quay finish Aurora` | That ship's pilot is back, and free again. If they're on duty, they take the first ship in line. |
+| `ask Quay off Ada`, `ask Quay on Ada` | Take a pilot off duty, or put them back on. One who becomes available takes the first ship in line. |
 | `ask Quay voters +Osprey -Head` | Have any number of voters join and leave at once. The answer "the voters are …" only comes once a majority of them, or of later voters, has saved the change. |
 | `ask Quay withdraw 3` | Call off request 3, an earlier change of voters, unless it's confirmed first. |
 | `repeat 2 at Tern` | Make request 2 again, at any node. |
@@ -46,7 +51,7 @@ Its actions follow. Time only passes in `wait` and `settle`.
 | `wait until change proposed`, `wait until change confirmed` | Stop just as a leader has done that to a change of voters, before anyone else knows. It gives up after 5s. |
 | `settle` | End all faults, start every node and repeat the unanswered requests that a crash lost. Then check that each node answers all it was asked, and that every node catches up. |
 | `settle Quay Tern` | The same for just these nodes, which are cut off from the rest. If they include a majority of the voters, they have to answer all but the changes of voters that need the rest. If not, they only have to catch up with each other. Either way, they have to answer a confirmed change if they include a majority of its voters, or of later ones. |
-| `show` | Print each node's own copy, and whether it's down, listening, voting, standing for leader or leading. |
+| `show` | Print each node's own copy, and whether it's down, listening, voting, standing for leader or leading. If any copy has a ship waiting, a last column has each node's line. |
 
 ## How it works
 
@@ -57,8 +62,8 @@ fetches 32 entries at a time, and checks each one's tally against the voters tha
 Nodes keep telling each other how long their logs are, which is how one knows that new voters have
 saved their change.
 
-In src/, `replica` has the voting rules, `node` has elections, retries and catching up, and `roster`
-and `book` have the harbor's rules. `cluster` holds the nodes and their messages, `simulation` runs
+In src/, `replica` has the voting rules, `node` has elections, retries and catching up, and `roster`,
+`line` and `book` have the harbor's rules. `cluster` holds the nodes and their messages, `simulation` runs
 it, and `audit` checks it. `diary`, `agreement` and `history` are only there for the proofs.
 
 ## What's proved
@@ -82,8 +87,12 @@ What a station is told:
 
 - A node only replies to a request that's in its log, and with the answer that it got there.
 - Two replies to one request are the same, whoever gave them and whenever.
-- If a node has replied that a pilot takes a ship, that pilot was next in turn. They stay that ship's
-  pilot in the roster of that node, and of every node that's as far on.
+- If a node has replied to `assign` that a pilot takes the ship, that pilot was next in turn.
+- A pilot who is said to take a ship, at once or from the line, stays that ship's pilot in the roster
+  of that node, and of every node that's as far on.
+- If a node has replied that a ship waits, then in those same rosters it's in line exactly once, or
+  has had a pilot, or has been cancelled.
+- Once any node has replied that a ship is cancelled, it has a pilot in no node's roster.
 - When a node replies "the voters are …", a majority of them, or of later voters, has that change and
   all the entries before it in their saved logs.
 - Once any node has replied that a change is withdrawn, that change alters the voters in no node's log.
@@ -91,16 +100,22 @@ What a station is told:
 Applying a request:
 
 - A new request for a new ship gives it the first pilot in the rotation who is on duty and not aboard
-  a ship. That pilot goes to the back, and the rest keep their order. If there's none, it's refused.
+  a ship. That pilot goes to the back, and the rest keep their order.
+- If there's none, the ship joins the back of the line, or the back of the urgent ships if it's urgent.
+  A waiting ship only moves up by asking if it becomes urgent. Either way, the answer gives its place.
+- No ship waits while a pilot is available, and none gets a pilot while another is ahead of it in line.
+- Cancelling is too late just if the ship has had a pilot. Otherwise it leaves the line, the rest keep
+  their order, and any new `assign` for it is refused. Nothing else cancels a ship.
 - Applying a request again changes nothing, and gives its first answer. A ship that has had a pilot
   uses no more turns, and who that pilot was never changes. No ship has two pilots aboard.
 - Finishing a job frees just the pilot aboard that ship. A change of duty sets just the named pilot's.
+  If either makes that pilot available, they take the first ship in line, if any, and go to the back.
 - A change of voters adds and removes just those that it names, unless it would leave none or has
   been withdrawn.
 - A withdrawal is too late just if its change was applied before any withdrawal of it. Otherwise that
   change is withdrawn for good, and is refused whatever it asks for.
-- Nothing but an assignment changes the order of turns. A refusal changes neither the roster nor the
-  voters.
+- The order of turns only changes when a pilot takes a ship. A refusal changes neither the roster, its
+  line nor the voters.
 
 Two smaller things:
 
@@ -129,11 +144,13 @@ to five voters, and the one that's last in line to lead in some larger groups.
 - As an entry is first confirmed, it counts the votes that were sent, and checks the entry's requests
   and voters. It compares each other node's entry with that one.
 - Whenever a node's log grows, even if the node is still behind, it compares the node's rotation, its
-  voters, its counts of answers, ships served and changes withdrawn, and those in the new entries.
-- Before and after a crash, and at the end of a run, it compares the node's whole log and book.
+  voters, its counts of answers, of ships waiting, urgent, served and cancelled, and of changes
+  withdrawn, and those in the new entries. It checks that no ship waits while a pilot is available.
+- Before and after a crash, and at the end of a run, it compares the node's whole log, book and line.
 - It compares each reply with the answer that follows from that node's log.
 - At each reply that names new voters, it counts who has that change in their log.
 - It checks that no change takes effect, either before or after a reply that it's withdrawn.
+- It checks that no ship gets a pilot, either before or after a reply that it's cancelled.
 
 The wait for newcomers, that a withdrawal ends it, and that no other answer waits for a handover, are
 only tested. So are the simulated faults, the audit itself, reading scripts (with their comments and
@@ -141,3 +158,7 @@ capitals), the printed report, and that a seed always gives the same run.
 
 Logs are never shortened, so memory grows with a run, and so does the time that each crash takes to
 replay and audit one. A storm of 5,000 moves takes about a second, and one of 40,000 about a minute.
+
+Joining the back of the line takes constant time, but finding, moving or removing a waiting ship takes
+time in proportion to the line's length. With three nodes, 40,000 ships join in 0.2 seconds. Serving
+them all takes about 2 seconds, asking again for each or cancelling each 3, and making each urgent 7.

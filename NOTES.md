@@ -1,7 +1,11 @@
 # Notes
 
 ## Open questions about the spec
-None.
+- What should `rename OLD NEW` do if OLD is waiting, but NEW is waiting too, has had a pilot or is
+  cancelled? The ticket says that a waiting ship takes the name, but that would put one name in line twice
+  (rule 15), give it a second turn (rule 12) or give a cancelled ship a pilot (rule 16). So for now it's
+  refused, and nothing changes: "Auroa can't be renamed: Aurora is already waiting", "… has had a pilot"
+  or "… was cancelled". If the two are one ship, cancel one. If not, choose a name such as `Aurora-2`.
 
 ## Rules that must always hold
 1. Once an assignment is confirmed, no crash or change of voters takes it back.
@@ -20,14 +24,16 @@ None.
 10. The same script or seed always gives the same run.
 11. When a change of voters is answered "the voters are …", a majority of them, or of later voters, has
     saved it and every assignment confirmed before it.
-12. One ship never uses two turns, however its name is capitalized.
+12. One ship never uses two turns, however its name is capitalized or corrected.
 13. Once any node answers "#N is withdrawn", N never changes the voters, whatever crashes, splits or
     repeats follow.
 14. No ship waits while a pilot is available, and no ship gets a pilot while another is ahead of it in
     line.
 15. A ship that was told it waits stays in the line, exactly once, through every crash, split and change
-    of voters, until it gets a pilot or is cancelled.
+    of voters, until it gets a pilot or is cancelled. If it's renamed, that goes for its new name.
 16. Once any node answers "S is cancelled", S has no pilot in any node's roster, then or later.
+17. Renaming never changes any ship's place in line, its urgency, or the order of the pilots' turns.
+18. A confirmed renaming survives every crash, split and change of voters.
 
 ## Other rules
 - A ship's name stands for one call at the port. A new request for a ship that has had a pilot is a
@@ -42,12 +48,19 @@ None.
 - `finish` for a waiting ship changes nothing.
 - `cancel` is too late for a ship that has had a pilot, even if that job is finished. Any other ship is
   cancelled for good, even one that nobody has asked for, and the rest of the line keeps its order.
+- A renamed ship's old name is retired for good, so a renaming can't be undone. A new `assign`, `cancel`,
+  `finish` or `rename` that has it changes nothing, and is told the name that replaced it at the time,
+  even if that has been replaced since. A pilot or a node of the same name isn't affected.
+- `rename` is refused for the first of these that applies: OLD is retired, NEW is retired, OLD isn't
+  waiting, NEW is in use. A refusal uses up neither name.
+- Giving `rename` one name twice, however it's capitalized, is a mistake in the script. So a ship's
+  capitals can't be corrected.
 - Any kind of space ends a name, and an accented letter is the same whether it's typed as one
   character or two.
 - A pilot who takes a ship goes to the back at once, and is unavailable until that job is finished.
 - A pilot who goes off duty while aboard still finishes that job, and then stays off duty.
 - A refusal is an answer like any other, so repeating that request gives the same refusal. A repeat
-  also gives its first place in line, even if the line has moved since.
+  also gives its first place in line and the names of that time, even if they have changed since.
 - Requests take effect in the order that they're confirmed, which needn't be the order of asking.
 - A node that's down doesn't hear a request. One that crashes forgets the requests it had yet to
   answer, though they may still be confirmed. Repeating one is safe, and gets its answer.

@@ -10,6 +10,7 @@ import ./voters { Change, NodeId }
 pub type Order =
   | assign(ship: Text, Priority)
   | cancel(ship: Text)
+  | rename(ship: Text, new_name: Text)
   | finish(ship: Text)
   | set_duty(pilot: Text, is_on_duty: Bool)
   | change_voters(Change)
@@ -29,8 +30,8 @@ pub type Answer =
 spec fn is_refusal(answer: Answer) -> Bool {
   match answer {
     :roster(:assigned(_) | :waits(_) | :now_urgent(_) | :released(_, _) | :duty_set(_)) => false
-    :roster(:cancelled) | :voters(_) | :withdrawn(_) => false
-    :roster(:was_cancelled | :too_late_to_cancel(_)) => true
+    :roster(:cancelled | :renamed(_)) | :voters(_) | :withdrawn(_) => false
+    :roster(:was_cancelled | :too_late_to_cancel(_) | :not_waiting | :name_in_use(_)) => true
     :roster(:already_assigned(_) | :already_waiting(_) | :no_pilot_aboard | :unknown_pilot) => true
     :no_voters_left | :change_withdrawn | :too_late(_) => true
   }
@@ -220,6 +221,7 @@ pub fn Book.apply(edit self, request: Request) -> Answer {
   answer: Answer = match request.order {
     :assign(ship, priority) => :roster(@roster.assign(ship, priority))
     :cancel(ship) => :roster(@roster.cancel(ship))
+    :rename(ship, new_name) => :roster(@roster.rename(ship, new_name))
     :finish(ship) => :roster(@roster.finish(ship))
     :set_duty(pilot, is_on_duty) => :roster(@roster.set_duty(pilot, is_on_duty))
     :change_voters(change) => @change_voters(request.id, change)

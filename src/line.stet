@@ -56,3 +56,12 @@ pub fn Line.remove(edit self, place: Size) -> Text {
   if place < @urgent_count { @urgent_count -= 1 }
   ship
 }
+
+// The ship at this place keeps it, and stays as urgent as it was.
+pub fn Line.rename(edit self, place: Size, new_name: Text) {
+  proved require not @ships.has(new_name)
+
+  _ = @members.swap_remove(@ships[place])
+  @members.add(new_name)
+  @ships[place] = new_name
+}

@@ -929,8 +929,201 @@ test "the line and the cancellations survive crashes and a change of voters" wit
   })
 }
 
+test "a renamed ship keeps its place and its urgency" with scenarios {
+  input = """
+    pilots Ada
+    voters A
+    ask A assign S1
+    ask A assign Auroa
+    ask A assign S3
+    ask A assign Borelis urgent
+    wait 1s
+    show
+    ask A rename auroa Aurora
+    ask A rename Borelis Borealis
+    ask A assign AURORA
+    ask A assign Borealis urgent
+    wait 1s
+    show
+    ask A finish S1
+    ask A finish borealis
+    wait 1s
+    show
+    """
+
+  stdout = """
+      0.000s > ask A assign S1  (#1)
+      0.000s > ask A assign Auroa  (#2)
+      0.000s > ask A assign S3  (#3)
+      0.000s > ask A assign Borelis urgent  (#4)
+      0.000s > wait 1s
+      0.535s     A leads, in round 1
+      0.535s     #1 is confirmed by A: Ada takes S1
+      0.535s     #2 is confirmed by A: Auroa waits, number 1 in line
+      0.535s     #3 is confirmed by A: S3 waits, number 2 in line
+      0.535s     #4 is confirmed by A: Borelis waits, number 1 in line
+      0.535s     A answers #1: Ada takes S1
+      0.535s     A answers #2: Auroa waits, number 1 in line
+      0.535s     A answers #3: S3 waits, number 2 in line
+      0.535s     A answers #4: Borelis waits, number 1 in line
+
+      node  state    entries  voters  pilots in turn   waiting
+      A     leading        1  A       Ada (aboard S1)  Borelis (urgent), Auroa, S3
+
+      1.000s > ask A rename Auroa Aurora  (#5)
+      1.000s > ask A rename Borelis Borealis  (#6)
+      1.000s > ask A assign Aurora  (#7)
+      1.000s > ask A assign Borealis urgent  (#8)
+      1.000s > wait 1s
+      1.000s     #5 is confirmed by A: Auroa is now Aurora, number 2 in line
+      1.000s     A answers #5: Auroa is now Aurora, number 2 in line
+      1.000s     #6 is confirmed by A: Borelis is now Borealis, number 1 in line
+      1.000s     #7 is confirmed by A: Aurora is already waiting, number 2 in line
+      1.000s     #8 is confirmed by A: Borealis is already waiting, number 1 in line
+      1.000s     A answers #6: Borelis is now Borealis, number 1 in line
+      1.000s     A answers #7: Aurora is already waiting, number 2 in line
+      1.000s     A answers #8: Borealis is already waiting, number 1 in line
+
+      node  state    entries  voters  pilots in turn   waiting
+      A     leading        3  A       Ada (aboard S1)  Borealis (urgent), Aurora, S3
+
+      2.000s > ask A finish S1  (#9)
+      2.000s > ask A finish Borealis  (#10)
+      2.000s > wait 1s
+      2.000s     #9 is confirmed by A: Ada is back from S1; Ada takes Borealis
+      2.000s     A answers #9: Ada is back from S1; Ada takes Borealis
+      2.000s     #10 is confirmed by A: Ada is back from Borealis; Ada takes Aurora
+      2.000s     A answers #10: Ada is back from Borealis; Ada takes Aurora
+
+      node  state    entries  voters  pilots in turn       waiting
+      A     leading        5  A       Ada (aboard Aurora)  S3
+
+    10 requests confirmed, 0 changes of voters, 1 election, 0 crashes.
+    0 messages sent, 0 lost, 0 repeated.
+    No promise was broken.
+
+    """
+
+  with_tool(() => {
+    expect run_command("run -", input: input) == CommandResult { stdout }
+  })
+}
+
+test "only a waiting ship is renamed, and a refusal uses up neither name" with scenarios {
+  input = """
+    pilots Ada
+    voters A
+    ask A assign S1
+    ask A assign S2
+    ask A cancel S2
+    ask A rename S1 T1
+    ask A rename S2 T2
+    ask A rename S3 T3
+    ask A assign S3
+    ask A assign T3
+    ask A assign T1
+    wait 1s
+    repeat 6 at A
+    ask A finish S1
+    wait 1s
+    show
+    """
+
+  stdout = """
+      0.000s > ask A assign S1  (#1)
+      0.000s > ask A assign S2  (#2)
+      0.000s > ask A cancel S2  (#3)
+      0.000s > ask A rename S1 T1  (#4)
+      0.000s > ask A rename S2 T2  (#5)
+      0.000s > ask A rename S3 T3  (#6)
+      0.000s > ask A assign S3  (#7)
+      0.000s > ask A assign T3  (#8)
+      0.000s > ask A assign T1  (#9)
+      0.000s > wait 1s
+      0.535s     A leads, in round 1
+      0.535s     #1 is confirmed by A: Ada takes S1
+      0.535s     #2 is confirmed by A: S2 waits, number 1 in line
+      0.535s     #3 is confirmed by A: S2 is cancelled
+      0.535s     #4 is confirmed by A: S1 isn't waiting
+      0.535s     #5 is confirmed by A: S2 isn't waiting
+      0.535s     #6 is confirmed by A: S3 isn't waiting
+      0.535s     #7 is confirmed by A: S3 waits, number 1 in line
+      0.535s     #8 is confirmed by A: T3 waits, number 2 in line
+      0.535s     #9 is confirmed by A: T1 waits, number 3 in line
+      0.535s     A answers #1: Ada takes S1
+      0.535s     A answers #2: S2 waits, number 1 in line
+      0.535s     A answers #3: S2 is cancelled
+      0.535s     A answers #4: S1 isn't waiting
+      0.535s     A answers #5: S2 isn't waiting
+      0.535s     A answers #6: S3 isn't waiting
+      0.535s     A answers #7: S3 waits, number 1 in line
+      0.535s     A answers #8: T3 waits, number 2 in line
+      0.535s     A answers #9: T1 waits, number 3 in line
+      1.000s > repeat 6 at A
+      1.000s     A answers #6: S3 isn't waiting
+      1.000s > ask A finish S1  (#10)
+      1.000s > wait 1s
+      1.000s     #10 is confirmed by A: Ada is back from S1; Ada takes S3
+      1.000s     A answers #10: Ada is back from S1; Ada takes S3
+
+      node  state    entries  voters  pilots in turn   waiting
+      A     leading        2  A       Ada (aboard S3)  T3, T1
+
+    10 requests confirmed, 0 changes of voters, 1 election, 0 crashes.
+    0 messages sent, 0 lost, 0 repeated.
+    No promise was broken.
+
+    """
+
+  with_tool(() => {
+    expect run_command("run -", input: input) == CommandResult { stdout }
+  })
+}
+
+test "a ship can't take a name that's waiting, has had a pilot or is cancelled" with scenarios {
+  input = """
+    pilots Ada
+    voters A
+    ask A assign Done
+    ask A finish Done
+    ask A assign Aboard
+    ask A assign Auroa
+    ask A assign Behind
+    ask A cancel Gone
+    ask A rename Auroa behind
+    ask A rename Auroa aboard
+    ask A rename Auroa done
+    ask A rename Auroa gone
+    ask A rename Nobody Behind
+    ask A finish Aboard
+    ask A finish Auroa
+    settle
+    """
+
+  with_tool(() => {
+    result = run_command("run -", input: input)
+    expect result.exit_code == 0
+      and answers(result)[6..] == [
+        "A answers #7: Auroa can't be renamed: Behind is already waiting",
+        "A answers #8: Auroa can't be renamed: Aboard has had a pilot",
+        "A answers #9: Auroa can't be renamed: Done has had a pilot",
+        "A answers #10: Auroa can't be renamed: Gone was cancelled",
+        "A answers #11: Nobody isn't waiting",
+        "A answers #12: Ada is back from Aboard; Ada takes Auroa",
+        "A answers #13: Ada is back from Auroa; Ada takes Behind",
+      ]
+  })
+}
+
+test "renaming a ship to its own name exits with 2" with scenarios {
+  with_tool(() => {
+    expect run_command("run -", input: "pilots Ada\nvoters A\nask A rename Aurora AURORA\n")
+      == CommandResult { exit_code: 2, stderr: "pilots: line 3: Aurora is listed twice\n" }
+  })
+}
+
 test "a stray word after a ship exits with 2" with scenarios {
-  order = each("assign S1 soon", "cancel S1 urgent")
+  order = each("assign S1 soon", "cancel S1 urgent", "rename Auroa Aurora urgent")
   with_tool(() => {
     expect run_command("run -", input: "pilots Ada\nvoters A\nask A {order}\n")
       == CommandResult { exit_code: 2, stderr: "pilots: line 3: can't understand: {order}\n" }

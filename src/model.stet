@@ -56,6 +56,7 @@ pub fn Model.apply(edit self, request: Request) {
   answer: Answer = match request.order {
     :assign(ship, priority) => :roster(@assign(ship, priority))
     :cancel(ship) => :roster(@cancel(ship))
+    :rename(ship, new_name) => :roster(@rename(ship, new_name))
     :finish(ship) => :roster(@finish(ship))
     :set_duty(name, is_on_duty) => :roster(@set_duty(name, is_on_duty))
     :change_voters(_) if @withdrawn.has(request.id) => :change_withdrawn
@@ -91,6 +92,18 @@ fn Model.cancel(edit self, ship: Text) -> Outcome {
   @leave_line(ship)
   @cancelled.add(ship)
   :cancelled
+}
+
+// The ship's ticket is made out to the new name.
+fn Model.rename(edit self, ship: Text, new_name: Text) -> Outcome {
+  number = @number_in_line(ship) else return :not_waiting
+  if @cancelled.has(new_name) { return :name_in_use(:cancelled) }
+  if @served.has(new_name) { return :name_in_use(:served) }
+  if @ship_tickets.has(new_name) { return :name_in_use(:waiting) }
+  ticket = @ship_tickets.swap_remove(ship) else panic("a waiting ship has a ticket")
+  @ship_tickets[new_name] = ticket
+  @arrivals[ticket.number] = new_name
+  :renamed(number)
 }
 
 // Returns the ship's number in line.

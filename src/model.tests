@@ -8,6 +8,7 @@ type RequestId = Int where 0 <= it <= 40
 type Move =
   | assign(Ship, Priority)
   | cancel(Ship)
+  | rename(Ship, Ship)
   | finish(Ship)
   | set_duty(Few, Bool)
   | change(join: Few, leave: Few, Few)
@@ -20,6 +21,7 @@ test "the book agrees with the model" (moves: List<(RequestId, Move)>) {
     order: Order = match move {
       :assign(ship, priority) => :assign("S{ship}", priority)
       :cancel(ship) => :cancel("S{ship}")
+      :rename(ship, new_name) => :rename("S{ship}", "S{new_name}")
       :finish(ship) => :finish("S{ship}")
       :set_duty(pilot, is_on_duty) => :set_duty("P{pilot}", is_on_duty)
       :change(join, first, second) =>

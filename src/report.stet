@@ -3,7 +3,7 @@ import unicode
 import ./audit { Violation }
 import ./book { Answer, Order }
 import ./line { Line }
-import ./roster { Pilot }
+import ./roster { Pilot, Standing }
 import ./script { Script }
 import ./simulation { Event, Simulation, Totals, milestone_patience }
 import ./voters { NodeId }
@@ -95,6 +95,7 @@ fn describe(script: Script, simulation: Simulation, event: Event) -> List<Text> 
 fn answer_text(script: Script, order: Order, answer: Answer) -> Text {
   subject: Str = match order {
     :assign(name, _) | :cancel(name) | :finish(name) | :set_duty(name, _) => name
+    :rename(name, _) => name
     :change_voters(_) | :withdraw(_) => "the voters"
   }
 
@@ -108,6 +109,10 @@ fn answer_text(script: Script, order: Order, answer: Answer) -> Text {
     :roster(:cancelled) => "{subject} is cancelled"
     :roster(:too_late_to_cancel(pilot)) =>
       "it's too late to cancel {subject}, which was given to {pilot}"
+    :roster(:renamed(number)) => "{subject} is now {new_name(order)}, number {number} in line"
+    :roster(:not_waiting) => "{subject} isn't waiting"
+    :roster(:name_in_use(standing)) =>
+      "{subject} can't be renamed: {new_name(order)} {standing_text(standing)}"
     :roster(:released(pilot, next)) => "{pilot} is back from {subject}{next_job_text(pilot, next)}"
     :roster(:no_pilot_aboard) => "no pilot is aboard {subject}"
     :roster(:duty_set(next)) => {
@@ -121,6 +126,17 @@ fn answer_text(script: Script, order: Order, answer: Answer) -> Text {
     :withdrawn(id) => "#{id} is withdrawn"
     :too_late(id) => "it's too late to withdraw #{id}"
   }
+}
+
+fn new_name(order: Order) -> Str {
+  :rename(_, name) = order else panic("only a renaming gets an answer about a new name")
+  name
+}
+
+table standing_text(standing: Standing) -> Str {
+  :waiting   => "is already waiting"
+  :served    => "has had a pilot"
+  :cancelled => "was cancelled"
 }
 
 fn next_job_text(pilot: Str, next: Text?) -> Text {

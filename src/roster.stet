@@ -29,6 +29,9 @@ pub type Roster {
   // it.
   claim every method except [send_aboard] { @follows(old self) and @is_fair_after(old self) }
 
+// How things stand with a ship that the roster knows of.
+pub type Standing = waiting | served | cancelled
+
 // Numbers in line count from 1. `next` is the waiting ship that the pilot went on to take.
 pub type Outcome =
   | assigned(Text)
@@ -39,6 +42,9 @@ pub type Outcome =
   | was_cancelled
   | cancelled
   | too_late_to_cancel(Text)
+  | renamed(number: Int)
+  | not_waiting
+  | name_in_use(Standing)
   | released(Text, next: Text?)
   | no_pilot_aboard
   | duty_set(next: Text?)
@@ -293,6 +299,16 @@ pub fn Roster.cancel(edit self, ship: Text) -> Outcome {
   if @line.place_of(ship) is some(place) { _ = @line.remove(place) }
   @cancelled.add(ship)
   :cancelled
+}
+
+// A name stands for one ship, so the new one can't be in use.
+pub fn Roster.rename(edit self, ship: Text, new_name: Text) -> Outcome {
+  place = @line.place_of(ship) else return :not_waiting
+  if @line.place_of(new_name) is not none { return :name_in_use(:waiting) }
+  if @jobs.has(new_name) { return :name_in_use(:served) }
+  if @cancelled.has(new_name) { return :name_in_use(:cancelled) }
+  @line.rename(place, new_name)
+  :renamed(place + 1)
 }
 
 pub spec fn same_order(a: [Pilot], b: [Pilot]) -> Bool {

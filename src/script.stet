@@ -128,6 +128,7 @@ fn Parser.order(edit self, words: [Str]) -> Order {
     ["assign", ship] => :assign(@ship(ship), :ordinary)
     ["assign", ship, "urgent"] => :assign(@ship(ship), :urgent)
     ["cancel", ship] => :cancel(@ship(ship))
+    ["rename", ship, new_name] => renaming(@ship(ship), @ship(new_name))
     ["finish", ship] => :finish(@ship(ship))
     ["on", pilot] => :set_duty(pilot, true)
     ["off", pilot] => :set_duty(pilot, false)
@@ -135,6 +136,11 @@ fn Parser.order(edit self, words: [Str]) -> Order {
     ["withdraw", id] => :withdraw(@change_id(id))
     else => fail not_understood(words)
   }
+}
+
+fn renaming(ship: Text, new_name: Text) -> Order {
+  if ship == new_name { fail Problem { reason: "{ship} is listed twice" } }
+  :rename(ship, new_name)
 }
 
 // The nodes compare names exactly, so they're only ever given one spelling of each ship.
@@ -255,6 +261,7 @@ fn Script.order_text(self, order: Order) -> Text {
     :assign(ship, :ordinary) => "assign {ship}"
     :assign(ship, :urgent) => "assign {ship} urgent"
     :cancel(ship) => "cancel {ship}"
+    :rename(ship, new_name) => "rename {ship} {new_name}"
     :finish(ship) => "finish {ship}"
     :set_duty(pilot, true) => "on {pilot}"
     :set_duty(pilot, false) => "off {pilot}"

@@ -13,6 +13,7 @@ const every_line = """
   ask Tern withdraw 5
   ask Head assign Borealis urgent
   ask Quay cancel Borealis
+  ask Tern rename Calipso Calypso
   crash Head
   start Tern
   split Head Tern
@@ -139,26 +140,30 @@ fn problem_with(lines: Str) -> Text? {
 }
 
 test problem_with {
-  "newcomers A"                  => "3: A is listed twice"
-  "pilots Ada"                   => "3: Ada is listed twice"
-  "pilots \u{c5}s A\u{30a}s"     => "3: \u{c5}s is listed twice"
-  "newcomers C\u{a0}A"           => "3: A is listed twice"
-  "heal\nvoters C"               => "4: voters has to come before any action"
-  "seed x"                       => "3: x isn't a seed"
-  "crash C"                      => "3: there's no node called C"
-  "settle A C"                   => "3: there's no node called C"
-  "ask A sink Aurora"            => "3: can't understand: sink Aurora"
-  "ask A assign S1 soon"         => "3: can't understand: assign S1 soon"
-  "ask A assign S1 URGENT"       => "3: can't understand: assign S1 URGENT"
-  "ask A assign S urgent urgent" => "3: can't understand: assign S urgent urgent"
-  "ask A voters B"               => "3: expected +B to join or -B to leave"
-  "ask A voters +B -B"           => "3: B is listed twice"
-  "ask A off Ada\nrepeat 2 at A" => "4: there's no request 2 yet"
-  "network loss 101%"            => "3: 101% isn't a share from 0% to 100%"
-  "network delay 2s..1s"         => "3: 2s..1s is backward"
-  "network loss"                 => "3: can't understand: loss"
-  "wait -1s"                     => "3: -1s isn't a length of time, such as 250ms or 2s"
-  "ask A assign \u{1b}[2J"       => "3: the line has a control character"
+  "newcomers A"                    => "3: A is listed twice"
+  "pilots Ada"                     => "3: Ada is listed twice"
+  "pilots \u{c5}s A\u{30a}s"       => "3: \u{c5}s is listed twice"
+  "newcomers C\u{a0}A"             => "3: A is listed twice"
+  "heal\nvoters C"                 => "4: voters has to come before any action"
+  "seed x"                         => "3: x isn't a seed"
+  "crash C"                        => "3: there's no node called C"
+  "settle A C"                     => "3: there's no node called C"
+  "ask A sink Aurora"              => "3: can't understand: sink Aurora"
+  "ask A assign S1 soon"           => "3: can't understand: assign S1 soon"
+  "ask A assign S1 URGENT"         => "3: can't understand: assign S1 URGENT"
+  "ask A assign S urgent urgent"   => "3: can't understand: assign S urgent urgent"
+  "ask A rename"                   => "3: can't understand: rename"
+  "ask A rename S1"                => "3: can't understand: rename S1"
+  "ask A rename S1 S1"             => "3: S1 is listed twice"
+  "ask A rename \u{c5}s a\u{30a}S" => "3: \u{c5}s is listed twice"
+  "ask A voters B"                 => "3: expected +B to join or -B to leave"
+  "ask A voters +B -B"             => "3: B is listed twice"
+  "ask A off Ada\nrepeat 2 at A"   => "4: there's no request 2 yet"
+  "network loss 101%"              => "3: 101% isn't a share from 0% to 100%"
+  "network delay 2s..1s"           => "3: 2s..1s is backward"
+  "network loss"                   => "3: can't understand: loss"
+  "wait -1s"                       => "3: -1s isn't a length of time, such as 250ms or 2s"
+  "ask A assign \u{1b}[2J"         => "3: the line has a control character"
 }
 
 test "only an earlier change of voters can be withdrawn" {

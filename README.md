@@ -38,7 +38,7 @@ Its actions follow. Time only passes in `wait` and `settle`.
 | `ask Quay assign Aurora` | Ask Quay for a pilot for the ship Aurora. If none is available, it waits at the back of the line. Asking again says how it stands now. Requests are numbered from 1. |
 | `ask Quay assign Aurora urgent` | The same, but it waits behind only the urgent ships. An ordinary ship that's already waiting moves there. |
 | `ask Quay cancel Aurora` | Call off a ship for good, unless it has had a pilot. It needn't have been asked for yet. |
-| `ask Quay rename Auroa Aurora` | Correct a waiting ship's name. It keeps its place and its urgency. The new name can't be one that's waiting, has had a pilot or is cancelled. |
+| `ask Quay rename Auroa Aurora` | Correct a waiting ship's name. It keeps its place and its urgency. The old name is retired, and any new request that has it is told what replaced it. The new name can't be one that's retired, is waiting, has had a pilot or is cancelled. |
 | `ask Quay finish Aurora` | That ship's pilot is back, and free again. If they're on duty, they take the first ship in line. |
 | `ask Quay off Ada`, `ask Quay on Ada` | Take a pilot off duty, or put them back on. One who becomes available takes the first ship in line. |
 | `ask Quay voters +Osprey -Head` | Have any number of voters join and leave at once. The answer "the voters are …" only comes once a majority of them, or of later voters, has saved the change. |

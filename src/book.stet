@@ -31,7 +31,8 @@ spec fn is_refusal(answer: Answer) -> Bool {
   match answer {
     :roster(:assigned(_) | :waits(_) | :now_urgent(_) | :released(_, _) | :duty_set(_)) => false
     :roster(:cancelled | :renamed(_)) | :voters(_) | :withdrawn(_) => false
-    :roster(:was_cancelled | :too_late_to_cancel(_) | :not_waiting | :name_in_use(_)) => true
+    :roster(:was_cancelled | :too_late_to_cancel(_)) => true
+    :roster(:not_waiting | :name_in_use(_) | :was_renamed(_, _)) => true
     :roster(:already_assigned(_) | :already_waiting(_) | :no_pilot_aboard | :unknown_pilot) => true
     :no_voters_left | :change_withdrawn | :too_late(_) => true
   }

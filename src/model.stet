@@ -23,6 +23,7 @@ pub type Model {
   ship_tickets: Map<Text, ShipTicket> = Map(),  // Each waiting ship's.
   waiting: List<ShipTicket> = [],               // The tickets that are still in line, lowest first.
   pub readonly cancelled: Set<Text> = Set(),
+  pub readonly successors: Map<Text, Text> = Map(),  // What each retired name was changed to.
   pub readonly voters: List<NodeId>,
   pub readonly answers: Map<Size, Answer> = Map(),
   pub readonly withdrawn: Set<Size> = Set(),
@@ -54,6 +55,9 @@ pub fn Model.number_in_line(self, ship: Text) -> Int? {
 pub fn Model.apply(edit self, request: Request) {
   if @answers.has(request.id) { return }
   answer: Answer = match request.order {
+    :assign(name, _) | :cancel(name) | :finish(name) | :rename(name, _) if @successors.has(name) =>
+      :roster(:was_renamed(name, @successors[name]))
+    :rename(_, name) if @successors.has(name) => :roster(:was_renamed(name, @successors[name]))
     :assign(ship, priority) => :roster(@assign(ship, priority))
     :cancel(ship) => :roster(@cancel(ship))
     :rename(ship, new_name) => :roster(@rename(ship, new_name))
@@ -103,6 +107,7 @@ fn Model.rename(edit self, ship: Text, new_name: Text) -> Outcome {
   ticket = @ship_tickets.swap_remove(ship) else panic("a waiting ship has a ticket")
   @ship_tickets[new_name] = ticket
   @arrivals[ticket.number] = new_name
+  @successors[ship] = new_name
   :renamed(number)
 }
 

@@ -35,6 +35,6 @@ test "the book agrees with the model" (moves: List<(RequestId, Move)>) {
     expect book.roster.jobs == model.served and book.answers == model.answers
     expect book.withdrawn == model.withdrawn and book.roster.line.ships == model.line()
     expect book.roster.line.urgent_count == model.urgent_count()
-    expect book.roster.cancelled == model.cancelled
+    expect book.roster.cancelled == model.cancelled and book.roster.retired == model.successors
   }
 }

@@ -110,6 +110,7 @@ fn answer_text(script: Script, order: Order, answer: Answer) -> Text {
     :roster(:too_late_to_cancel(pilot)) =>
       "it's too late to cancel {subject}, which was given to {pilot}"
     :roster(:renamed(number)) => "{subject} is now {new_name(order)}, number {number} in line"
+    :roster(:was_renamed(name, successor)) => "{name} was renamed {successor}"
     :roster(:not_waiting) => "{subject} isn't waiting"
     :roster(:name_in_use(standing)) =>
       "{subject} can't be renamed: {new_name(order)} {standing_text(standing)}"

@@ -10,6 +10,7 @@ pub type Roster {
   pub readonly jobs: Map<Text, Text> = Map(),  // Each ship that has had a pilot, and who it was.
   pub readonly line: Line = Line.new(),
   pub readonly cancelled: Set<Text> = Set(),
+  pub readonly retired: Map<Text, Text> = Map(),  // Each old name, and the one that replaced it.
 }
   // A pilot is only ever aboard a ship that they were given, and no ship has two.
   claim every pilot in @rotation {
@@ -45,6 +46,7 @@ pub type Outcome =
   | renamed(number: Int)
   | not_waiting
   | name_in_use(Standing)
+  | was_renamed(name: Text, successor: Text)
   | released(Text, next: Text?)
   | no_pilot_aboard
   | duty_set(next: Text?)
@@ -161,6 +163,7 @@ pub fn Roster.assign(edit self, ship: Text, priority: Priority) -> Outcome {
   claim every other, name in old @jobs { @jobs.get(other) == name }
   claim every other, _ in @jobs { other == ship or (old @jobs).has(other) }
 
+  if @refuse_retired(ship) is some(refusal) { return refusal }
   if @jobs.get(ship) is some(name) { return :already_assigned(name) }
   if @cancelled.has(ship) { return :was_cancelled }
   if @rotation.find_where(pilot => pilot.is_available()) is some(place) {
@@ -171,6 +174,10 @@ pub fn Roster.assign(edit self, ship: Text, priority: Priority) -> Outcome {
   if priority == :ordinary or @line.is_urgent(place) { return :already_waiting(place + 1) }
   _ = @line.remove(place)
   :now_urgent(@line.join(ship, :urgent) + 1)
+}
+
+fn Roster.refuse_retired(self, name: Text) -> Outcome? {
+  :was_renamed(name, try @retired.get(name))
 }
 
 // The pilot at this place takes the ship, and goes to the back. Returns their name.
@@ -242,6 +249,7 @@ pub spec fn is_finished(ship: Text, before: Roster, after: Roster, outcome: Outc
 pub fn Roster.finish(edit self, ship: Text) -> Outcome {
   claim is_finished(ship, old self, self, result)
 
+  if @refuse_retired(ship) is some(refusal) { return refusal }
   place = @rotation.find_where(pilot => pilot.aboard == ship) else return :no_pilot_aboard
   freed = Pilot { ..@rotation[place], aboard: none }
   :released(freed.name, @update_pilot(place, freed))
@@ -295,19 +303,23 @@ pub spec fn is_cancelled(ship: Text, before: Roster, after: Roster, outcome: Out
 pub fn Roster.cancel(edit self, ship: Text) -> Outcome {
   claim is_cancelled(ship, old self, self, result)
 
+  if @refuse_retired(ship) is some(refusal) { return refusal }
   if @jobs.get(ship) is some(name) { return :too_late_to_cancel(name) }
   if @line.place_of(ship) is some(place) { _ = @line.remove(place) }
   @cancelled.add(ship)
   :cancelled
 }
 
-// A name stands for one ship, so the new one can't be in use.
+// A name stands for one ship, so the new one can't be in use, and the old one is never used again.
 pub fn Roster.rename(edit self, ship: Text, new_name: Text) -> Outcome {
+  if @refuse_retired(ship) is some(refusal) { return refusal }
+  if @refuse_retired(new_name) is some(refusal) { return refusal }
   place = @line.place_of(ship) else return :not_waiting
   if @line.place_of(new_name) is not none { return :name_in_use(:waiting) }
   if @jobs.has(new_name) { return :name_in_use(:served) }
   if @cancelled.has(new_name) { return :name_in_use(:cancelled) }
   @line.rename(place, new_name)
+  @retired[ship] = new_name
   :renamed(place + 1)
 }
 

@@ -215,6 +215,28 @@ test "every node asks, cancels and finishes at once, and each ship ends up in ju
   }
 }
 
+test "every node renames ships at once, and each ship and each name is still there just once" {
+  var simulation = five_nodes(each(0..4))
+  for ship in 0..8 { simulation.perform(:ask(0, :assign("S{ship}", :ordinary))) }
+  simulation.play([:settle, :network(Conditions { loss: 30, repeats: 50, most_delay: 200ms })])
+  line = copy simulation.cluster.nodes[0].book.roster.line.ships
+  for node in 0..5 {
+    // They all want other names for the first ship, and the same name for other ships.
+    simulation.perform(:ask(node, :rename(line[0], "First-{node}")))
+    simulation.perform(:ask(node, :rename(line[1 + node % 3], "Wanted")))
+    simulation.perform(:ask(node, :assign(line[0], :ordinary)))
+  }
+
+  simulation.play([:ask(1, :change_voters(Change { join: [3, 4], leave: [0] })), :wait(300ms)])
+  simulation.play([:split([0, 3]), :crash(1), :wait(1s), :settle])
+  for node in simulation.cluster.nodes {
+    roster = node.book.roster
+    expect roster.line.ships == line.map(ship => copy (roster.retired.get(ship) else ship))
+    expect roster.line.ships[0].starts_with("First-") and roster.line.ships.has("Wanted")
+    expect roster.retired.size == 2
+  }
+}
+
 test "nothing is confirmed while a majority is down" {
   var simulation = five_nodes(1)
   simulation.play([:crash(1), :crash(2), :ask(0, :assign("Aurora", :ordinary)), :wait(3s)])

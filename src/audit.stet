@@ -173,8 +173,8 @@ fn suffices(group: [NodeId], voters: [NodeId]) -> Bool {
 }
 
 // Compares a book with the node's model. Of the answers, the ships waiting, served and cancelled,
-// and the changes withdrawn, it compares how many there are, and those that these entries are
-// about.
+// the names retired and the changes withdrawn, it compares how many there are, and those that these
+// entries are about.
 fn Audit.check_book(self, node: NodeId, book: Book, entries: [Entry]) {
   model = @copies[node].model
   line = book.roster.line
@@ -184,6 +184,7 @@ fn Audit.check_book(self, node: NodeId, book: Book, entries: [Entry]) {
       or book.answers.size != model.answers.size
       or book.roster.jobs.size != model.served.size
       or book.roster.cancelled.size != model.cancelled.size
+      or book.roster.retired.size != model.successors.size
       or book.withdrawn.size != model.withdrawn.size
       or not entries.all(entry => entry.requests.all(request => agree_on(request, book, model))) {
     fail Violation { node, fault: :wrong_roster }
@@ -214,6 +215,7 @@ fn agree_on(request: Request, book: Book, model: Model) -> Bool {
   book.answers.get(request.id) == answer and match request.order {
     :assign(ship, _) => book.roster.jobs.get(ship) == model.served.get(ship)
     :cancel(ship) => book.roster.cancelled.has(ship) == model.cancelled.has(ship)
+    :rename(ship, _) => book.roster.retired.get(ship) == model.successors.get(ship)
     :withdraw(id) => book.withdrawn.has(id) == model.withdrawn.has(id)
     else => true
   }
@@ -221,7 +223,7 @@ fn agree_on(request: Request, book: Book, model: Model) -> Bool {
 
 // If the request is for a ship that should be waiting, that ship has the right place in this line.
 fn is_in_place(request: Request, waiting: [Text], model: Model) -> Bool {
-  :assign(ship, _) = request.order else return true
+  :assign(ship, _) | :rename(_, ship) = request.order else return true
   number = model.number_in_line(ship) else return true
   waiting.get(number - 1) == ship
 }

@@ -373,3 +373,27 @@ test "a ship that's answered as cancelled can't get a pilot, even if the model w
   audit.model = Model(["Ada"], [0])
   expect audit.check_node(0, log, adas_book(orders)) fails Violation { fault: :not_cancelled, .. }
 }
+
+test "retired names are compared with the log, even if the line and every answer are right" {
+  orders: List<Order> = [assign("S1"), assign("S2"), :rename("S2", "T2")]
+  forged = adas_book([assign("S1"), assign("S9"), :rename("S9", "T2")])
+  expect forged.answers == adas_book(orders).answers and forged.roster.line.ships == ["T2"]
+  var (audit, log) = audit_and_log(orders)
+  if each(false, true) {
+    audit.check_node(0, log, adas_book(orders))
+    expect audit.recheck_node(0, log, forged) fails Violation { fault: :wrong_roster, .. }
+  } else {
+    expect audit.check_node(0, log, forged) fails Violation { fault: :wrong_roster, .. }
+  }
+}
+
+test "a renamed ship has to be in its old place" {
+  orders: List<Order> = [assign("S1"), assign("S2"), assign("S3"), :rename("S2", "T2")]
+  book = adas_book(orders)
+  var (audit, log) = audit_and_log(orders)
+  audit.check_node(0, log, book)
+  renaming = numbered(orders)[3]
+  expect is_in_place(renaming, ["T2", "S3"], audit.model)
+  expect not is_in_place(renaming, ["S3", "T2"], audit.model)
+  expect not is_in_place(renaming, ["S2", "S3"], audit.model)
+}

@@ -17,6 +17,7 @@ const pilot_names: List<Text> = ["Ada", "Bo", "Cy", "Dee", "Eli", "Flo"]
 table Move      | weight: F64 {
   assign        | 20.0
   cancel        | 4.0
+  rename        | 6.0
   finish        | 14.0
   set_duty      | 5.0
   repeat        | 8.0
@@ -82,6 +83,7 @@ fn Storm.make(edit self, move: Move) {
   match move {
     :assign => @ask(@assignment())
     :cancel => @cancel()
+    :rename => @rename()
     :finish => {
       ships = @simulation.audit.model.rotation().filter_map(pilot => pilot.aboard)
       if @rng.choice(ships) is some(ship) { @ask(:finish(ship)) }
@@ -143,6 +145,24 @@ fn Storm.cancel(edit self) {
   recent: List<Text> = ["Ship-{@ship_count}", "Ship-{@ship_count + 1}"]
   @ask(:cancel(@pick(@simulation.audit.model.line() + recent)))
 }
+
+// Most give a waiting ship a fresh name. The rest have any earlier name, which may be in use or
+// retired. Some are raced by another request for the old name.
+fn Storm.rename(edit self) {
+  waiting = @simulation.audit.model.line()
+  ship = if @rng.chance(0.1) { @earlier_name() } else { @rng.choice(waiting) else return }
+  var new_name = @earlier_name()
+  if new_name == ship or @rng.chance(0.6) {
+    @ship_count += 1
+    new_name = "Ship-{@ship_count}"
+  }
+
+  @ask(:rename(ship, new_name))
+  rivals: List<Order> = [:assign(ship, :urgent), :cancel(ship), :finish(ship)]
+  if @rng.chance(0.3) { @ask(@pick(rivals)) }
+}
+
+fn Storm.earlier_name(edit self) -> Text { "Ship-{@rng.between(0, @ship_count)}" }
 
 // Any number of voters may join and leave at once, and a fault usually strikes halfway through.
 fn Storm.change_voters(edit self) {

@@ -39,3 +39,11 @@ test "long storms have ships wait, become urgent, get served and get cancelled" 
   expect answers.any(answer => answer is :roster(:too_late_to_cancel(_)))
   expect answers.has(:roster(:cancelled)) and answers.has(:roster(:was_cancelled))
 }
+
+test "long storms rename ships, and are refused for each kind of reason" {
+  answers = [1, 2, 3].flat_map(seed => blow(seed, 200).simulation.audit.model.answers.values())
+  expect answers.any(answer => answer is :roster(:renamed(_)))
+  expect answers.any(answer => answer is :roster(:was_renamed(_, _)))
+  expect answers.any(answer => answer is :roster(:name_in_use(_)))
+  expect answers.has(:roster(:not_waiting))
+}

@@ -61,3 +61,19 @@ grep -q '^20,000 requests confirmed, 0 changes of voters' out
 } | "$PROGRAM" run - > out
 sed -n 's/.* answers .*; Ada takes S//p' out > served
 { seq 20000 -1 15001; seq 5001 15000; } | cmp - served
+
+# Each of 10,000 ships in line is renamed twice, from the back. After a crash, they're served in
+# their first order.
+{
+  printf 'pilots Ada\nvoters A B C\nwait 1s\nask A assign U0\n'
+  awk 'BEGIN {
+    for (i = 1; i <= 10000; i++) print "ask A assign S" i
+    for (i = 10000; i > 0; i--) print "ask A rename S" i " T" i "\nask A rename T" i " U" i
+    print "settle\ncrash A\nsettle\nask A assign S1"
+    for (i = 0; i < 10000; i++) print "ask A finish U" i
+  }'
+  printf 'settle\n'
+} | "$PROGRAM" run - > out
+grep -q 'A answers #30002: S1 was renamed T1$' out
+sed -n 's/.* answers .*; Ada takes U//p' out > served
+seq 1 10000 | cmp - served

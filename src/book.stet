@@ -3,7 +3,7 @@
 import ./line { Priority }
 import ./roster {
   Outcome, Pilot, Roster, is_cancelled, is_duty_set, is_finished, is_next_in_turn, is_lined_up,
-  is_nobody_available, same_order,
+  is_nobody_available, is_renamed, is_turned_away, same_order,
 }
 import ./voters { Change, NodeId }
 
@@ -150,6 +150,13 @@ pub fn Book.apply(edit self, request: Request) -> Answer {
     if (old @roster.cancelled).has(ship) { result == :roster(:was_cancelled) }
   }
 
+  // So is a name that's retired.
+  claim if request.order is :assign(ship, _) and not (old @answers).has(request.id) {
+    if (old @roster.retired).has(ship) {
+      result is :roster(outcome) and is_turned_away(ship, old @roster, @roster, outcome)
+    }
+  }
+
   // Any other ship waits if nobody is available.
   claim if request.order is :assign(ship, priority) and not (old @answers).has(request.id) {
     if (old @roster).needs_pilot(ship) and is_nobody_available(old @roster.rotation) {
@@ -162,6 +169,12 @@ pub fn Book.apply(edit self, request: Request) -> Answer {
     result is :roster(outcome) and is_cancelled(ship, old @roster, @roster, outcome)
   } else {
     identical(@roster.cancelled, old @roster.cancelled)
+  }
+
+  claim if request.order is :rename(ship, new_name) and not (old @answers).has(request.id) {
+    result is :roster(outcome) and is_renamed(ship, new_name, old @roster, @roster, outcome)
+  } else {
+    identical(@roster.retired, old @roster.retired)
   }
 
   claim if request.order is :finish(ship) and not (old @answers).has(request.id) {
@@ -199,6 +212,17 @@ pub fn Book.apply(edit self, request: Request) -> Answer {
   // Nobody gains or loses a place, and no ship is served, unless the answer is an assignment.
   claim if result is not :roster(:assigned(_) | :released(_, some(_)) | :duty_set(some(_))) {
     same_order(@roster.rotation, old @roster.rotation) and identical(@roster.jobs, old @roster.jobs)
+  }
+
+  // Renaming moves no ship and no pilot, and makes no ship more or less urgent.
+  claim if request.order is :rename(ship, new_name) {
+    @roster.rotation == old @roster.rotation
+      and @roster.line.urgent_count == old @roster.line.urgent_count
+      and @roster.line.ships.size == old @roster.line.ships.size
+      and every place, name in old @roster.line.ships {
+        @roster.line.ships[place] == name
+          or (name == ship and @roster.line.ships[place] == new_name)
+      }
   }
 
   // No ship is lost or overtaken.

@@ -243,7 +243,8 @@ pub proof fn withdrawals_stand(cluster: Cluster, a: NodeId, reply: Reply, b: Nod
   }
 }
 
-// What a node has replied about a waiting or cancelled ship holds in every roster that's as far on.
+// What a node has replied about a waiting, renamed or cancelled ship holds in every roster that's
+// as far on.
 pub proof fn replies_about_the_line_stand(cluster: Cluster, a: NodeId, reply: Reply, b: NodeId) {
   require cluster.has_replied(a, reply), b < cluster.nodes.size
   require cluster.nodes[a].applied <= cluster.nodes[b].applied
@@ -280,6 +281,27 @@ pub proof fn cancellations_stand(cluster: Cluster, a: NodeId, reply: Reply, b: N
   claim any at, request in past.requests {
     past.gave(at, reply.id, reply.answer)
       and request.order is :cancel(ship)
+      and not cluster.nodes[b].book.roster.jobs.has(ship)
+  }
+
+  if cluster.nodes[a].applied <= cluster.nodes[b].applied {
+    replies_about_the_line_stand(cluster, a, reply, b)
+  } else {
+    replies_about_the_line_stand(cluster, a, reply, a)
+    later_books_follow(cluster, b, a)
+  }
+}
+
+// Once any node has said that a ship is renamed, its old name has a pilot in no node's roster.
+pub proof fn old_names_use_no_turn(cluster: Cluster, a: NodeId, reply: Reply, b: NodeId) {
+  require cluster.has_replied(a, reply),
+    reply.answer is :roster(:renamed(_)),
+    b < cluster.nodes.size
+
+  spec past = cluster.nodes[a].history()
+  claim any at, request in past.requests {
+    past.gave(at, reply.id, reply.answer)
+      and request.order is :rename(ship, _)
       and not cluster.nodes[b].book.roster.jobs.has(ship)
   }
 

@@ -88,13 +88,18 @@ pub proof fn changes_are_answered(history: History, at: Int) {
   books_only_grow(history, at + 1, history.requests.size)
 }
 
-// The roster bears out this answer to this order. A ship that was told it waits is still in line,
-// unless it has got a pilot or been cancelled. One that was told it's cancelled still is.
+// The roster bears out this answer to this order. A ship that was told it waits is still in line
+// under its latest name, unless it has got a pilot or been cancelled. One that was told it's
+// cancelled or renamed still is.
 pub spec fn is_borne_out(order: Order, answer: Answer, roster: Roster) -> Bool {
   match answer {
     :roster(:waits(_) | :now_urgent(_) | :already_waiting(_)) =>
       order is :assign(ship, _) and roster.accounts_for(ship)
     :roster(:cancelled) => order is :cancel(ship) and roster.cancelled.has(ship)
+    :roster(:renamed(_)) => order is :rename(ship, new_name)
+      and roster.retired.get(ship) == new_name
+      and roster.accounts_for(ship)
+      and roster.accounts_for(new_name)
     :roster(:released(pilot, some(ship))) => roster.jobs.get(ship) == pilot
     :roster(:duty_set(some(ship))) =>
       order is :set_duty(pilot, _) and roster.jobs.get(ship) == pilot

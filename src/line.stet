@@ -60,6 +60,10 @@ pub fn Line.remove(edit self, place: Size) -> Text {
 // The ship at this place keeps it, and stays as urgent as it was.
 pub fn Line.rename(edit self, place: Size, new_name: Text) {
   proved require not @ships.has(new_name)
+  claim every other: Text {
+    @ships.has(other)
+      == (other == new_name or (other != (old @ships)[place] and (old @ships).has(other)))
+  }
 
   _ = @members.swap_remove(@ships[place])
   @members.add(new_name)

@@ -26,6 +26,8 @@ pub type Roster {
   // A ship is at most one of waiting, served and cancelled.
   claim every ship in @line.ships { not @jobs.has(ship) and not @cancelled.has(ship) }
   claim every ship in @cancelled { not @jobs.has(ship) }
+  // A retired name is none of those.
+  claim every name, _ in @retired { not @holds(name) }
   // No ship is lost or overtaken. `send_aboard` is only half of a step, so its callers answer for
   // it.
   claim every method except [send_aboard] { @follows(old self) and @is_fair_after(old self) }
@@ -53,7 +55,7 @@ pub type Outcome =
   | unknown_pilot
 
 pub fn Roster.new(names: [Text]) -> Roster {
-  claim result.line.ships.is_empty() and result.cancelled.is_empty()
+  claim result.line.ships.is_empty() and result.cancelled.is_empty() and result.retired.is_empty()
   claim result.jobs.is_empty() and result.rotation.size == names.size
   claim every place, pilot in result.rotation {
     pilot.name == names[place] and pilot.is_on_duty and pilot.aboard is none
@@ -63,19 +65,36 @@ pub fn Roster.new(names: [Text]) -> Roster {
 }
 
 pub spec fn Roster.needs_pilot(self, ship: Text) -> Bool {
-  not @jobs.has(ship) and not @cancelled.has(ship)
+  not @jobs.has(ship) and not @cancelled.has(ship) and not @retired.has(ship)
 }
 
-pub spec fn Roster.accounts_for(self, ship: Text) -> Bool {
+pub spec fn Roster.holds(self, ship: Text) -> Bool {
   @line.ships.has(ship) or @jobs.has(ship) or @cancelled.has(ship)
 }
 
-// The same roster at a later time. It has forgotten no ship's pilot and no cancellation, and a ship
-// has only left the line by getting a pilot or being cancelled.
+// What this ship is called after each of these renamings in turn.
+pub spec fn name_after(renamings: [MapEntry<Text, Text>], ship: Text) -> Text {
+  claim if every renaming in renamings { renaming.key != ship } { result == ship }
+
+  last = renamings.last() else return ship
+  name = name_after(renamings[..renamings.size - 1], ship)
+  if name == last.key { last.value } else { name }
+}
+
+// Under its latest name, this ship is waiting, has had a pilot or is cancelled.
+pub spec fn Roster.accounts_for(self, ship: Text) -> Bool {
+  @holds(name_after(@retired.entry_list(), ship))
+}
+
+// The same roster at a later time. It has forgotten no ship's pilot, no cancellation and no
+// renaming, and a ship has only left the line by getting a pilot or being cancelled.
 pub spec fn Roster.follows(self, earlier: Roster) -> Bool {
   (every ship, name in earlier.jobs { @jobs.get(ship) == name })
     and (every ship in earlier.cancelled { @cancelled.has(ship) })
-    and every ship in earlier.line.ships { @accounts_for(ship) }
+    and (every name, successor in earlier.retired { @retired.get(name) == successor })
+    and every ship: Text {
+      if earlier.accounts_for(ship) { @accounts_for(ship) }
+    }
 }
 
 // If a ship has just got a pilot, no other was ahead of it in line.
@@ -97,6 +116,13 @@ pub spec fn is_next_in_turn(rotation: [Pilot], place: Int) -> Bool {
 
 pub spec fn is_nobody_available(rotation: [Pilot]) -> Bool {
   every pilot in rotation { not pilot.is_on_duty or pilot.aboard is not none }
+}
+
+// This name is retired. The answer gives the one that replaced it, and nothing changed.
+pub spec fn is_turned_away(name: Text, before: Roster, after: Roster, outcome: Outcome) -> Bool {
+  before.retired.get(name) is some(successor)
+    and outcome == :was_renamed(name, successor)
+    and identical(after, before)
 }
 
 // The ship is told its place in line. It joins if it's new, and moves up if it has just become
@@ -139,6 +165,9 @@ pub fn Roster.assign(edit self, ship: Text, priority: Priority) -> Outcome {
 
   // A ship that was cancelled is refused.
   claim if (old @cancelled).has(ship) { result == :was_cancelled and identical(self, old self) }
+
+  // So is a name that's retired.
+  claim if (old @retired).has(ship) { is_turned_away(ship, old self, self, result) }
 
   // Any other ship gets the pilot who is next in turn, and the rest keep their order.
   claim every place, pilot in old @rotation {
@@ -233,6 +262,7 @@ fn Roster.update_pilot(edit self, place: Size, take pilot: Pilot) -> Text? {
 
 // The pilot who was aboard this ship is named and has left it. If there's none, nothing changed.
 pub spec fn is_finished(ship: Text, before: Roster, after: Roster, outcome: Outcome) -> Bool {
+  if before.retired.has(ship) { return is_turned_away(ship, before, after, outcome) }
   (every place, pilot in before.rotation {
     if pilot.aboard == ship {
       outcome is :released(name, next)
@@ -284,6 +314,7 @@ pub fn Roster.set_duty(edit self, name: Text, is_on_duty: Bool) -> Outcome {
 
 // It's too late for a ship that has had a pilot. Any other is cancelled, and leaves the line.
 pub spec fn is_cancelled(ship: Text, before: Roster, after: Roster, outcome: Outcome) -> Bool {
+  if before.retired.has(ship) { return is_turned_away(ship, before, after, outcome) }
   if before.jobs.get(ship) is some(name) {
     return outcome == :too_late_to_cancel(name) and identical(after, before)
   }
@@ -310,8 +341,41 @@ pub fn Roster.cancel(edit self, ship: Text) -> Outcome {
   :cancelled
 }
 
+// A waiting ship takes a name that has never been used, in the same place, and its old one is
+// retired. Otherwise nothing changed, and the answer says why.
+pub spec fn is_renamed(
+  ship: Text,
+  new_name: Text,
+  before: Roster,
+  after: Roster,
+  outcome: Outcome,
+) -> Bool {
+  if before.retired.has(ship) { return is_turned_away(ship, before, after, outcome) }
+  if before.retired.has(new_name) { return is_turned_away(new_name, before, after, outcome) }
+  place =
+    before.line.ships.find(ship) else return outcome == :not_waiting and identical(after, before)
+  if before.holds(new_name) {
+    return identical(after, before) and match outcome {
+      :name_in_use(:waiting) => before.line.ships.has(new_name)
+      :name_in_use(:served) => before.jobs.has(new_name)
+      :name_in_use(:cancelled) => before.cancelled.has(new_name)
+      else => false
+    }
+  }
+
+  outcome is :renamed(number)
+    and number == place + 1
+    and after.line.ships == before.line.ships.with_item_at(place, new_name)
+    and after.retired.get(ship) == new_name
+    and every other: Text {
+      other == ship or after.retired.get(other) == before.retired.get(other)
+    }
+}
+
 // A name stands for one ship, so the new one can't be in use, and the old one is never used again.
 pub fn Roster.rename(edit self, ship: Text, new_name: Text) -> Outcome {
+  claim is_renamed(ship, new_name, old self, self, result)
+
   if @refuse_retired(ship) is some(refusal) { return refusal }
   if @refuse_retired(new_name) is some(refusal) { return refusal }
   place = @line.place_of(ship) else return :not_waiting

@@ -91,8 +91,10 @@ What a station is told:
 - If a node has replied to `assign` that a pilot takes the ship, that pilot was next in turn.
 - A pilot who is said to take a ship, at once or from the line, stays that ship's pilot in the roster
   of that node, and of every node that's as far on.
-- If a node has replied that a ship waits, then in those same rosters it's in line exactly once, or
-  has had a pilot, or has been cancelled.
+- If a node has replied that a ship waits, then in those same rosters, under its latest name, it's in
+  line exactly once, or has had a pilot, or has been cancelled.
+- If a node has replied that a ship is renamed, those rosters all have that renaming, and still have the
+  ship. Its old name has a pilot in no node's roster.
 - Once any node has replied that a ship is cancelled, it has a pilot in no node's roster.
 - When a node replies "the voters are …", a majority of them, or of later voters, has that change and
   all the entries before it in their saved logs.
@@ -105,8 +107,13 @@ Applying a request:
 - If there's none, the ship joins the back of the line, or the back of the urgent ships if it's urgent.
   A waiting ship only moves up by asking if it becomes urgent. Either way, the answer gives its place.
 - No ship waits while a pilot is available, and none gets a pilot while another is ahead of it in line.
-- Cancelling is too late just if the ship has had a pilot. Otherwise it leaves the line, the rest keep
-  their order, and any new `assign` for it is refused. Nothing else cancels a ship.
+- Cancelling is too late just if the ship has had a pilot. Otherwise, unless its name is retired, it
+  leaves the line, the rest keep their order, and any new `assign` for it is refused. Nothing else cancels
+  a ship.
+- A ship is renamed just if it's waiting, and the new name isn't waiting, served, cancelled or retired.
+  No ship's place or urgency changes, and nor does the order of turns. The answer gives its place.
+- Its old name is retired for good, and nothing else retires one. A new request with a retired name changes
+  nothing, and is told what replaced it. If there are two, it's told about the first.
 - Applying a request again changes nothing, and gives its first answer. A ship that has had a pilot
   uses no more turns, and who that pilot was never changes. No ship has two pilots aboard.
 - Finishing a job frees just the pilot aboard that ship. A change of duty sets just the named pilot's.
@@ -145,8 +152,8 @@ to five voters, and the one that's last in line to lead in some larger groups.
 - As an entry is first confirmed, it counts the votes that were sent, and checks the entry's requests
   and voters. It compares each other node's entry with that one.
 - Whenever a node's log grows, even if the node is still behind, it compares the node's rotation, its
-  voters, its counts of answers, of ships waiting, urgent, served and cancelled, and of changes
-  withdrawn, and those in the new entries. It checks that no ship waits while a pilot is available.
+  voters, its counts of answers, of ships waiting, urgent, served and cancelled, of names retired and of
+  changes withdrawn, and those in the new entries. It checks that no ship waits while a pilot is available.
 - Before and after a crash, and at the end of a run, it compares the node's whole log, book and line.
 - It compares each reply with the answer that follows from that node's log.
 - At each reply that names new voters, it counts who has that change in their log.
@@ -160,6 +167,7 @@ capitals), the printed report, and that a seed always gives the same run.
 Logs are never shortened, so memory grows with a run, and so does the time that each crash takes to
 replay and audit one. A storm of 5,000 moves takes about a second, and one of 40,000 about a minute.
 
-Joining the back of the line takes constant time, but finding, moving or removing a waiting ship takes
-time in proportion to the line's length. With three nodes, 40,000 ships join in 0.2 seconds. Serving
+Joining the back of the line takes constant time, but finding, moving, renaming or removing a waiting ship
+takes time in proportion to the line's length. With three nodes, 40,000 ships join in 0.2 seconds. Serving
 them all takes about 2 seconds, asking again for each or cancelling each 3, and making each urgent 7.
+Renaming each takes a little over twice as long as cancelling each.

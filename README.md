@@ -82,19 +82,19 @@ Logs and voters:
 - A log holds only requests that were made at some node.
 - Each confirmed entry was voted for by a majority of its slot's voters. Those are the first voters,
   changed just as the requests in the earlier entries asked, leaving out any that were withdrawn first.
-- The voters in a node's book, which `show` prints, are the ones whose votes it counts.
+- The voters that a node lists for `show` are the ones whose votes it counts.
 
-What a station is told:
+What a station is told. Here the "later rosters" are those of the node that replied, from then on, and of
+every node whose log is at least as long as that node's:
 
 - A node only replies to a request that's in its log, and with the answer that it got there.
 - Two replies to one request are the same, whoever gave them and whenever.
 - If a node has replied to `assign` that a pilot takes the ship, that pilot was next in turn.
-- A pilot who is said to take a ship, at once or from the line, stays that ship's pilot in the roster
-  of that node, and of every node that's as far on.
-- If a node has replied that a ship waits, then in those same rosters, under its latest name, it's in
-  line exactly once, or has had a pilot, or has been cancelled.
-- If a node has replied that a ship is renamed, those rosters all have that renaming, and still have the
-  ship. Its old name has a pilot in no node's roster.
+- A pilot who is said to take a ship, at once or from the line, is that ship's pilot in all later rosters.
+- A ship that's said to wait, or to be renamed, is never lost. In all later rosters, under its latest
+  name, it's in line exactly once, or has had a pilot, or has been cancelled.
+- If a node has replied that a ship is renamed, all later rosters have that renaming. Its old name has a
+  pilot in no node's roster.
 - Once any node has replied that a ship is cancelled, it has a pilot in no node's roster.
 - When a node replies "the voters are …", a majority of them, or of later voters, has that change and
   all the entries before it in their saved logs.
@@ -105,22 +105,24 @@ Applying a request:
 - A new request for a new ship gives it the first pilot in the rotation who is on duty and not aboard
   a ship. That pilot goes to the back, and the rest keep their order.
 - If there's none, the ship joins the back of the line, or the back of the urgent ships if it's urgent.
-  A waiting ship only moves up by asking if it becomes urgent. Either way, the answer gives its place.
+  Asking again for a waiting ship only moves it if that makes it urgent. The answer gives its place.
 - No ship waits while a pilot is available, and none gets a pilot while another is ahead of it in line.
-- Cancelling is too late just if the ship has had a pilot. Otherwise, unless its name is retired, it
-  leaves the line, the rest keep their order, and any new `assign` for it is refused. Nothing else cancels
-  a ship.
-- A ship is renamed just if it's waiting, and the new name isn't waiting, served, cancelled or retired.
-  No ship's place or urgency changes, and nor does the order of turns. The answer gives its place.
-- Its old name is retired for good, and nothing else retires one. A new request with a retired name changes
-  nothing, and is told what replaced it. If there are two, it's told about the first.
+- It's too late to cancel a ship that has had a pilot. Any other is cancelled, unless the name is retired.
+  It leaves the line, the rest keep their order, and any new `assign` for it is refused. Nothing else
+  cancels a ship. That cancelling frees no pilot, and changes nobody's duty, is only tested.
+- A renaming is refused if the ship isn't waiting, or if the new name is waiting, has had a pilot, is
+  cancelled or is retired. Otherwise the ship takes the new name, and the answer gives its place. No
+  ship's place or urgency changes, and nor does the order of turns.
+- A renamed ship's old name is retired for good, and nothing else retires a name. A new request that uses
+  it for a ship changes nothing, and is told what replaced it. One with two retired names is told about
+  the first.
 - Applying a request again changes nothing, and gives its first answer. A ship that has had a pilot
   uses no more turns, and who that pilot was never changes. No ship has two pilots aboard.
 - Finishing a job frees just the pilot aboard that ship. A change of duty sets just the named pilot's.
   If either makes that pilot available, they take the first ship in line, if any, and go to the back.
 - A change of voters adds and removes just those that it names, unless it would leave none or has
   been withdrawn.
-- A withdrawal is too late just if its change was applied before any withdrawal of it. Otherwise that
+- A withdrawal is too late if its change was applied before any withdrawal of it. Otherwise that
   change is withdrawn for good, and is refused whatever it asks for.
 - The order of turns only changes when a pilot takes a ship. A refusal changes neither the roster, its
   line nor the voters.
@@ -135,10 +137,14 @@ Two smaller things:
 
 **Where the proofs stop.** They assume what the simulation provides: nobody forges or alters a message,
 and what a node saves in a step is saved whole before it sends anything, and is never lost. A request
-is known by its number, and a pilot by name, so those have to be distinct. A ship is known by its exact
-name. That a script's spellings of one ship all become the same name is only tested. The proofs end at the reply that a node hands
-over, before it's put into words. They cover only calls that return, so they don't rule out a panic.
-And they don't say that anything ever gets confirmed or answered.
+is known by its number, and a pilot by name, so those have to be distinct.
+
+A ship is known by its exact name. So one that's asked for as both `Auroa` and `Aurora` counts as two, and
+can use two turns, unless it was renamed before the second request was confirmed. That a script's
+different capitals for one ship all become the same name is only tested.
+
+The proofs end at the reply that a node hands over, before it's put into words. They cover only calls that
+return, so they don't rule out a panic. And they don't say that anything ever gets confirmed or answered.
 
 ## What's only checked or tested
 

@@ -48,3 +48,68 @@ ran each with `pilots Ada Bo`, `voters A B C` and `newcomers D`. Where a ship wa
    it to Ada, B hears nothing, and its repeat still says "Z waits, number 1 in line".
 8. **Two answers read the same.** `rename Auroa urgent` gets "Auroa is now urgent, number 1 in line", just
    as `assign Auroa urgent` would. But the ship is still ordinary, and is now called `urgent`.
+
+## 2027-01-06, at 71dd059 (a second look)
+
+**Three bugs found.** None loses or changes a confirmed request. Each script begins with `pilots Ada Bo`.
+
+### Bugs, worst first
+1. **One voter that keeps dropping out can stop a healthy majority from answering.**
+
+       voters A B C
+       network delay 300ms
+       ask B assign Aurora
+       wait 1200ms    # Have these four lines 2,000 times.
+       crash C
+       wait 600ms
+       start C
+
+   - Right: "B answers #1: Ada takes Aurora" within seconds. A and B are running and in contact
+     throughout, and no message between them is lost. Rule 7 in NOTES.md says that such a majority "keeps
+     answering without the rest", and neither of its exceptions applies. B answers at 2.3s if C stays up,
+     and at 3.5s if C stays down.
+   - Seen: after a simulated hour, "0 requests confirmed", "Not answered yet: #1." and "No promise was
+     broken.", with exit code 0. The answer only comes once C stops restarting.
+   - It needs no crash. With `wait 1500ms`, `split C`, `wait 200ms`, `heal` as the four lines, there are
+     1,999 elections and no answer. Restarts also stall a cluster that has already confirmed a request.
+   - On slow links, the timing needn't be exact. With C up for 1000, 1200 or 1500ms and down for 400 or
+     600ms, each wait varied by up to 50ms, none of ten seeds answered in two minutes. With `delay 500ms`,
+     that goes for 2s up and 200ms to 1s down.
+   - On the default network it's rare, but happens: `seed 3` in place of the `network` line, and 1,000
+     times `wait 550ms`, `crash A`, `start A`.
+2. **A long split takes minutes to run if the smaller side has requests.** After `voters A B C D E`,
+   `wait 1s` and `split D E`, have `ask D assign Sn`, `wait 1m`, `ask D finish Sn`, `wait 1m` for n from 1
+   to 720, and then `settle`. That's one simulated day.
+   - Right: about the 15 s that it takes when A is asked instead. It has the same 1,440 requests, and only
+     a tenth more messages. README.md's limits on speed don't give this one.
+   - Seen: 157 s. Likewise, an hour's split takes 0.6 s, but 11 s if D holds 1,000 requests.
+3. **The summary counts messages that arrived as lost** (minor). Run `voters A B`,
+   `network repeats 100% delay 0ms`, `wait 10s`, `crash A`, `crash B`, `wait 5s`.
+   - Right: "0 lost", as with `repeats 0%`, since every message arrived at once. Only spare copies missed.
+   - Seen: "403 messages sent, 63 lost, 403 repeated."
+
+### What else I tried
+All of it ran through the built program, and showed no other bug.
+
+- 4,000 runs of 3 to 11 nodes, with overlapping changes of voters, withdrawals and partial `settle`s, and
+  then lasting cuts and up to 3s of delay. Every node with any path to a bare majority answered.
+- Every letter with a one-letter form in another case, alone and with three accents (11,560 pairs). Each
+  pair was one ship, but for three with an accent after an iota subscript, which isn't a letter itself.
+- Persian and Hebrew names, odd lengths of time, and wrong or missing arguments.
+- 20,000 changes of voters (3 s), 20,000 `settle`s (2.5 s), 2,000 `show`s, and a handover that waits an
+  hour. 5,000 crashes among 10,000 requests take 22 s, which README.md warns of. 40,000 requests at once
+  over `delay 2s..4s`, with five voters, take 10 s and 2.3 GB.
+
+### For the owner to decide
+These follow from README.md or NOTES.md, or are left open by them. I ran each after `voters A B C`,
+`newcomers D` and `wait 1s`.
+
+1. **Removing a voter just after another crashes stops everything.** After `crash C` and
+   `ask A voters -B`, nothing was answered in 60s, though A and B were running. Asked a second later, the
+   change waits instead. NOTES.md only warns of this for a newcomer.
+2. **One cut link can keep a newcomer out.** After `start D`, `cut A D` and `ask B voters +D`, the change
+   still waited at 60s, since A leads. D could reach both B and C, and nothing says why it waits.
+3. **`settle` revives a request that was never heard, and can undo a later one.** `crash B`,
+   `ask B off Ada`, `ask A off Ada`, `wait 1s`, `ask A on Ada`, `wait 1s`, `settle` leaves Ada off duty.
+4. **A comment can swallow more than was meant.** `assign Barge #1` and `assign Barge #2` are one ship, so
+   the second gets no pilot. A comment that ends in a lone CR or U+2028 silently takes the next line too.

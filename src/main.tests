@@ -1414,3 +1414,19 @@ test "a storm and its script give the same totals" with scenarios {
     expect run_command("storm --runs 0").exit_code == 2
   })
 }
+
+test "two steady voters answer within 30s, while the third keeps dropping out" with scenarios {
+  (setting, rhythm) = each(
+    ("network delay 300ms", "wait 1200ms\ncrash C\nwait 600ms\nstart C\n"),
+    ("network delay 300ms", "wait 1500ms\nsplit C\nwait 200ms\nheal\n"),
+    ("seed 3", "wait 550ms\ncrash A\nstart A\n"),
+  )
+
+  input = "pilots Ada Bo\nvoters A B C\n{setting}\nask B assign Aurora\n{rhythm.repeat(60)}"
+  with_tool(() => {
+    result = run_command("run -", input: input)
+    expect result.exit_code == 0 and answers(result) == ["B answers #1: Ada takes Aurora"]
+    line = result.stdout.lines().first_where(it => it.contains(" answers #")) else panic("it did")
+    expect line[..7].trim().to_float() is some(seconds) and seconds <= 30.0
+  })
+}

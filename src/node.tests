@@ -1,10 +1,26 @@
 import ./book { Order }
 import ./voters { Change }
 
-// Nodes on a network with no delay, where only the links that are cut lose anything.
+// What gets through in one direction. A node that comes and goes in step with the ticks can miss
+// every message of one kind, and none of another.
+type Passage = all | nothing | only_statuses | no_requests | no_promises | no_votes | no_entries
+
+table lets_through(passage: Passage, message: Message) -> Bool {
+  :nothing       | _             => false
+  _              | :status(_)    => true
+  :only_statuses | _             => false
+  :no_requests   | :requests(_)  => false
+  :no_promises   | :promise(_)   => false
+  :no_votes      | :vote(_)      => false
+  :no_entries    | :confirmed(_) => false
+  _              | _             => true
+}
+
+// Nodes on a network with no delay, where only the links that are cut or patchy lose anything.
 type Bench {
   nodes: List<Node>,
   cut: List<(NodeId, NodeId)> = [],
+  patchy: Map<(NodeId, NodeId), Passage> = Map(),  // By sender and recipient.
   answers: Map<Size, Answer> = Map(),
 }
 
@@ -35,7 +51,9 @@ fn Bench.deliver(edit self) -> Bool {
 
   for envelope in sent {
     (from, to) = (envelope.from, envelope.to)
-    if not @cut.has((from, to)) and not @cut.has((to, from)) {
+    if not @cut.has((from, to))
+        and not @cut.has((to, from))
+        and lets_through(@patchy.get((from, to)) else :all, envelope.message) {
       @nodes[to].receive(from, envelope.message)
     }
   }
@@ -130,4 +148,50 @@ test "a change waits for an absent newcomer, though a majority of the new group 
   bench.cut = []
   bench.run(4)
   expect bench.answers.get(1) == :voters([0, 1, 2, 3])
+}
+
+// For a while, the links of just under half of the voters are patchy. Those from them take the
+// outward passages in turn, and those to them the inward ones.
+data Spell { first_unsteady: u8, outward: Passages, inward: Passages, asked: u8 }
+
+type Passages = List<Passage> where 1 <= it.size <= 3
+type Spells = List<Spell> where 1 <= it.size <= 4
+
+// Returns the voters that are left steady.
+fn Bench.begin(edit self, spell: Spell) -> List<NodeId> {
+  count = @nodes.size
+  voters = List.filled_by(count, place => NodeId((Int(spell.first_unsteady) + place) % count))
+  @patchy.clear()
+  for node in voters[..count / 2] {
+    for other in voters {
+      if other == node { continue }
+      @patchy[(node, other)] = spell.outward[other % spell.outward.size]
+      @patchy[(other, node)] = spell.inward[other % spell.inward.size]
+    }
+  }
+
+  voters[count / 2..]
+}
+
+test "a steady majority keeps answering, whatever gets through to and from the rest" (
+  spells: Spells,
+) {
+  set_time_limit(120s)
+  count = each(3, 5)
+  var bench = Bench(count, List.filled_by(count, node => NodeId(node)))
+  for index, spell in spells {
+    steady = bench.begin(spell)
+
+    // The last is a change of voters, though one that leaves them as they are.
+    orders: List<Order> = [:finish("S"), :finish("S"), :change_voters(Change { join: [0] })]
+    for place, order in orders {
+      id = index * orders.size + place
+      _ = bench.ask(steady[(Int(spell.asked) + place) % steady.size], id, order)
+      for _ in 0..300 {
+        if not bench.answers.has(id) { bench.run(1) }
+      }
+
+      expect bench.answers.has(id)
+    }
+  }
 }

@@ -564,3 +564,63 @@ test "a majority that settles answers all that was put to any of its nodes" (req
   simulation.perform(:settle_among(group))
   for id in simulation.unanswered() { expect not requests[id - 1].1.any(node => group.has(node)) }
 }
+
+type Outage = crash | split | cut_from_one
+
+// How long the unsteady voters stay before each outage.
+type Stay = briefly | about_one_delay | about_a_second | until_one_stands
+
+// Each is done to one of the unsteady voters, or to all of them.
+data Lapse { stay: Stay, extra_ms: u8, outage: Outage, length_ms: u8, victim: u8? }
+
+type Rhythm = List<Lapse> where 1 <= it.size <= 3
+
+fn Simulation.go_through(edit self, lapse: Lapse, steady: [NodeId]) {
+  unsteady = @all_nodes().filter(node => not steady.has(node))
+  match lapse.stay {
+    :briefly => @wait(1ms)
+    :about_one_delay => @wait(@network.conditions.most_delay + 1ms)
+    :about_a_second => @wait(1s)
+    :until_one_stands => for _ in 0..100 {
+      @wait(20ms)
+      if unsteady.any(node => @cluster.nodes[node].replica.campaign is not none) { break }
+    }
+  }
+
+  @wait(Int(lapse.extra_ms) * 1ms)
+  victims = unsteady.filter(node => {
+    victim = lapse.victim else return true
+    node == unsteady[Int(victim) % unsteady.size]
+  })
+
+  @play(victims.map(node => match lapse.outage {
+    :crash => :crash(node)
+    :split => :split([node])
+    :cut_from_one => :cut(node, steady[0])
+  }))
+
+  @play([:wait(Int(lapse.length_ms) * 1ms), :heal])
+  @play(victims.map(node => :start(node)))
+}
+
+test "a steady majority keeps answering, however the rest come and go" (
+  rhythm: Rhythm,
+  seed: u8,
+  choice: u8,
+) {
+  set_time_limit(120s)
+  (voter_count, delay) = (each(3, 5), each(10ms, 300ms))
+  majorities = bare_majorities(voter_count)
+  steady = majorities[Int(choice) % majorities.size]
+  founders = List.filled_by(voter_count, node => NodeId(node))
+  var simulation = Simulation(Harbor { node_count: voter_count, founders, pilots: ["Ada"] }, seed)
+  simulation.perform(:network(Conditions { least_delay: delay, most_delay: delay }))
+  for node in steady {
+    simulation.perform(:ask(node, :assign("Ship-{node}", :ordinary)))
+    deadline = simulation.now + 30s
+    while not simulation.unanswered().is_empty() {
+      for lapse in rhythm { simulation.go_through(lapse, steady) }
+      expect simulation.now <= deadline
+    }
+  }
+}

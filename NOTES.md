@@ -16,9 +16,9 @@
 5. A repeated request never uses up a second turn.
 6. When the nodes are running and in contact again, every request gets its answer, and every copy of
    the roster catches up.
-7. Any majority of the voters that are running and in contact keeps answering without the rest, and
-   without being asked twice. The exceptions are a change of voters that has to wait, and new voters
-   who have yet to hear of their change.
+7. Any majority of the voters that stay running and in contact keeps answering, however often the rest
+   come and go, and without being asked twice. The exceptions are a change of voters that has to wait,
+   and new voters who have yet to hear of their change.
 8. A node only gives the answer to a request that it has confirmed, and every node gives the same one.
 9. The voters only change as someone asked, and those that a node shows are those that it counts.
 10. The same script or seed always gives the same run.
@@ -68,6 +68,9 @@
   can pass them on. It never refuses them for that.
 - A change of voters waits until each newcomer, and a majority of the new group, is in contact with
   the leader and at most 32 entries behind. Other requests, and later changes, go ahead meanwhile.
+- A leader that's still in contact is replaced if a majority of the voters has held a request for too
+  long: about 1.6s, or eight messages' delay on slow links. A change of voters only counts at a node
+  that's in contact with all those it waits for.
 - A later change of voters cancels nothing. Only `withdraw N` does, if it's confirmed before change N,
   even if no node has heard N yet. It's answered "#N is withdrawn", and so is any later withdrawal of N.
 - A withdrawn change waits for no newcomer. If a node holds it, or it's repeated, it's confirmed as the

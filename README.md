@@ -63,9 +63,14 @@ fetches 32 entries at a time, and checks each one's tally against the voters tha
 Nodes keep telling each other how long their logs are, which is how one knows that new voters have
 saved their change.
 
-In src/, `replica` has the voting rules, `node` has elections, retries and catching up, and `roster`,
-`line` and `book` have the harbor's rules. `cluster` holds the nodes and their messages, `simulation` runs
-it, and `audit` checks it. `diary`, `agreement` and `history` are only there for the proofs.
+A voter stands for leader when a majority has lost theirs. If a majority is stuck with a request all the
+same, the voters take turns to stand until one gets it confirmed. They time that by a shared beat, which
+is as slow as the links are, and which stops when no majority is in contact.
+
+In src/, `replica` has the voting rules, `node` has elections, retries and catching up, `pulse` has the
+beat, and `roster`, `line` and `book` have the harbor's rules. `cluster` holds the nodes and their
+messages, `simulation` runs it, and `audit` checks it. `diary`, `agreement` and `history` are only there
+for the proofs.
 
 ## What's proved
 
@@ -152,6 +157,10 @@ return, so they don't rule out a panic. And they don't say that anything ever ge
 last crashed, without being asked again. A storm ends with that check on all the nodes. Along the way,
 it usually makes it a few times on a bare majority of the voters. Tests try every bare majority of up
 to five voters, and the one that's last in line to lead in some larger groups.
+
+While faults go on, a run doesn't check progress. Tests do, for three and five voters: a steady majority
+has to answer within 30 simulated seconds, with up to 300ms of delay, while the rest drop out in generated
+rhythms or miss whole kinds of message. Slower links, and more unsteady voters, can make it take longer.
 
 **An audit** checks every run from outside, against a separate model of the harbor:
 

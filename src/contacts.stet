@@ -10,7 +10,14 @@ pub const timeout_ticks = 10
 pub type Stance = leading | following | adrift
 
 // Each node sends this to every node, itself included, at each tick.
-pub data Status { from: NodeId, stance: Stance, log_size: Size, promised: Ballot }
+pub data Status {
+  from: NodeId,
+  stance: Stance,
+  log_size: Size,
+  promised: Ballot,
+  beat: Size = 0,
+  is_stuck: Bool = false,  // It holds a request that should have been confirmed by now.
+}
 
 data Contact { heard_at: Size, status: Status }
 
@@ -46,6 +53,8 @@ pub fn Contacts.all(self) -> List<NodeId> { @latest.keys() }
 pub fn Contacts.with_stance(self, stance: Stance) -> List<NodeId> {
   @all().filter(node => @latest[node].status.stance == stance)
 }
+
+pub fn Contacts.stuck(self) -> List<NodeId> { @all().filter(node => @latest[node].status.is_stuck) }
 
 pub fn Contacts.with_log_of(self, least_size: Int) -> List<NodeId> {
   @all().filter(node => @latest[node].status.log_size >= least_size)

@@ -6,11 +6,16 @@ import ./book { Answer, Book, Request, has_id, is_withdrawn, replayed, voters_af
 import ./contacts { Contacts, Stance, Status, timeout_ticks }
 import ./diary { Diary, Fact, facts_in, has_majority, names_wanted_voters, requests_in }
 import ./history { History }
+import ./pulse { Pulse }
 import ./replica { Replica, Saved }
 import ./voters { NodeId, is_majority }
 
 // A node that's behind is sent this many entries at a time.
 const page_size = 32
+
+// A node is stuck once a request has waited this long. That leaves time to replace a leader that
+// has simply gone.
+const patience_beats = 8
 
 pub type Message =
   | status(Status)
@@ -51,6 +56,9 @@ pub data Reply { id: Size, answer: Answer }
 // What every node is set up with.
 pub data Harbor { node_count: Size, founders: List<NodeId>, pilots: List<Text> }
 
+// A request that could be confirmed, and how many beats a node has watched it wait.
+data Watch { id: Size, beats: Size = 0 }
+
 pub type Node {
   pub readonly replica: Replica,
   pub readonly book: Book,
@@ -59,6 +67,8 @@ pub type Node {
   pub readonly contacts: Contacts = Contacts.new(),
   waiting: Map<Size, Request> = Map(),  // Not yet confirmed, oldest first.
   asked_here: Set<Size> = Set(),        // Those of them that this node owes a reply.
+  pulse: Pulse = Pulse.new(),
+  watch: Watch? = none,
   outbox: List<Envelope> = [],
   replies: List<Reply> = [],
 }
@@ -192,10 +202,19 @@ pub fn Node.tick(edit self) {
   claim @is_up_to_date()
 
   @contacts.tick()
-  if @should_stand() { @replica.stand(@contacts.highest_ballot) }
+  if @pulse.tick(@replica.saved.voters()) { @keep_watch() }
+  if @should_stand() or @should_take_turn() { @replica.stand(@contacts.highest_ballot) }
   @advance()
   log_size = @replica.report_log_size()
-  status = Status { from: @id(), stance: @stance(), log_size, promised: @replica.saved.promised }
+  status = Status {
+    from: @id(),
+    stance: @stance(),
+    log_size,
+    promised: @replica.saved.promised,
+    beat: @pulse.beat,
+    is_stuck: @is_stuck(),
+  }
+
   @broadcast(:status(status))
   if @contacts.source_for(@applied) is some(source) { @send([source], :fetch(@applied)) }
   if @replica.campaign is none { @forward_waiting() } else { @canvass() }
@@ -216,7 +235,10 @@ pub fn Node.receive(edit self, from: NodeId, message: Message) {
   claim @is_up_to_date()
 
   match message {
-    :status(status) => @contacts.note(status)
+    :status(status) => {
+      @contacts.note(status)
+      @pulse.note(status.from, status.beat)
+    }
     :requests(requests) => @hold(requests)
     :prepare(ballot) => if @replica.promise(ballot) is some(promise) {
       @send([from], :promise(promise))
@@ -268,6 +290,32 @@ fn Node.should_stand(self) -> Bool {
   @replica.campaign is none
     and @contacts.ticks_without_leader() >= timeout_ticks + 2 * rank
     and is_majority(@contacts.with_stance(:adrift), voters)
+}
+
+// An unsteady voter can win every election, or go on being heard as leader, and never confirm a
+// thing. So while a majority is stuck, each voter stands in its turn, leader or no leader, and
+// again if it's outbid. A steady one then keeps the lead, since any majority includes one who
+// follows it.
+fn Node.should_take_turn(self) -> Bool {
+  voters = @replica.saved.voters()
+  rank = voters.find(@id()) else return false
+  @replica.campaign is none
+    and @pulse.is_turn_of(rank, voters.size)
+    and is_majority(@contacts.stuck(), voters)
+}
+
+// Watches one request at a time. A change of voters that has to wait is no sign of trouble.
+fn Node.keep_watch(edit self) {
+  due = @next_entry().requests
+  if edit @watch is some(watch) and due.any(request => request.id == watch.id) {
+    watch.beats += 1
+  } else {
+    @watch = due.first().map(request => Watch { id: request.id })
+  }
+}
+
+fn Node.is_stuck(self) -> Bool {
+  @watch is some(watch) and watch.beats >= patience_beats and @waiting.has(watch.id)
 }
 
 fn Node.can_lead(self, ballot: Ballot) -> Bool {
@@ -350,10 +398,11 @@ fn Node.canvass(edit self) {
 }
 
 // With no leader in reach, it tells everyone who is, since one of them may be able to pass it on.
+// So does a node that's stuck. If the others can't get it confirmed either, they'll be stuck too.
 fn Node.forward_waiting(edit self) {
   if @waiting.is_empty() { return }
   leaders = @contacts.with_stance(:leading)
-  recipients = if leaders.is_empty() { @contacts.all() } else { leaders }
+  recipients = if leaders.is_empty() or @is_stuck() { @contacts.all() } else { leaders }
   @send(recipients.filter(node => node != @id()), :requests(@waiting.values()))
 }
 

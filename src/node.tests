@@ -195,3 +195,18 @@ test "a steady majority keeps answering, whatever gets through to and from the r
     }
   }
 }
+
+test "a leader isn't unseated by a change that has to wait, or by one voter that's stuck" {
+  var bench = Bench(4, [0, 1, 2])
+  bench.cut = [(0, 3), (1, 3), (2, 3)]
+  for node in [0, 1] { bench.patchy[(2, node)] = :only_statuses }
+  bench.run(timeout_ticks)
+  for node in 0..3 {
+    expect bench.ask(node, 1, :change_voters(Change { join: [3] })) is none
+  }
+
+  expect bench.ask(2, 2, :finish("Aurora")) is none
+  bench.run(300)
+  expect bench.nodes.map(node => node.is_stuck()) == [false, false, true, false]
+  expect bench.nodes[..3].all(node => node.replica.saved.promised == Ballot { round: 1, owner: 0 })
+}

@@ -624,3 +624,21 @@ test "a steady majority keeps answering, however the rest come and go" (
     }
   }
 }
+
+test "a leader isn't unseated just because the links are slow" {
+  delay = each(300ms, 3s)
+  var simulation = five_nodes(1)
+  simulation.perform(:network(Conditions { least_delay: delay, most_delay: delay }))
+  simulation.perform(:wait(delay * 10))
+  elections = simulation.totals.elections
+  for ship in 0..20 {
+    for node in 0..3 {
+      simulation.perform(:ask(node, :assign("S{ship}", :ordinary)))
+    }
+
+    simulation.perform(:wait(delay))
+  }
+
+  simulation.perform(:wait(delay * 6))
+  expect simulation.unanswered() == [] and simulation.totals.elections == elections
+}

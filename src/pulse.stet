@@ -1,0 +1,41 @@
+// A clock that the nodes keep together, by telling each other which beat they're on. A beat lasts
+// until a majority of the voters has reached it. So it's never shorter than a message takes,
+// however slow the links are, and a minority can neither hurry the clock nor hold it up.
+import ./voters { NodeId, is_majority }
+
+// On fast links, this leaves time to repeat a message that's lost.
+const least_ticks_per_beat = 4
+
+// That's enough to be elected and to confirm an entry, even after being outbid once.
+const beats_per_turn = 8
+
+pub type Pulse {
+  pub readonly beat: Size = 0,
+  pub readonly age: Size = 0,    // In ticks since this node reached that beat.
+  reached: Set<NodeId> = Set(),  // Those who have said that they're on it.
+}
+
+pub fn Pulse.new() -> Pulse { Pulse {} }
+
+pub fn Pulse.note(edit self, from: NodeId, beat: Size) {
+  if beat > @beat { @move_to(beat) }
+  if beat == @beat { @reached.add(from) }
+}
+
+// Returns true if this is the first tick of a beat.
+pub fn Pulse.tick(edit self, voters: [NodeId]) -> Bool {
+  if @age >= least_ticks_per_beat and is_majority(@reached.keys(), voters) { @move_to(@beat + 1) }
+  @age += 1
+  @age == 1
+}
+
+// The voters take turns, in the order that they're listed.
+pub fn Pulse.is_turn_of(self, rank: Size, voter_count: Size) -> Bool {
+  @beat / beats_per_turn % voter_count == rank
+}
+
+fn Pulse.move_to(edit self, beat: Size) {
+  @beat = beat
+  @age = 0
+  @reached.clear()
+}

@@ -67,7 +67,8 @@ pub fn Contacts.holders_of(self, slot: Int) -> List<NodeId> {
   @log_sizes.keys().filter(node => @log_sizes[node] > slot)
 }
 
-// Of those who have confirmed this slot, the one that was heard from last.
-pub fn Contacts.source_for(self, slot: Size) -> NodeId? {
-  @with_log_of(slot + 1).max_by(node => @latest[node].heard_at)
+// Of those who have confirmed this slot, the one that was heard from last. Ties go to each node in
+// turn, since one that's heard at every tick may still never hear or answer.
+pub fn Contacts.source_for(self, slot: Size, node_count: Size) -> NodeId? {
+  @with_log_of(slot + 1).max_by(node => (@latest[node].heard_at, node == @now % node_count))
 }

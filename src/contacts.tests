@@ -18,9 +18,20 @@ test "entries are fetched from a node that has them and was heard lately" {
   contacts.note(status(1, :following, log_size: 9))
   contacts.tick()
   contacts.note(status(2, :following, log_size: 5))
-  expect contacts.source_for(4) == 2
-  expect contacts.source_for(5) == 1
-  expect contacts.source_for(9) is none
+  expect contacts.source_for(4, 3) == 2
+  expect contacts.source_for(5, 3) == 1
+  expect contacts.source_for(9, 3) is none
+}
+
+test "each of the nodes that are heard at every tick is soon asked for entries" {
+  var contacts = Contacts.new(), asked = Set<NodeId>()
+  for _ in 0..5 {
+    for node in [4, 1, 2] { contacts.note(status(node, :following, log_size: 9)) }
+    contacts.tick()
+    if contacts.source_for(0, 5) is some(source) { asked.add(source) }
+  }
+
+  expect asked.keys().sorted() == [1, 2, 4]
 }
 
 test "what a node has saved is remembered through a late status, and once it's out of contact" {

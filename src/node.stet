@@ -216,7 +216,10 @@ pub fn Node.tick(edit self) {
   }
 
   @broadcast(:status(status))
-  if @contacts.source_for(@applied) is some(source) { @send([source], :fetch(@applied)) }
+  if @contacts.source_for(@applied, @harbor.node_count) is some(source) {
+    @send([source], :fetch(@applied))
+  }
+
   if @replica.campaign is none { @forward_waiting() } else { @canvass() }
 }
 

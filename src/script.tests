@@ -88,6 +88,7 @@ const letters: List<List<Text>> = [
   ["ǰ", "J\u{30c}"],     // Only the small one is a single character.
   ["i", "I", "ı", "İ"],  // I is the capital of i in English, and of ı in Turkish.
   ["𐐨", "𐐀"],
+  ["'", "\u{2018}", "\u{2019}", "\u{2bc}"],  // The apostrophes count as one letter too.
 ]
 
 // A letter and its case, for each place in a name.
@@ -118,6 +119,54 @@ test "names are one ship just if their letters are the same in any case" (names:
   expect ships.size == typed.size
 }
 
+// Those of Unicode's default ignorable characters that a script may have.
+fn invisibles() -> List<Char> {
+  ranges = unicode.property_ranges("Default_Ignorable_Code_Point") else panic("it's a property")
+  var chars = List<Char>()
+  for range in ranges.chunks(2) {
+    for code in range[0]..=range[1] {
+      if Char.of(u32(code)) is some(char) and not char.is_unsafe_to_print() { chars.push(char) }
+    }
+  }
+
+  chars
+}
+
+test "no invisible character makes a second ship, even between a letter and its accents" {
+  expect invisibles().size > 4000
+  for char in invisibles() {
+    typed = [
+      "{char}\u{1ead}i",
+      "a{char}\u{302}\u{323}i",
+      "a\u{302}{char}\u{323}I{char}\u{307}{char}",
+    ]
+    ships = ships_in(["assign \u{1ead}i"] + typed.map(name => "assign {name}"))
+    expect ships == List.filled(4, "\u{1ead}i")
+  }
+}
+
+test "a name is the same ship with any invisible characters, anywhere" (
+  name: Spelling,
+  pasted: List<(u8, u16)>,
+) {
+  choices = invisibles()
+  var chars = spell(name, 1).char_list()
+  for (at, choice) in pasted {
+    chars.insert(Int(at) % (chars.size + 1), choices[Int(choice) % choices.size])
+  }
+
+  (plain, messy) = (spell(name, 0), chars.map(char => "{char}").join(""))
+  (first, second) = each((plain, messy), (messy, plain))
+  expect ships_in(["assign {first}", "finish {second}"]) == List.filled(2, unicode.nfc(first))
+}
+
+test "pilots' and nodes' names are compared with their apostrophes and invisible characters" {
+  names = "O'Neil O\u{2019}Neil O'\u{200b}Neil"
+  script = parse("pilots {names}\nvoters {names}\nask O\u{2019}Neil off O'\u{200b}Neil")
+  expect script.harbor.pilots.size == 3 and script.names.size == 3
+  expect script.commands == [:act(:ask(1, :set_duty("O'\u{200b}Neil", false)))]
+}
+
 test "each letter in Unicode names the same ship as its capital and its small form" {
   for code in 0..0x20000 {
     letter = Char.of(u32(code)) else continue
@@ -131,6 +180,11 @@ test "each letter in Unicode names the same ship as its capital and its small fo
 test "names that differ in more than the case of each letter are two ships" {
   (one, other) = each(("Åland", "Aland"), ("Straße", "STRASSE"), ("Barge#1", "Barge#2"))
   expect ships_in(["assign {one}", "assign {other}"]) == [one, other]
+}
+
+test "other names that look alike are two ships" {
+  other = each("ONeil-2", "O`Neil-2", "O\u{b4}Neil-2", "O'Neil\u{2010}2", "\u{41e}'Neil-2")
+  expect ships_in(["assign O'Neil-2", "assign {other}"]) == ["O'Neil-2", other]
 }
 
 // What's wrong with these lines, after a valid setup.
@@ -164,6 +218,8 @@ test problem_with {
   "network loss"                   => "3: can't understand: loss"
   "wait -1s"                       => "3: -1s isn't a length of time, such as 250ms or 2s"
   "ask A assign \u{1b}[2J"         => "3: the line has a control character"
+  "ask A assign S\u{200e}"         => "3: the line has a control character"
+  "ask A assign S\u{202e}"         => "3: the line has a control character"
 }
 
 test "only an earlier change of voters can be withdrawn" {

@@ -1,11 +1,7 @@
 # Notes
 
 ## Open questions about the spec
-- What should `rename OLD NEW` do if OLD is waiting, but NEW is waiting too, has had a pilot or is
-  cancelled? The ticket says that a waiting ship takes the name, but that would put one name in line twice
-  (rule 15), give it a second turn (rule 12) or give a cancelled ship a pilot (rule 16). So for now it's
-  refused, and nothing changes: "Auroa can't be renamed: Aurora is already waiting", "… has had a pilot"
-  or "… was cancelled". If the two are one ship, cancel one. If not, choose a name such as `Aurora-2`.
+None.
 
 ## Rules that must always hold
 1. Once an assignment is confirmed, no crash or change of voters takes it back.
@@ -24,7 +20,8 @@
 10. The same script or seed always gives the same run.
 11. When a change of voters is answered "the voters are …", a majority of them, or of later voters, has
     saved it and every assignment confirmed before it.
-12. One ship never uses two turns, however its name is capitalized or corrected.
+12. One ship never uses two turns because of its capitals, its apostrophes or invisible characters. Nor
+    does it because its name was corrected, provided that the renaming succeeded.
 13. Once any node answers "#N is withdrawn", N never changes the voters, whatever crashes, splits or
     repeats follow.
 14. No ship waits while a pilot is available, and no ship gets a pilot while another is ahead of it in
@@ -52,9 +49,11 @@
   `finish` or `rename` that has it changes nothing, and is told the name that replaced it at the time,
   even if that has been replaced since. A pilot or a node of the same name isn't affected.
 - `rename` is refused for the first of these that applies: OLD is retired, NEW is retired, OLD isn't
-  waiting, NEW is in use. A refusal uses up neither name.
-- Giving `rename` one name twice, however it's capitalized, is a mistake in the script. So a ship's
-  capitals can't be corrected.
+  waiting, NEW is in use. A refusal uses up neither name, so the two stay two ships, and can use two turns.
+- A name is in use if it's waiting, has had a pilot or is cancelled. The refusal is "Auroa can't be
+  renamed: Aurora is already waiting", "… has had a pilot" or "… was cancelled".
+- Giving `rename` two spellings of one name is a mistake in the script. So a ship's capitals,
+  apostrophes and invisible characters can't be corrected.
 - Any kind of space ends a name, and an accented letter is the same whether it's typed as one
   character or two.
 - A pilot who takes a ship goes to the back at once, and is unavailable until that job is finished.

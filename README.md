@@ -18,11 +18,16 @@ It exits with 1 if a promise was broken, and with 2 for a mistake in its input.
 A script begins by setting up the harbor. Names are single words. A `#` starts a comment at the start
 of a line or after any kind of space. Elsewhere it's part of the word, as in `Barge#2`.
 
-Ships' names are compared letter by letter without regard to case, in any alphabet, and the report
-spells each ship as the script first did. Pilots' and nodes' names keep their case.
+Ships' names are compared letter by letter without regard to case, in any alphabet. The apostrophes `‘`,
+`’` and `ʼ` count as `'`. The invisible characters that Unicode calls default ignorable, such as a soft
+hyphen or a zero-width space, are left out, except that a mark that changes the direction of text is a
+mistake in the script. The report spells each ship as the script first did. In pilots' and nodes' names,
+case, apostrophes and invisible characters all count.
 
 Going letter by letter has a limit. `Straße` and `STRASSE` are two ships, and so are names that lose an
-accent in capitals. `Kır` and `Kir` are one, since `KIR` is the capital form of both.
+accent in capitals. `Kır` and `Kir` are one, since `KIR` is the capital form of both. Any other names that
+look alike are two ships, and can use two turns: `O'Neil` and `O´Neil`, names with different kinds of
+dash, or one with a Latin `A` and one with a Cyrillic `А`.
 
 | Line | Meaning |
 |-|-|
@@ -146,7 +151,8 @@ is known by its number, and a pilot by name, so those have to be distinct.
 
 A ship is known by its exact name. So one that's asked for as both `Auroa` and `Aurora` counts as two, and
 can use two turns, unless it was renamed before the second request was confirmed. That a script's
-different capitals for one ship all become the same name is only tested.
+spellings of one ship, with different capitals, apostrophes or invisible characters, all become the same
+name is only tested.
 
 The proofs end at the reply that a node hands over, before it's put into words. They cover only calls that
 return, so they don't rule out a panic. And they don't say that anything ever gets confirmed or answered.
@@ -177,7 +183,7 @@ rhythms or miss whole kinds of message. Slower links, and more unsteady voters, 
 
 The wait for newcomers, that a withdrawal ends it, and that no other answer waits for a handover, are
 only tested. So are the simulated faults, the audit itself, reading scripts (with their comments and
-capitals), the printed report, and that a seed always gives the same run.
+spellings), the printed report, and that a seed always gives the same run.
 
 Logs are never shortened, so memory grows with a run, and so does the time that each crash takes to
 replay and audit one. A storm of 5,000 moves takes about a second, and one of 40,000 about a minute.

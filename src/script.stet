@@ -146,10 +146,17 @@ fn renaming(ship: Text, new_name: Text) -> Order {
 // The nodes compare names exactly, so they're only ever given one spelling of each ship.
 fn Parser.ship(edit self, name: Str) -> Text { @ships.get_or_insert(ship_key(name), name) }
 
-// Accents are taken apart, since some letters only have a composed form in one case. Unicode's
-// folding leaves out Turkish, where ı goes with I, and İ with i.
+// What's invisible goes first, since it may stand between a letter and its accents. Those are taken
+// apart, since some letters only have a composed form in one case. Unicode's folding leaves out
+// Turkish, where ı goes with I, and İ with i.
 fn ship_key(name: Str) -> Text {
-  unicode.fold_simple(unicode.nfd(name)).replace("ı", "i").replace("i\u{307}", "i")
+  var plain = ""
+  for char in name.chars {
+    if unicode.is_default_ignorable(char) { continue }
+    plain.push_char(if char is '\u{2018}' | '\u{2019}' | '\u{2bc}' { '\'' } else { char })
+  }
+
+  unicode.fold_simple(unicode.nfd(plain)).replace("ı", "i").replace("i\u{307}", "i")
 }
 
 fn Parser.change(self, words: [Str]) -> Change {

@@ -1559,3 +1559,19 @@ test "renaming a ship to its own name with another apostrophe exits with 2" with
     ) == CommandResult { exit_code: 2, stderr: "pilots: line 3: O'Neil is listed twice\n" }
   })
 }
+
+test "a name that would make the report misleading exits with 2" with scenarios {
+  (lines, problem) = each(
+    (
+      "ask A assign S1\nask A assign S2\nask A assign Auroa\nask A rename Auroa Urgent",
+      "line 6: a ship can't be renamed urgent",
+    ),
+    ("ask A assign -", "line 3: - can't be a ship's name"),
+    ("ask A cancel \u{200b}\u{ad}", "line 3: \u{200b}\u{ad} can't be a ship's name"),
+  )
+
+  with_tool(() => {
+    expect run_command("run -", input: "pilots Ada Bo\nvoters A\n{lines}\nwait 1s\n")
+      == CommandResult { exit_code: 2, stderr: "pilots: {problem}\n" }
+  })
+}

@@ -37,3 +37,36 @@ test "a node is shown as leading just if the story has told of its election" (se
     }
   }
 }
+
+// What this run's report says after its requests, or none if the script is refused.
+fn outcome_of(requests: Str) -> List<Text>? {
+  parsed = script.parse("pilots Ada\nvoters A\nask A off Ada\n{requests}\nwait 1s\nshow") catch _ {
+    return none
+  }
+
+  var lines = List<Text>()
+  _ = play(parsed, line => lines.append(line.lines().map(it => "{it}")))
+  lines
+}
+
+// Tries each of the report's own words as a ship's name.
+test "no name makes a renaming read like another answer, or a line look empty" {
+  others = outcome_of(
+    "ask A assign S\nask A assign S\nask A assign S urgent\nask A cancel S\nask A assign S"
+  ) else panic("it's a valid script")
+
+  empty = line_text(Line.new())
+  words = Set.of(others.flat_map(line => line.replace(",", "").words().map(it => "{it}")) + [empty])
+  answers = others.filter_map(line => line.cut_text(": ").1)
+  expect words.has("urgent") and answers.has("S is now urgent, number 1 in line")
+  for word in words {
+    if outcome_of("ask A assign S\nask A rename S {word}") is some(lines) {
+      answer = lines.first_where(line => line.contains("A answers #3: ")) else panic("it did")
+      expect not answers.any(other => answer.ends_with(": {other}"))
+    }
+
+    if outcome_of("ask A assign {word}") is some(lines) {
+      expect not lines.any(line => line.starts_with("  A ") and line.ends_with(" {empty}"))
+    }
+  }
+}

@@ -132,6 +132,17 @@ fn invisibles() -> List<Char> {
   chars
 }
 
+// Each pair chooses a place and a character.
+fn with_invisibles(name: [Char], pasted: [(u8, u16)]) -> Text {
+  choices = invisibles()
+  var chars = copy name
+  for (at, choice) in pasted {
+    chars.insert(Int(at) % (chars.size + 1), choices[Int(choice) % choices.size])
+  }
+
+  chars.map(char => "{char}").join("")
+}
+
 test "no invisible character makes a second ship, even between a letter and its accents" {
   expect invisibles().size > 4000
   for char in invisibles() {
@@ -149,13 +160,7 @@ test "a name is the same ship with any invisible characters, anywhere" (
   name: Spelling,
   pasted: List<(u8, u16)>,
 ) {
-  choices = invisibles()
-  var chars = spell(name, 1).char_list()
-  for (at, choice) in pasted {
-    chars.insert(Int(at) % (chars.size + 1), choices[Int(choice) % choices.size])
-  }
-
-  (plain, messy) = (spell(name, 0), chars.map(char => "{char}").join(""))
+  (plain, messy) = (spell(name, 0), with_invisibles(spell(name, 1).char_list(), pasted))
   (first, second) = each((plain, messy), (messy, plain))
   expect ships_in(["assign {first}", "finish {second}"]) == List.filled(2, unicode.nfc(first))
 }
@@ -220,6 +225,35 @@ test problem_with {
   "ask A assign \u{1b}[2J"         => "3: the line has a control character"
   "ask A assign S\u{200e}"         => "3: the line has a control character"
   "ask A assign S\u{202e}"         => "3: the line has a control character"
+}
+
+// Each place where a request has a ship's name.
+const name_places: List<Text> = [
+  "assign _",
+  "assign _ urgent",
+  "cancel _",
+  "finish _",
+  "rename _ S",
+  "rename S _",
+]
+
+test "a name is refused just where it would mislead, however it's spelled" (
+  capitals: u8,
+  pasted: List<(u8, u16)>,
+) {
+  word: Str = each("", "-", "urgent", "--", "-1", "\u{2013}", "'", "urgent-2", "urgen")
+  var chars = word.char_list()
+  for at, edit char in chars {
+    if ((Int(capitals) >> at) & 1) == 1 { char = unicode.upper_char(char) }
+  }
+
+  (name, place) = (with_invisibles(chars, pasted), each(name_places))
+  if name.is_empty() { return }
+  expect problem_with("ask A {place.replace("_", name)}") == match (word, place[..]) {
+    ("" | "-", _) => "3: {name} can't be a ship's name"
+    ("urgent", "rename S _") => "3: a ship can't be renamed urgent"
+    else => none
+  }
 }
 
 test "only an earlier change of voters can be withdrawn" {

@@ -29,6 +29,9 @@ accent in capitals. `Kır` and `Kir` are one, since `KIR` is the capital form of
 look alike are two ships, and can use two turns: `O'Neil` and `O´Neil`, names with different kinds of
 dash, or one with a Latin `A` and one with a Cyrillic `А`.
 
+It's a mistake for a ship's name to be `-` or wholly invisible, or to rename a ship `urgent`, since the
+report would be misleading. Those checks go by how names are compared.
+
 | Line | Meaning |
 |-|-|
 | `pilots Ada Bo Cy` | The pilots, in their first order. |

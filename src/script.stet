@@ -140,11 +140,20 @@ fn Parser.order(edit self, words: [Str]) -> Order {
 
 fn renaming(ship: Text, new_name: Text) -> Order {
   if ship == new_name { fail Problem { reason: "{ship} is listed twice" } }
+
+  // The answer would read as if the ship had become urgent.
+  if ship_key(new_name) == "urgent" { fail Problem { reason: "a ship can't be renamed urgent" } }
   :rename(ship, new_name)
 }
 
 // The nodes compare names exactly, so they're only ever given one spelling of each ship.
-fn Parser.ship(edit self, name: Str) -> Text { @ships.get_or_insert(ship_key(name), name) }
+fn Parser.ship(edit self, name: Str) -> Text {
+  key = ship_key(name)
+
+  // A line with just this ship would be shown as if it were empty.
+  if key.is_empty() or key == "-" { fail Problem { reason: "{name} can't be a ship's name" } }
+  @ships.get_or_insert(key, name)
+}
 
 // What's invisible goes first, since it may stand between a letter and its accents. Those are taken
 // apart, since some letters only have a composed form in one case. Unicode's folding leaves out

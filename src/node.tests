@@ -22,6 +22,7 @@ type Bench {
   cut: List<(NodeId, NodeId)> = [],
   patchy: Map<(NodeId, NodeId), Passage> = Map(),  // By sender and recipient.
   answers: Map<Size, Answer> = Map(),
+  forwarded: Size = 0,  // How many copies of requests have been sent.
 }
 
 fn Bench.new(node_count: Size, founders: [NodeId]) -> Bench {
@@ -51,6 +52,7 @@ fn Bench.deliver(edit self) -> Bool {
 
   for envelope in sent {
     (from, to) = (envelope.from, envelope.to)
+    if envelope.message is :requests(requests) { @forwarded += requests.size }
     if not @cut.has((from, to))
         and not @cut.has((to, from))
         and lets_through(@patchy.get((from, to)) else :all, envelope.message) {
@@ -209,4 +211,71 @@ test "a leader isn't unseated by a change that has to wait, or by one voter that
   bench.run(300)
   expect bench.nodes.map(node => node.is_stuck()) == [false, false, true, false]
   expect bench.nodes[..3].all(node => node.replica.saved.promised == Ballot { round: 1, owner: 0 })
+}
+
+// Of seven voters, these first few are cut off from the rest.
+fn Bench.with_minority(size: Size) -> Bench {
+  var bench = Bench(7, List.filled_by(7, node => NodeId(node)))
+  for inside in 0..size {
+    for outside in size..7 { bench.cut.push((inside, outside)) }
+  }
+
+  bench.run(4 * timeout_ticks)
+  bench
+}
+
+// Some requests are made at one node, and then some ticks pass.
+data Burst { node: u8, requests: u8, ticks: u8 }
+
+type Bursts = List<Burst> where it.size <= 4
+
+test "a minority's traffic grows with its requests plus the time, and all are answered in the end" (
+  bursts: Bursts,
+) {
+  set_time_limit(120s)
+  size = each(2, 3)
+  var bench = Bench.with_minority(size), asked = 0, ticks = 0
+  for burst in bursts {
+    for _ in 0..Int(burst.requests) {
+      bench.nodes[Int(burst.node) % size].submit(Request { id: asked, order: :finish("S") })
+      asked += 1
+    }
+
+    bench.run(burst.ticks)
+    ticks += burst.ticks
+    expect bench.forwarded <= size * (size - 1) * (timeout_ticks * asked + 2 * ticks)
+  }
+
+  bench.cut = []
+  bench.run(4)
+  expect bench.answers.size == asked
+}
+
+test "a minority's requests outlive the node that was asked, and keep their order" {
+  var bench = Bench.with_minority(2)
+  for id in 0..50 {
+    bench.nodes[0].submit(Request { id, order: :finish("S") })
+    bench.run(1)
+  }
+
+  // The other node may have lost its copies, and need them again.
+  if each(false, true) {
+    bench.run(timeout_ticks)
+    bench.nodes[1] = Node.start(bench.nodes[1].harbor, copy bench.nodes[1].replica.saved)
+    bench.run(51)
+  }
+
+  bench.cut = List.filled_by(6, node => (NodeId(0), NodeId(node + 1)))
+  bench.run(4)
+  expect bench.nodes[1].book.answers.keys() == List.filled_by(50, id => Size(id))
+}
+
+test "requests that were held for long are passed on as soon as there's any path to a majority" {
+  var bench = Bench.with_minority(3)
+  bench.cut.append([(0, 1), (0, 2)])
+  for id in 0..500 { bench.nodes[0].submit(Request { id, order: :finish("S") }) }
+  bench.run(4 * timeout_ticks)
+  bench.cut.retain(link => link is not (0, 1) | (2, 3))
+  bench.run(timeout_ticks)
+  expect bench.answers.size == 500
 }

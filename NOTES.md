@@ -64,7 +64,8 @@ None.
 - A node that's down doesn't hear a request. One that crashes forgets the requests it had yet to
   answer, though they may still be confirmed. Repeating one is safe, and gets its answer.
 - A node that isn't in touch with a majority of the voters holds new requests until it is, or until it
-  can pass them on. It never refuses them for that.
+  can pass them on. It never refuses them for that. Meanwhile, the nodes in reach keep copies. One that
+  missed or lost them gets them within 50ms for each request that's held.
 - A change of voters waits until each newcomer, and a majority of the new group, is in contact with
   the leader and at most 32 entries behind. Other requests, and later changes, go ahead meanwhile.
 - A leader that's still in contact is replaced if a majority of the voters has held a request for too

@@ -22,7 +22,7 @@ pub data Status {
 data Contact { heard_at: Size, status: Status }
 
 pub type Contacts {
-  now: Size = 0,                         // In ticks since this node started.
+  pub readonly now: Size = 0,            // In ticks since this node started.
   latest: Map<NodeId, Contact> = Map(),  // Only those who are in contact.
   // The most that each has reported, in contact or not.
   pub readonly log_sizes: Map<NodeId, Size> = Map(),

@@ -67,6 +67,8 @@ pub type Node {
   pub readonly contacts: Contacts = Contacts.new(),
   waiting: Map<Size, Request> = Map(),  // Not yet confirmed, oldest first.
   asked_here: Set<Size> = Set(),        // Those of them that this node owes a reply.
+  fresh: Map<Size, Size> = Map(),       // Those that have just come, and at which tick.
+  forwarded_all_at: Size = 0,           // The tick at which it last passed them all on.
   pulse: Pulse = Pulse.new(),
   watch: Watch? = none,
   outbox: List<Envelope> = [],
@@ -192,16 +194,18 @@ pub fn Node.submit(edit self, request: Request) {
   }
 
   @asked_here.add(request.id)
-  @waiting[request.id] = request
+  @hold([request])
   @advance()
 }
 
-// Anything may have been lost, so each tick repeats all that's still unanswered.
+// Anything may have been lost, so ticks repeat all that's still unanswered.
 pub fn Node.tick(edit self) {
   proved require @is_up_to_date()
   claim @is_up_to_date()
 
   @contacts.tick()
+  now = @contacts.now
+  @fresh.retain((_, came_at) => now - came_at <= timeout_ticks)
   if @pulse.tick(@replica.saved.voters()) { @keep_watch() }
   if @should_stand() or @should_take_turn() { @replica.stand(@contacts.highest_ballot) }
   @advance()
@@ -405,15 +409,29 @@ fn Node.canvass(edit self) {
 fn Node.forward_waiting(edit self) {
   if @waiting.is_empty() { return }
   leaders = @contacts.with_stance(:leading)
+
+  // Once the beat has stopped, no majority is in reach, and the others only keep spare copies. That
+  // can last for days, so it only repeats all N requests every N ticks.
+  is_cut_off = leaders.is_empty() and @pulse.age > timeout_ticks
+  requests = if is_cut_off and @contacts.now - @forwarded_all_at < @waiting.size {
+    @fresh.filter_map((id, _) => @waiting.get(id))
+  } else {
+    @forwarded_all_at = @contacts.now
+    @waiting.values()
+  }
+
+  if requests.is_empty() { return }
   recipients = if leaders.is_empty() or @is_stuck() { @contacts.all() } else { leaders }
-  @send(recipients.filter(node => node != @id()), :requests(@waiting.values()))
+  @send(recipients.filter(node => node != @id()), :requests(requests))
 }
 
 fn Node.hold(edit self, requests: [Request]) {
   proved require @replica.saved.diary.has_requests(requests)
 
   for request in requests {
-    if not @book.answers.has(request.id) { @waiting[request.id] = request }
+    if @book.answers.has(request.id) or @waiting.has(request.id) { continue }
+    @waiting[request.id] = request
+    @fresh[request.id] = @contacts.now
   }
 }
 

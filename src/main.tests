@@ -1575,3 +1575,70 @@ test "a name that would make the report misleading exits with 2" with scenarios 
       == CommandResult { exit_code: 2, stderr: "pilots: {problem}\n" }
   })
 }
+
+test "a message isn't lost just because its spare copy is" with scenarios {
+  input = """
+    pilots Ada Bo
+    voters A B
+    network repeats 100% delay 0ms
+    wait 10s
+    crash A
+    crash B
+    wait 5s
+    """
+
+  stdout = """
+      0.000s > network loss 0% repeats 100% delay 0s..0s
+      0.000s > wait 10s
+      0.535s     A leads, in round 1
+     10.000s > crash A
+     10.000s > crash B
+     10.000s > wait 5s
+
+    0 requests confirmed, 0 changes of voters, 1 election, 2 crashes.
+    403 messages sent, 0 lost, 403 repeated.
+    No promise was broken.
+
+    """
+
+  with_tool(() => {
+    expect run_command("run -", input: input) == CommandResult { stdout }
+  })
+}
+
+test "a message is lost once, if neither of its copies arrives" with scenarios {
+  input = """
+    pilots Ada Bo
+    voters A
+    newcomers B
+    network repeats 100% delay 0ms
+    wait 5s
+    start B
+    wait 10s
+    crash B
+    wait 5s
+    crash A
+    wait 5s
+    """
+
+  stdout = """
+      0.000s > network loss 0% repeats 100% delay 0s..0s
+      0.000s > wait 5s
+      0.535s     A leads, in round 1
+      5.000s > start B
+      5.000s > wait 10s
+     15.000s > crash B
+     15.000s > wait 5s
+     20.000s > crash A
+     20.000s > wait 5s
+
+    0 requests confirmed, 0 changes of voters, 1 election, 2 crashes.
+    600 messages sent, 169 lost, 600 repeated.
+    No promise was broken.
+
+    """
+
+  with_tool(() => {
+    expect run_command("run -", input: input) == CommandResult { stdout }
+  })
+}

@@ -549,6 +549,40 @@ test "a message arrives just if its link was whole all the way, and its node is 
   }
 }
 
+test "a message is lost, once, just if none of its copies arrives" (moves: Moves) {
+  set_time_limit(120s)
+  var simulation = five_nodes(1), made = List<Move>()
+  var doomed = Set<PacketId>(), missed = Set<PacketId>(), arrived = Set<PacketId>()
+  simulation.perform(:network(Conditions { repeats: 50, most_delay: 200ms }))
+  for (move, hundredths) in moves {
+    if move is :settle(_) { continue }  // It would let copies arrive unseen.
+    simulation.perform(move.action())
+    made.push(move)
+    deadline = simulation.now + Int(hundredths) * 10ms
+    while simulation.schedule.peek() is some(next) and next.due <= deadline {
+      if next.task is :arrive(packet, ..) {
+        (from, to) =
+          (simulation.cluster.packets[packet].from, simulation.cluster.packets[packet].to)
+        if doomed.has(packet) or is_cut(made, from, to) or is_down(made, to) {
+          missed.add(packet)
+        } else {
+          arrived.add(packet)
+        }
+      }
+
+      _ = simulation.run_next(deadline)
+    }
+
+    on_their_way = simulation.cluster.packets
+    for packet, envelope in on_their_way {
+      if is_cut(made, envelope.from, envelope.to) { doomed.add(packet) }
+    }
+
+    expect simulation.totals.lost
+      == missed.count(packet => not arrived.has(packet) and not on_their_way.has(packet))
+  }
+}
+
 // Each request is made at the first of its nodes and repeated at the rest, after a move.
 type Requests = List<(Move, Some)> where it.size <= 6
 

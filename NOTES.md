@@ -92,6 +92,7 @@ None.
 - `crash` does nothing to a node that's down, nor `start` to one that's running.
 - A repeated message arrives up to 3 seconds after the first. A cut loses every message that's sent
   into it or was on its way, however soon it's healed.
+- The summary counts a message as lost, once, only when all its copies have failed to arrive.
 - `settle` reports a broken promise if no node's log grows for 30 simulated seconds, once all the
   messages that were on their way have arrived. It allows 100ms more for each node that it leaves out.
 - When `settle` names some nodes, they stay cut off from the rest until a `heal`, or a `settle` that

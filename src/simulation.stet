@@ -49,7 +49,7 @@ pub type Event =
 
 pub data Totals {
   messages: Size = 0,
-  lost: Size = 0,  // Including those that met a cut link or a node that was down.
+  lost: Size = 0,  // No copy arrived, perhaps because of a cut link or a node that was down.
   repeated: Size = 0,
   crashes: Size = 0,
   elections: Size = 0,
@@ -86,6 +86,7 @@ pub type Simulation {
   network: Network,
   schedule: Heap<Scheduled> = Heap(),
   next_sequence: Size = 0,
+  arrived: Set<PacketId> = Set(),  // Only those that have another copy on its way.
   calls: List<Call> = [],
   winning_ballots: Set<Ballot> = Set(),
   last_change_proposed: Proposal? = none,
@@ -255,13 +256,15 @@ fn Simulation.run_next(edit self, deadline: Duration) -> Bool {
     }
     :arrive(packet, sent_in, is_last_copy) => {
       (from, to) = (@cluster.packets[packet].from, @cluster.packets[packet].to)
-      if @is_up[to] and @network.carries(from, to, sent_in) {
-        @follow(@cluster.deliver(packet))
-      } else if is_last_copy {
-        @totals.lost += 1
+      arrives = @is_up[to] and @network.carries(from, to, sent_in)
+      if arrives { @follow(@cluster.deliver(packet)) }
+      if is_last_copy {
+        has_arrived_before = @arrived.swap_remove(packet)
+        if not arrives and not has_arrived_before { @totals.lost += 1 }
+        @cluster.discard(packet)
+      } else if arrives {
+        @arrived.add(packet)
       }
-
-      if is_last_copy { @cluster.discard(packet) }
     }
   }
 

@@ -234,7 +234,7 @@ test "a minority's traffic grows with its requests plus the time, and all are an
 ) {
   set_time_limit(120s)
   size = each(2, 3)
-  var bench = Bench.with_minority(size), asked = 0, ticks = 0
+  var bench = Bench.with_minority(size), asked = 0
   for burst in bursts {
     for _ in 0..Int(burst.requests) {
       bench.nodes[Int(burst.node) % size].submit(Request { id: asked, order: :finish("S") })
@@ -242,8 +242,8 @@ test "a minority's traffic grows with its requests plus the time, and all are an
     }
 
     bench.run(burst.ticks)
-    ticks += burst.ticks
-    expect bench.forwarded <= size * (size - 1) * (timeout_ticks * asked + 2 * ticks)
+    ticks = bench.nodes[0].contacts.now
+    expect bench.forwarded <= size * (size - 1) * (timeout_ticks * asked + ticks)
   }
 
   bench.cut = []

@@ -192,8 +192,8 @@ Logs are never shortened, so memory grows with a run, and so does the time that 
 replay and audit one. A storm of 5,000 moves takes about a second, and one of 40,000 about a minute.
 
 A split takes about as long to run whichever side holds the requests: some 20 seconds for a simulated day
-with five voters. A change of voters that has to wait is looked at again at every step, so 300 of them
-that wait for an hour take about 25 seconds.
+with five voters, which slow/split_day.sh checks. A change of voters that has to wait is looked at again at
+every step, so 300 of them that wait for an hour take about 25 seconds.
 
 Joining the back of the line takes constant time, but finding, moving, renaming or removing a waiting ship
 takes time in proportion to the line's length. With three nodes, 40,000 ships join in 0.2 seconds. Serving

@@ -78,8 +78,6 @@ None.
 - If N was confirmed before any withdrawal of it, even as a refusal or with its answer still to come,
   the answer is "it's too late to withdraw #N", and nothing changes.
 - Withdrawing anything but an earlier change of voters is a mistake in the script.
-- A node counts as in contact for half a second after it was last heard. So the vote can be handed to a
-  newcomer that has only just gone down, and if it's needed for a majority, everything waits for it.
 - A confirmed change counts as not answered until the node that was asked knows that rule 11 is met.
   That goes for repeats too. No other answer waits for it, and no message is sent for it.
 - A node knows that from the voters' own regular reports, or from having any later entry. So one that

@@ -188,6 +188,17 @@ The wait for newcomers, that a withdrawal ends it, and that no other answer wait
 only tested. So are the simulated faults, the audit itself, reading scripts (with their comments and
 spellings), the printed report, and that a seed always gives the same run.
 
+## Limits
+
+- Any node counts as in contact for half a second after it was last heard. So a change of voters can come
+  to rely on one that has only just gone down, whether it's a newcomer or a voter. Among A, B and C,
+  `crash C` and then at once `ask A voters -B` makes everything wait for C.
+- A newcomer that's cut off from just the leader stays out if only the leader was asked. Repeating the
+  request at another voter lets it in.
+- A `cancel` that a renaming overtakes cancels nothing, and has to be asked again under the new name.
+- Only LF or CRLF ends a line of a script, so a comment that ends in a lone CR takes the next line too.
+- A node's message to itself isn't counted as sent, but is counted as lost if that node crashes first.
+
 Logs are never shortened, so memory grows with a run, and so does the time that each crash takes to
 replay and audit one. A storm of 5,000 moves takes about a second, and one of 40,000 about a minute.
 

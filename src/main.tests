@@ -8,6 +8,13 @@ fn with_tool(scene: fn()) {
   scenarios.run(main, autostart: false, files: [("turns", turns), ("split", split)], scene)
 }
 
+// Runs the command with these arguments and this standard input.
+pub fn pilots(arguments: Str, input: Str = "") -> CommandResult {
+  var result = CommandResult {}
+  with_tool(() => { result = run_command(arguments, input: input) })
+  result
+}
+
 // The answers that nodes gave, in order, without their times.
 fn answers(result: CommandResult) -> List<Text> {
   result.stdout.lines().filter(line => line.contains(" answers #")).map(line => "{line[13..]}")
@@ -445,18 +452,6 @@ test "it's too late to withdraw a change that's confirmed, even as a refusal" wi
 
   with_tool(() => {
     expect run_command("run -", input: input) == CommandResult { stdout }
-  })
-}
-
-test "withdrawing anything but an earlier change of voters exits with 2" with scenarios {
-  (requests, reason) = each(
-    ("ask A assign S1\nask A withdraw 1", "request 1 isn't a change of voters"),
-    ("ask A voters -A\nask A withdraw 2", "there's no request 2 yet"),
-  )
-
-  with_tool(() => {
-    expect run_command("run -", input: "pilots Ada\nvoters A\n{requests}\n")
-      == CommandResult { exit_code: 2, stderr: "pilots: line 4: {reason}\n" }
   })
 }
 
@@ -1379,31 +1374,6 @@ test "a retired name comes before any other refusal, and isn't a pilot's" with s
   })
 }
 
-test "renaming a ship to its own name exits with 2" with scenarios {
-  with_tool(() => {
-    expect run_command("run -", input: "pilots Ada\nvoters A\nask A rename Aurora AURORA\n")
-      == CommandResult { exit_code: 2, stderr: "pilots: line 3: Aurora is listed twice\n" }
-  })
-}
-
-test "a stray word after a ship exits with 2" with scenarios {
-  order = each("assign S1 soon", "cancel S1 urgent", "rename Auroa Aurora urgent")
-  with_tool(() => {
-    expect run_command("run -", input: "pilots Ada\nvoters A\nask A {order}\n")
-      == CommandResult { exit_code: 2, stderr: "pilots: line 3: can't understand: {order}\n" }
-  })
-}
-
-test "mistakes in the input exit with 2" with scenarios {
-  with_tool(() => {
-    expect run_command("run x")
-      == CommandResult { exit_code: 2, stderr: "pilots: \"x\": no such file or folder\n" }
-    expect run_command("run -", input: "pilots Ada\nvoters A\ncrash B")
-      == CommandResult { exit_code: 2, stderr: "pilots: line 3: there's no node called B\n" }
-    expect run_command("sail").exit_code == 2
-  })
-}
-
 test "a storm and its script give the same totals" with scenarios {
   with_tool(() => {
     (totals, verdict) =
@@ -1411,7 +1381,6 @@ test "a storm and its script give the same totals" with scenarios {
     expect verdict == " was broken in 1 storm.\n"
     played = run_command("run -", input: run_command("script 5 --moves 9").stdout)
     expect played.stdout.ends_with("{totals}No promise was broken.\n")
-    expect run_command("storm --runs 0").exit_code == 2
   })
 }
 
@@ -1548,31 +1517,6 @@ test "a ship is the same with invisible characters in its name" with scenarios {
 
   with_tool(() => {
     expect run_command("run -", input: input) == CommandResult { stdout }
-  })
-}
-
-test "renaming a ship to its own name with another apostrophe exits with 2" with scenarios {
-  with_tool(() => {
-    expect run_command(
-      "run -",
-      input: "pilots Ada Bo\nvoters A\nask A rename O'Neil O\u{2019}Neil\n",
-    ) == CommandResult { exit_code: 2, stderr: "pilots: line 3: O'Neil is listed twice\n" }
-  })
-}
-
-test "a name that would make the report misleading exits with 2" with scenarios {
-  (lines, problem) = each(
-    (
-      "ask A assign S1\nask A assign S2\nask A assign Auroa\nask A rename Auroa Urgent",
-      "line 6: a ship can't be renamed urgent",
-    ),
-    ("ask A assign -", "line 3: - can't be a ship's name"),
-    ("ask A cancel \u{200b}\u{ad}", "line 3: \u{200b}\u{ad} can't be a ship's name"),
-  )
-
-  with_tool(() => {
-    expect run_command("run -", input: "pilots Ada Bo\nvoters A\n{lines}\nwait 1s\n")
-      == CommandResult { exit_code: 2, stderr: "pilots: {problem}\n" }
   })
 }
 

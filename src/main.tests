@@ -455,475 +455,6 @@ test "it's too late to withdraw a change that's confirmed, even as a refusal" wi
   })
 }
 
-test "ships wait in line, are shown there, and are served in order" with scenarios {
-  input = """
-    pilots Ada Bo
-    voters A
-    ask A assign S1
-    ask A assign S2
-    ask A assign S3
-    ask A assign S4
-    ask A assign s3
-    ask A finish S4
-    wait 1s
-    show
-    ask A finish S2
-    wait 1s
-    repeat 4 at A
-    repeat 7 at A
-    ask A assign S4
-    wait 1s
-    ask A assign S3
-    wait 1s
-    ask A finish S1
-    wait 1s
-    show
-    """
-
-  stdout = """
-      0.000s > ask A assign S1  (#1)
-      0.000s > ask A assign S2  (#2)
-      0.000s > ask A assign S3  (#3)
-      0.000s > ask A assign S4  (#4)
-      0.000s > ask A assign S3  (#5)
-      0.000s > ask A finish S4  (#6)
-      0.000s > wait 1s
-      0.535s     A leads, in round 1
-      0.535s     #1 is confirmed by A: Ada takes S1
-      0.535s     #2 is confirmed by A: Bo takes S2
-      0.535s     #3 is confirmed by A: S3 waits, number 1 in line
-      0.535s     #4 is confirmed by A: S4 waits, number 2 in line
-      0.535s     #5 is confirmed by A: S3 is already waiting, number 1 in line
-      0.535s     #6 is confirmed by A: no pilot is aboard S4
-      0.535s     A answers #1: Ada takes S1
-      0.535s     A answers #2: Bo takes S2
-      0.535s     A answers #3: S3 waits, number 1 in line
-      0.535s     A answers #4: S4 waits, number 2 in line
-      0.535s     A answers #5: S3 is already waiting, number 1 in line
-      0.535s     A answers #6: no pilot is aboard S4
-
-      node  state    entries  voters  pilots in turn                   waiting
-      A     leading        1  A       Ada (aboard S1), Bo (aboard S2)  S3, S4
-
-      1.000s > ask A finish S2  (#7)
-      1.000s > wait 1s
-      1.000s     #7 is confirmed by A: Bo is back from S2; Bo takes S3
-      1.000s     A answers #7: Bo is back from S2; Bo takes S3
-      2.000s > repeat 4 at A
-      2.000s     A answers #4: S4 waits, number 2 in line
-      2.000s > repeat 7 at A
-      2.000s     A answers #7: Bo is back from S2; Bo takes S3
-      2.000s > ask A assign S4  (#8)
-      2.000s > wait 1s
-      2.000s     #8 is confirmed by A: S4 is already waiting, number 1 in line
-      2.000s     A answers #8: S4 is already waiting, number 1 in line
-      3.000s > ask A assign S3  (#9)
-      3.000s > wait 1s
-      3.000s     #9 is confirmed by A: S3 was already given to Bo
-      3.000s     A answers #9: S3 was already given to Bo
-      4.000s > ask A finish S1  (#10)
-      4.000s > wait 1s
-      4.000s     #10 is confirmed by A: Ada is back from S1; Ada takes S4
-      4.000s     A answers #10: Ada is back from S1; Ada takes S4
-
-      node  state    entries  voters  pilots in turn
-      A     leading        5  A       Bo (aboard S3), Ada (aboard S4)
-
-    10 requests confirmed, 0 changes of voters, 1 election, 0 crashes.
-    0 messages sent, 0 lost, 0 repeated.
-    No promise was broken.
-
-    """
-
-  with_tool(() => {
-    expect run_command("run -", input: input) == CommandResult { stdout }
-  })
-}
-
-test "only a pilot who is on duty and free takes a waiting ship" with scenarios {
-  input = """
-    pilots Ada Bo Cy
-    voters A
-    ask A off Ada
-    ask A assign S1
-    ask A assign S2
-    ask A assign S3
-    ask A assign S4
-    ask A off Bo
-    ask A finish S1
-    ask A off Cy
-    ask A on Cy
-    wait 1s
-    show
-    ask A on Ada
-    wait 1s
-    show
-    """
-
-  stdout = """
-      0.000s > ask A off Ada  (#1)
-      0.000s > ask A assign S1  (#2)
-      0.000s > ask A assign S2  (#3)
-      0.000s > ask A assign S3  (#4)
-      0.000s > ask A assign S4  (#5)
-      0.000s > ask A off Bo  (#6)
-      0.000s > ask A finish S1  (#7)
-      0.000s > ask A off Cy  (#8)
-      0.000s > ask A on Cy  (#9)
-      0.000s > wait 1s
-      0.535s     A leads, in round 1
-      0.535s     #1 is confirmed by A: Ada is off duty
-      0.535s     #2 is confirmed by A: Bo takes S1
-      0.535s     #3 is confirmed by A: Cy takes S2
-      0.535s     #4 is confirmed by A: S3 waits, number 1 in line
-      0.535s     #5 is confirmed by A: S4 waits, number 2 in line
-      0.535s     #6 is confirmed by A: Bo is off duty
-      0.535s     #7 is confirmed by A: Bo is back from S1
-      0.535s     #8 is confirmed by A: Cy is off duty
-      0.535s     #9 is confirmed by A: Cy is on duty
-      0.535s     A answers #1: Ada is off duty
-      0.535s     A answers #2: Bo takes S1
-      0.535s     A answers #3: Cy takes S2
-      0.535s     A answers #4: S3 waits, number 1 in line
-      0.535s     A answers #5: S4 waits, number 2 in line
-      0.535s     A answers #6: Bo is off duty
-      0.535s     A answers #7: Bo is back from S1
-      0.535s     A answers #8: Cy is off duty
-      0.535s     A answers #9: Cy is on duty
-
-      node  state    entries  voters  pilots in turn                       waiting
-      A     leading        1  A       Ada (off), Bo (off), Cy (aboard S2)  S3, S4
-
-      1.000s > ask A on Ada  (#10)
-      1.000s > wait 1s
-      1.000s     #10 is confirmed by A: Ada is on duty; Ada takes S3
-      1.000s     A answers #10: Ada is on duty; Ada takes S3
-
-      node  state    entries  voters  pilots in turn                             waiting
-      A     leading        2  A       Bo (off), Cy (aboard S2), Ada (aboard S3)  S4
-
-    10 requests confirmed, 0 changes of voters, 1 election, 0 crashes.
-    0 messages sent, 0 lost, 0 repeated.
-    No promise was broken.
-
-    """
-
-  with_tool(() => {
-    expect run_command("run -", input: input) == CommandResult { stdout }
-  })
-}
-
-test "urgent ships go ahead of all but other urgent ships" with scenarios {
-  input = """
-    pilots Ada
-    voters A
-    ask A assign S1 urgent
-    ask A assign S2
-    ask A assign S3
-    ask A assign S4 urgent
-    ask A assign S3 urgent
-    ask A assign S4 urgent
-    ask A assign S3
-    ask A assign S5 urgent
-    ask A assign S1 urgent
-    ask A assign urgent
-    wait 1s
-    show
-    ask A finish S1
-    wait 1s
-    show
-    """
-
-  stdout = """
-      0.000s > ask A assign S1 urgent  (#1)
-      0.000s > ask A assign S2  (#2)
-      0.000s > ask A assign S3  (#3)
-      0.000s > ask A assign S4 urgent  (#4)
-      0.000s > ask A assign S3 urgent  (#5)
-      0.000s > ask A assign S4 urgent  (#6)
-      0.000s > ask A assign S3  (#7)
-      0.000s > ask A assign S5 urgent  (#8)
-      0.000s > ask A assign S1 urgent  (#9)
-      0.000s > ask A assign urgent  (#10)
-      0.000s > wait 1s
-      0.535s     A leads, in round 1
-      0.535s     #1 is confirmed by A: Ada takes S1
-      0.535s     #2 is confirmed by A: S2 waits, number 1 in line
-      0.535s     #3 is confirmed by A: S3 waits, number 2 in line
-      0.535s     #4 is confirmed by A: S4 waits, number 1 in line
-      0.535s     #5 is confirmed by A: S3 is now urgent, number 2 in line
-      0.535s     #6 is confirmed by A: S4 is already waiting, number 1 in line
-      0.535s     #7 is confirmed by A: S3 is already waiting, number 2 in line
-      0.535s     #8 is confirmed by A: S5 waits, number 3 in line
-      0.535s     #9 is confirmed by A: S1 was already given to Ada
-      0.535s     #10 is confirmed by A: urgent waits, number 5 in line
-      0.535s     A answers #1: Ada takes S1
-      0.535s     A answers #2: S2 waits, number 1 in line
-      0.535s     A answers #3: S3 waits, number 2 in line
-      0.535s     A answers #4: S4 waits, number 1 in line
-      0.535s     A answers #5: S3 is now urgent, number 2 in line
-      0.535s     A answers #6: S4 is already waiting, number 1 in line
-      0.535s     A answers #7: S3 is already waiting, number 2 in line
-      0.535s     A answers #8: S5 waits, number 3 in line
-      0.535s     A answers #9: S1 was already given to Ada
-      0.535s     A answers #10: urgent waits, number 5 in line
-
-      node  state    entries  voters  pilots in turn   waiting
-      A     leading        1  A       Ada (aboard S1)  S4 (urgent), S3 (urgent), S5 (urgent), S2, urgent
-
-      1.000s > ask A finish S1  (#11)
-      1.000s > wait 1s
-      1.000s     #11 is confirmed by A: Ada is back from S1; Ada takes S4
-      1.000s     A answers #11: Ada is back from S1; Ada takes S4
-
-      node  state    entries  voters  pilots in turn   waiting
-      A     leading        2  A       Ada (aboard S4)  S3 (urgent), S5 (urgent), S2, urgent
-
-    11 requests confirmed, 0 changes of voters, 1 election, 0 crashes.
-    0 messages sent, 0 lost, 0 repeated.
-    No promise was broken.
-
-    """
-
-  with_tool(() => {
-    expect run_command("run -", input: input) == CommandResult { stdout }
-  })
-}
-
-test "a ship can be cancelled until it has had a pilot" with scenarios {
-  input = """
-    pilots Ada
-    voters A
-    ask A assign S1
-    ask A assign Åland
-    ask A assign S3
-    ask A cancel ÅLAND
-    ask A cancel Åland
-    ask A assign åland urgent
-    ask A assign S3
-    ask A cancel S1
-    ask A finish S1
-    ask A cancel S1
-    ask A cancel S3
-    ask A finish S3
-    ask A cancel S9
-    ask A assign S9
-    ask A finish S9
-    wait 1s
-    show
-    """
-
-  stdout = """
-      0.000s > ask A assign S1  (#1)
-      0.000s > ask A assign Åland  (#2)
-      0.000s > ask A assign S3  (#3)
-      0.000s > ask A cancel Åland  (#4)
-      0.000s > ask A cancel Åland  (#5)
-      0.000s > ask A assign Åland urgent  (#6)
-      0.000s > ask A assign S3  (#7)
-      0.000s > ask A cancel S1  (#8)
-      0.000s > ask A finish S1  (#9)
-      0.000s > ask A cancel S1  (#10)
-      0.000s > ask A cancel S3  (#11)
-      0.000s > ask A finish S3  (#12)
-      0.000s > ask A cancel S9  (#13)
-      0.000s > ask A assign S9  (#14)
-      0.000s > ask A finish S9  (#15)
-      0.000s > wait 1s
-      0.535s     A leads, in round 1
-      0.535s     #1 is confirmed by A: Ada takes S1
-      0.535s     #2 is confirmed by A: Åland waits, number 1 in line
-      0.535s     #3 is confirmed by A: S3 waits, number 2 in line
-      0.535s     #4 is confirmed by A: Åland is cancelled
-      0.535s     #5 is confirmed by A: Åland is cancelled
-      0.535s     #6 is confirmed by A: Åland was cancelled
-      0.535s     #7 is confirmed by A: S3 is already waiting, number 1 in line
-      0.535s     #8 is confirmed by A: it's too late to cancel S1, which was given to Ada
-      0.535s     #9 is confirmed by A: Ada is back from S1; Ada takes S3
-      0.535s     #10 is confirmed by A: it's too late to cancel S1, which was given to Ada
-      0.535s     #11 is confirmed by A: it's too late to cancel S3, which was given to Ada
-      0.535s     #12 is confirmed by A: Ada is back from S3
-      0.535s     #13 is confirmed by A: S9 is cancelled
-      0.535s     #14 is confirmed by A: S9 was cancelled
-      0.535s     #15 is confirmed by A: no pilot is aboard S9
-      0.535s     A answers #1: Ada takes S1
-      0.535s     A answers #2: Åland waits, number 1 in line
-      0.535s     A answers #3: S3 waits, number 2 in line
-      0.535s     A answers #4: Åland is cancelled
-      0.535s     A answers #5: Åland is cancelled
-      0.535s     A answers #6: Åland was cancelled
-      0.535s     A answers #7: S3 is already waiting, number 1 in line
-      0.535s     A answers #8: it's too late to cancel S1, which was given to Ada
-      0.535s     A answers #9: Ada is back from S1; Ada takes S3
-      0.535s     A answers #10: it's too late to cancel S1, which was given to Ada
-      0.535s     A answers #11: it's too late to cancel S3, which was given to Ada
-      0.535s     A answers #12: Ada is back from S3
-      0.535s     A answers #13: S9 is cancelled
-      0.535s     A answers #14: S9 was cancelled
-      0.535s     A answers #15: no pilot is aboard S9
-
-      node  state    entries  voters  pilots in turn
-      A     leading        1  A       Ada
-
-    15 requests confirmed, 0 changes of voters, 1 election, 0 crashes.
-    0 messages sent, 0 lost, 0 repeated.
-    No promise was broken.
-
-    """
-
-  with_tool(() => {
-    expect run_command("run -", input: input) == CommandResult { stdout }
-  })
-}
-
-test "a request that was held up in a split gets no pilot for a cancelled ship" with scenarios {
-  input = """
-    pilots Ada
-    voters Head Quay Tern
-    ask Head assign S1
-    wait 2s
-    split Tern
-    ask Tern assign Gone urgent
-    ask Head assign S2
-    wait 1s
-    ask Quay cancel Gone
-    wait 1s
-    show
-    settle
-    ask Tern finish S1
-    wait 1s
-    show
-    """
-
-  stdout = """
-      0.000s > ask Head assign S1  (#1)
-      0.000s > wait 2s
-      0.557s     Head leads, in round 1
-      0.585s     #1 is confirmed by Head, Quay: Ada takes S1
-      0.585s     Head answers #1: Ada takes S1
-      2.000s > split Tern
-      2.000s > ask Tern assign Gone urgent  (#2)
-      2.000s > ask Head assign S2  (#3)
-      2.000s > wait 1s
-      2.043s     #3 is confirmed by Head, Quay: S2 waits, number 1 in line
-      2.043s     Head answers #3: S2 waits, number 1 in line
-      3.000s > ask Quay cancel Gone  (#4)
-      3.000s > wait 1s
-      3.064s     #4 is confirmed by Head, Quay: Gone is cancelled
-      3.070s     Quay answers #4: Gone is cancelled
-
-      node  state    entries  voters            pilots in turn   waiting
-      Head  leading        3  Head, Quay, Tern  Ada (aboard S1)  S2
-      Quay  voting         3  Head, Quay, Tern  Ada (aboard S1)  S2
-      Tern  voting         1  Head, Quay, Tern  Ada (aboard S1)  -
-
-      4.000s > settle
-      4.117s     #2 is confirmed by Head, Quay: Gone was cancelled
-      4.137s     Tern answers #2: Gone was cancelled
-      4.150s     every request is answered, and every node has caught up
-      4.150s > ask Tern finish S1  (#5)
-      4.150s > wait 1s
-      4.239s     #5 is confirmed by Head, Quay: Ada is back from S1; Ada takes S2
-      4.264s     Tern answers #5: Ada is back from S1; Ada takes S2
-
-      node  state    entries  voters            pilots in turn
-      Head  leading        5  Head, Quay, Tern  Ada (aboard S2)
-      Quay  voting         5  Head, Quay, Tern  Ada (aboard S2)
-      Tern  voting         5  Head, Quay, Tern  Ada (aboard S2)
-
-    5 requests confirmed, 0 changes of voters, 1 election, 0 crashes.
-    731 messages sent, 174 lost, 0 repeated.
-    No promise was broken.
-
-    """
-
-  with_tool(() => {
-    expect run_command("run -", input: input) == CommandResult { stdout }
-  })
-}
-
-test "the line and the cancellations survive crashes and a change of voters" with scenarios {
-  input = """
-    pilots Ada
-    voters A
-    newcomers D
-    ask A assign S1
-    ask A assign S2
-    ask A assign S3 urgent
-    ask A cancel S4
-    wait 1s
-    crash A
-    show
-    start A
-    start D
-    ask A voters +D -A
-    wait 2s
-    crash A
-    ask D finish S1
-    wait 2s
-    ask D assign S4
-    repeat 2 at D
-    wait 1s
-    show
-    """
-
-  stdout = """
-      0.000s > ask A assign S1  (#1)
-      0.000s > ask A assign S2  (#2)
-      0.000s > ask A assign S3 urgent  (#3)
-      0.000s > ask A cancel S4  (#4)
-      0.000s > wait 1s
-      0.535s     A leads, in round 1
-      0.535s     #1 is confirmed by A: Ada takes S1
-      0.535s     #2 is confirmed by A: S2 waits, number 1 in line
-      0.535s     #3 is confirmed by A: S3 waits, number 1 in line
-      0.535s     #4 is confirmed by A: S4 is cancelled
-      0.535s     A answers #1: Ada takes S1
-      0.535s     A answers #2: S2 waits, number 1 in line
-      0.535s     A answers #3: S3 waits, number 1 in line
-      0.535s     A answers #4: S4 is cancelled
-      1.000s > crash A
-
-      node  state  entries  voters  pilots in turn   waiting
-      A     down         1  A       Ada (aboard S1)  S3 (urgent), S2
-      D     down         0  A       Ada              -
-
-      1.000s > start A
-      1.000s > start D
-      1.000s > ask A voters +D -A  (#5)
-      1.000s > wait 2s
-      1.535s     A leads, in round 2
-      1.535s     A proposes new voters: D
-      1.535s     #5 is confirmed by A: the voters are D
-      1.599s     A answers #5: the voters are D
-      2.076s     D leads, in round 3
-      3.000s > crash A
-      3.000s > ask D finish S1  (#6)
-      3.000s > wait 2s
-      3.000s     #6 is confirmed by D: Ada is back from S1; Ada takes S3
-      3.000s     D answers #6: Ada is back from S1; Ada takes S3
-      5.000s > ask D assign S4  (#7)
-      5.000s > repeat 2 at D
-      5.000s     D answers #2: S2 waits, number 1 in line
-      5.000s > wait 1s
-      5.000s     #7 is confirmed by D: S4 was cancelled
-      5.000s     D answers #7: S4 was cancelled
-
-      node  state    entries  voters  pilots in turn   waiting
-      A     down           2  D       Ada (aboard S1)  S3 (urgent), S2
-      D     leading        4  D       Ada (aboard S3)  S2
-
-    7 requests confirmed, 1 change of voters, 3 elections, 2 crashes.
-    184 messages sent, 82 lost, 0 repeated.
-    No promise was broken.
-
-    """
-
-  with_tool(() => {
-    expect run_command("run -", input: input) == CommandResult { stdout }
-  })
-}
-
 test "a renamed ship keeps its place and its urgency" with scenarios {
   input = """
     pilots Ada

@@ -2,6 +2,8 @@
 import server/scenarios { CommandResult }
 import ../main { pilots }
 
+with scenarios
+
 // Some lines of a script, which follow two lines of setup, and what's wrong with them.
 const mistakes: List<(Text, Text)> = [
   ("crash B", "line 3: there's no node called B"),
@@ -33,16 +35,16 @@ fn complaint(problem: Str) -> CommandResult {
   CommandResult { exit_code: 2, stderr: "pilots: {problem}\n" }
 }
 
-test "a mistake in a script is reported with its line" with scenarios {
+test "a mistake in a script is reported with its line" {
   (lines, problem) = each(mistakes)
   expect pilots("run -", "pilots Ada Bo\nvoters A\n{lines}") == complaint(problem)
 }
 
-test "a script that's missing is reported" with scenarios {
+test "a script that's missing is reported" {
   expect pilots("run x") == complaint("\"x\": no such file or folder")
 }
 
-test "an unknown command, or a storm with no runs, is refused" with scenarios {
+test "an unknown command, or a storm with no runs, is refused" {
   expect pilots("sail").exit_code == 2
   expect pilots("storm --runs 0").exit_code == 2
 }

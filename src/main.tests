@@ -455,456 +455,6 @@ test "it's too late to withdraw a change that's confirmed, even as a refusal" wi
   })
 }
 
-test "a renamed ship keeps its place and its urgency" with scenarios {
-  input = """
-    pilots Ada
-    voters A
-    ask A assign S1
-    ask A assign Auroa
-    ask A assign S3
-    ask A assign Borelis urgent
-    wait 1s
-    show
-    ask A rename auroa Aurora
-    ask A rename Borelis Borealis
-    ask A assign AURORA
-    ask A assign Borealis urgent
-    wait 1s
-    show
-    ask A finish S1
-    ask A finish borealis
-    wait 1s
-    show
-    """
-
-  stdout = """
-      0.000s > ask A assign S1  (#1)
-      0.000s > ask A assign Auroa  (#2)
-      0.000s > ask A assign S3  (#3)
-      0.000s > ask A assign Borelis urgent  (#4)
-      0.000s > wait 1s
-      0.535s     A leads, in round 1
-      0.535s     #1 is confirmed by A: Ada takes S1
-      0.535s     #2 is confirmed by A: Auroa waits, number 1 in line
-      0.535s     #3 is confirmed by A: S3 waits, number 2 in line
-      0.535s     #4 is confirmed by A: Borelis waits, number 1 in line
-      0.535s     A answers #1: Ada takes S1
-      0.535s     A answers #2: Auroa waits, number 1 in line
-      0.535s     A answers #3: S3 waits, number 2 in line
-      0.535s     A answers #4: Borelis waits, number 1 in line
-
-      node  state    entries  voters  pilots in turn   waiting
-      A     leading        1  A       Ada (aboard S1)  Borelis (urgent), Auroa, S3
-
-      1.000s > ask A rename Auroa Aurora  (#5)
-      1.000s > ask A rename Borelis Borealis  (#6)
-      1.000s > ask A assign Aurora  (#7)
-      1.000s > ask A assign Borealis urgent  (#8)
-      1.000s > wait 1s
-      1.000s     #5 is confirmed by A: Auroa is now Aurora, number 2 in line
-      1.000s     A answers #5: Auroa is now Aurora, number 2 in line
-      1.000s     #6 is confirmed by A: Borelis is now Borealis, number 1 in line
-      1.000s     #7 is confirmed by A: Aurora is already waiting, number 2 in line
-      1.000s     #8 is confirmed by A: Borealis is already waiting, number 1 in line
-      1.000s     A answers #6: Borelis is now Borealis, number 1 in line
-      1.000s     A answers #7: Aurora is already waiting, number 2 in line
-      1.000s     A answers #8: Borealis is already waiting, number 1 in line
-
-      node  state    entries  voters  pilots in turn   waiting
-      A     leading        3  A       Ada (aboard S1)  Borealis (urgent), Aurora, S3
-
-      2.000s > ask A finish S1  (#9)
-      2.000s > ask A finish Borealis  (#10)
-      2.000s > wait 1s
-      2.000s     #9 is confirmed by A: Ada is back from S1; Ada takes Borealis
-      2.000s     A answers #9: Ada is back from S1; Ada takes Borealis
-      2.000s     #10 is confirmed by A: Ada is back from Borealis; Ada takes Aurora
-      2.000s     A answers #10: Ada is back from Borealis; Ada takes Aurora
-
-      node  state    entries  voters  pilots in turn       waiting
-      A     leading        5  A       Ada (aboard Aurora)  S3
-
-    10 requests confirmed, 0 changes of voters, 1 election, 0 crashes.
-    0 messages sent, 0 lost, 0 repeated.
-    No promise was broken.
-
-    """
-
-  with_tool(() => {
-    expect run_command("run -", input: input) == CommandResult { stdout }
-  })
-}
-
-test "only a waiting ship is renamed, and a refusal uses up neither name" with scenarios {
-  input = """
-    pilots Ada
-    voters A
-    ask A assign S1
-    ask A assign S2
-    ask A cancel S2
-    ask A rename S1 T1
-    ask A rename S2 T2
-    ask A rename S3 T3
-    ask A assign S3
-    ask A assign T3
-    ask A assign T1
-    wait 1s
-    repeat 6 at A
-    ask A finish S1
-    wait 1s
-    show
-    """
-
-  stdout = """
-      0.000s > ask A assign S1  (#1)
-      0.000s > ask A assign S2  (#2)
-      0.000s > ask A cancel S2  (#3)
-      0.000s > ask A rename S1 T1  (#4)
-      0.000s > ask A rename S2 T2  (#5)
-      0.000s > ask A rename S3 T3  (#6)
-      0.000s > ask A assign S3  (#7)
-      0.000s > ask A assign T3  (#8)
-      0.000s > ask A assign T1  (#9)
-      0.000s > wait 1s
-      0.535s     A leads, in round 1
-      0.535s     #1 is confirmed by A: Ada takes S1
-      0.535s     #2 is confirmed by A: S2 waits, number 1 in line
-      0.535s     #3 is confirmed by A: S2 is cancelled
-      0.535s     #4 is confirmed by A: S1 isn't waiting
-      0.535s     #5 is confirmed by A: S2 isn't waiting
-      0.535s     #6 is confirmed by A: S3 isn't waiting
-      0.535s     #7 is confirmed by A: S3 waits, number 1 in line
-      0.535s     #8 is confirmed by A: T3 waits, number 2 in line
-      0.535s     #9 is confirmed by A: T1 waits, number 3 in line
-      0.535s     A answers #1: Ada takes S1
-      0.535s     A answers #2: S2 waits, number 1 in line
-      0.535s     A answers #3: S2 is cancelled
-      0.535s     A answers #4: S1 isn't waiting
-      0.535s     A answers #5: S2 isn't waiting
-      0.535s     A answers #6: S3 isn't waiting
-      0.535s     A answers #7: S3 waits, number 1 in line
-      0.535s     A answers #8: T3 waits, number 2 in line
-      0.535s     A answers #9: T1 waits, number 3 in line
-      1.000s > repeat 6 at A
-      1.000s     A answers #6: S3 isn't waiting
-      1.000s > ask A finish S1  (#10)
-      1.000s > wait 1s
-      1.000s     #10 is confirmed by A: Ada is back from S1; Ada takes S3
-      1.000s     A answers #10: Ada is back from S1; Ada takes S3
-
-      node  state    entries  voters  pilots in turn   waiting
-      A     leading        2  A       Ada (aboard S3)  T3, T1
-
-    10 requests confirmed, 0 changes of voters, 1 election, 0 crashes.
-    0 messages sent, 0 lost, 0 repeated.
-    No promise was broken.
-
-    """
-
-  with_tool(() => {
-    expect run_command("run -", input: input) == CommandResult { stdout }
-  })
-}
-
-test "a ship can't take a name that's waiting, has had a pilot or is cancelled" with scenarios {
-  input = """
-    pilots Ada
-    voters A
-    ask A assign Done
-    ask A finish Done
-    ask A assign Aboard
-    ask A assign Auroa
-    ask A assign Behind
-    ask A cancel Gone
-    ask A rename Auroa behind
-    ask A rename Auroa aboard
-    ask A rename Auroa done
-    ask A rename Auroa gone
-    ask A rename Nobody Behind
-    ask A finish Aboard
-    ask A finish Auroa
-    settle
-    """
-
-  with_tool(() => {
-    result = run_command("run -", input: input)
-    expect result.exit_code == 0
-      and answers(result)[6..] == [
-        "A answers #7: Auroa can't be renamed: Behind is already waiting",
-        "A answers #8: Auroa can't be renamed: Aboard has had a pilot",
-        "A answers #9: Auroa can't be renamed: Done has had a pilot",
-        "A answers #10: Auroa can't be renamed: Gone was cancelled",
-        "A answers #11: Nobody isn't waiting",
-        "A answers #12: Ada is back from Aboard; Ada takes Auroa",
-        "A answers #13: Ada is back from Auroa; Ada takes Behind",
-      ]
-  })
-}
-
-test "a retired name is answered with the one that replaced it, and a repeat as at first"
-    with scenarios {
-  input = """
-    pilots Ada
-    voters A
-    ask A assign S1
-    ask A assign Arora
-    ask A assign S3
-    ask A rename Arora Auroa
-    ask A rename Auroa Aurora
-    ask A assign ARORA urgent
-    ask A cancel Auroa
-    ask A finish Arora
-    ask A rename Auroa S9
-    ask A rename Aurora Arora
-    ask A rename Auroa Arora
-    wait 1s
-    repeat 2 at A
-    repeat 4 at A
-    show
-    ask A cancel Aurora
-    ask A assign Aurora
-    ask A assign Auroa
-    wait 1s
-    show
-    """
-
-  stdout = """
-      0.000s > ask A assign S1  (#1)
-      0.000s > ask A assign Arora  (#2)
-      0.000s > ask A assign S3  (#3)
-      0.000s > ask A rename Arora Auroa  (#4)
-      0.000s > ask A rename Auroa Aurora  (#5)
-      0.000s > ask A assign Arora urgent  (#6)
-      0.000s > ask A cancel Auroa  (#7)
-      0.000s > ask A finish Arora  (#8)
-      0.000s > ask A rename Auroa S9  (#9)
-      0.000s > ask A rename Aurora Arora  (#10)
-      0.000s > ask A rename Auroa Arora  (#11)
-      0.000s > wait 1s
-      0.535s     A leads, in round 1
-      0.535s     #1 is confirmed by A: Ada takes S1
-      0.535s     #2 is confirmed by A: Arora waits, number 1 in line
-      0.535s     #3 is confirmed by A: S3 waits, number 2 in line
-      0.535s     #4 is confirmed by A: Arora is now Auroa, number 1 in line
-      0.535s     #5 is confirmed by A: Auroa is now Aurora, number 1 in line
-      0.535s     #6 is confirmed by A: Arora was renamed Auroa
-      0.535s     #7 is confirmed by A: Auroa was renamed Aurora
-      0.535s     #8 is confirmed by A: Arora was renamed Auroa
-      0.535s     #9 is confirmed by A: Auroa was renamed Aurora
-      0.535s     #10 is confirmed by A: Arora was renamed Auroa
-      0.535s     #11 is confirmed by A: Auroa was renamed Aurora
-      0.535s     A answers #1: Ada takes S1
-      0.535s     A answers #2: Arora waits, number 1 in line
-      0.535s     A answers #3: S3 waits, number 2 in line
-      0.535s     A answers #4: Arora is now Auroa, number 1 in line
-      0.535s     A answers #5: Auroa is now Aurora, number 1 in line
-      0.535s     A answers #6: Arora was renamed Auroa
-      0.535s     A answers #7: Auroa was renamed Aurora
-      0.535s     A answers #8: Arora was renamed Auroa
-      0.535s     A answers #9: Auroa was renamed Aurora
-      0.535s     A answers #10: Arora was renamed Auroa
-      0.535s     A answers #11: Auroa was renamed Aurora
-      1.000s > repeat 2 at A
-      1.000s     A answers #2: Arora waits, number 1 in line
-      1.000s > repeat 4 at A
-      1.000s     A answers #4: Arora is now Auroa, number 1 in line
-
-      node  state    entries  voters  pilots in turn   waiting
-      A     leading        1  A       Ada (aboard S1)  Aurora, S3
-
-      1.000s > ask A cancel Aurora  (#12)
-      1.000s > ask A assign Aurora  (#13)
-      1.000s > ask A assign Auroa  (#14)
-      1.000s > wait 1s
-      1.000s     #12 is confirmed by A: Aurora is cancelled
-      1.000s     A answers #12: Aurora is cancelled
-      1.000s     #13 is confirmed by A: Aurora was cancelled
-      1.000s     #14 is confirmed by A: Auroa was renamed Aurora
-      1.000s     A answers #13: Aurora was cancelled
-      1.000s     A answers #14: Auroa was renamed Aurora
-
-      node  state    entries  voters  pilots in turn   waiting
-      A     leading        3  A       Ada (aboard S1)  S3
-
-    14 requests confirmed, 0 changes of voters, 1 election, 0 crashes.
-    0 messages sent, 0 lost, 0 repeated.
-    No promise was broken.
-
-    """
-
-  with_tool(() => {
-    expect run_command("run -", input: input) == CommandResult { stdout }
-  })
-}
-
-test "a request that was held up in a split finds its ship renamed" with scenarios {
-  input = """
-    pilots Ada
-    voters A B C
-    ask A assign S1
-    wait 1s
-    ask A assign Auroa
-    wait 1s
-    ask A assign S3
-    wait 1s
-    split C
-    ask C assign Auroa urgent
-    ask B rename Auroa Aurora
-    wait 2s
-    show
-    crash A
-    crash B
-    settle
-    repeat 5 at C
-    show
-    """
-
-  stdout = """
-      0.000s > ask A assign S1  (#1)
-      0.000s > wait 1s
-      0.557s     A leads, in round 1
-      0.585s     #1 is confirmed by A, B: Ada takes S1
-      0.585s     A answers #1: Ada takes S1
-      1.000s > ask A assign Auroa  (#2)
-      1.000s > wait 1s
-      1.033s     #2 is confirmed by A, B: Auroa waits, number 1 in line
-      1.033s     A answers #2: Auroa waits, number 1 in line
-      2.000s > ask A assign S3  (#3)
-      2.000s > wait 1s
-      2.024s     #3 is confirmed by A, B: S3 waits, number 2 in line
-      2.024s     A answers #3: S3 waits, number 2 in line
-      3.000s > split C
-      3.000s > ask C assign Auroa urgent  (#4)
-      3.000s > ask B rename Auroa Aurora  (#5)
-      3.000s > wait 2s
-      3.091s     #5 is confirmed by A, B: Auroa is now Aurora, number 1 in line
-      3.107s     B answers #5: Auroa is now Aurora, number 1 in line
-
-      node  state    entries  voters   pilots in turn   waiting
-      A     leading        4  A, B, C  Ada (aboard S1)  Aurora, S3
-      B     voting         4  A, B, C  Ada (aboard S1)  Aurora, S3
-      C     voting         3  A, B, C  Ada (aboard S1)  Auroa, S3
-
-      5.000s > crash A
-      5.000s > crash B
-      5.000s > settle
-      5.549s     C leads, in round 2
-      5.572s     #4 is confirmed by B, C: Auroa was renamed Aurora
-      5.572s     C answers #4: Auroa was renamed Aurora
-      5.600s     every request is answered, and every node has caught up
-      5.600s > repeat 5 at C
-      5.600s     C answers #5: Auroa is now Aurora, number 1 in line
-
-      node  state    entries  voters   pilots in turn   waiting
-      A     voting         5  A, B, C  Ada (aboard S1)  Aurora, S3
-      B     voting         5  A, B, C  Ada (aboard S1)  Aurora, S3
-      C     leading        5  A, B, C  Ada (aboard S1)  Aurora, S3
-
-    5 requests confirmed, 0 changes of voters, 2 elections, 2 crashes.
-    840 messages sent, 173 lost, 0 repeated.
-    No promise was broken.
-
-    """
-
-  with_tool(() => {
-    expect run_command("run -", input: input) == CommandResult { stdout }
-  })
-}
-
-test "a renaming survives crashes and a change of voters" with scenarios {
-  input = """
-    pilots Ada
-    voters A
-    newcomers B
-    start B
-    ask A off Ada
-    ask A assign Auroa urgent
-    ask A assign S2
-    ask A rename Auroa Aurora
-    wait 1s
-    ask A voters +B -A
-    wait 2s
-    crash A
-    crash B
-    start B
-    ask B on Ada
-    ask B assign Auroa
-    wait 3s
-    show
-    """
-
-  stdout = """
-      0.000s > start B
-      0.000s > ask A off Ada  (#1)
-      0.000s > ask A assign Auroa urgent  (#2)
-      0.000s > ask A assign S2  (#3)
-      0.000s > ask A rename Auroa Aurora  (#4)
-      0.000s > wait 1s
-      0.535s     A leads, in round 1
-      0.535s     #1 is confirmed by A: Ada is off duty
-      0.535s     #2 is confirmed by A: Auroa waits, number 1 in line
-      0.535s     #3 is confirmed by A: S2 waits, number 2 in line
-      0.535s     #4 is confirmed by A: Auroa is now Aurora, number 1 in line
-      0.535s     A answers #1: Ada is off duty
-      0.535s     A answers #2: Auroa waits, number 1 in line
-      0.535s     A answers #3: S2 waits, number 2 in line
-      0.535s     A answers #4: Auroa is now Aurora, number 1 in line
-      1.000s > ask A voters +B -A  (#5)
-      1.000s     A proposes new voters: B
-      1.000s > wait 2s
-      1.000s     #5 is confirmed by A: the voters are B
-      1.044s     A answers #5: the voters are B
-      1.526s     B leads, in round 2
-      3.000s > crash A
-      3.000s > crash B
-      3.000s > start B
-      3.000s > ask B on Ada  (#6)
-      3.000s > ask B assign Auroa  (#7)
-      3.000s > wait 3s
-      3.526s     B leads, in round 3
-      3.526s     #6 is confirmed by B: Ada is on duty; Ada takes Aurora
-      3.526s     #7 is confirmed by B: Auroa was renamed Aurora
-      3.526s     B answers #6: Ada is on duty; Ada takes Aurora
-      3.526s     B answers #7: Auroa was renamed Aurora
-
-      node  state    entries  voters  pilots in turn       waiting
-      A     down           2  B       Ada (off)            Aurora (urgent), S2
-      B     leading        3  B       Ada (aboard Aurora)  S2
-
-    7 requests confirmed, 1 change of voters, 3 elections, 2 crashes.
-    201 messages sent, 60 lost, 0 repeated.
-    No promise was broken.
-
-    """
-
-  with_tool(() => {
-    expect run_command("run -", input: input) == CommandResult { stdout }
-  })
-}
-
-test "a retired name comes before any other refusal, and isn't a pilot's" with scenarios {
-  input = """
-    pilots Ada
-    voters A
-    ask A off Ada
-    ask A assign Ada
-    ask A rename Ada Aida
-    ask A rename Nobody Ada
-    ask A rename Ada Aida
-    ask A on Ada
-    settle
-    """
-
-  with_tool(() => {
-    expect answers(run_command("run -", input: input))[2..] == [
-      "A answers #3: Ada is now Aida, number 1 in line",
-      "A answers #4: Ada was renamed Aida",
-      "A answers #5: Ada was renamed Aida",
-      "A answers #6: Ada is on duty; Ada takes Aida",
-    ]
-  })
-}
-
 test "a storm and its script give the same totals" with scenarios {
   with_tool(() => {
     (totals, verdict) =

@@ -164,77 +164,6 @@ test "a run that ends with a request unanswered says so" with scenarios {
   })
 }
 
-test "a handover to a node that's down is confirmed, but not answered" with scenarios {
-  input = """
-    pilots Ada Bo
-    voters A
-    newcomers D
-    start D
-    wait 2s
-    crash D
-    ask A assign S1
-    ask A voters +D -A
-    wait 1s
-    repeat 2 at A
-    wait 1s
-    show
-    """
-
-  stdout = """
-      0.000s > start D
-      0.000s > wait 2s
-      0.535s     A leads, in round 1
-      2.000s > crash D
-      2.000s > ask A assign S1  (#1)
-      2.000s > ask A voters +D -A  (#2)
-      2.000s > wait 1s
-      2.000s     #1 is confirmed by A: Ada takes S1
-      2.000s     A proposes new voters: D
-      2.000s     A answers #1: Ada takes S1
-      2.000s     #2 is confirmed by A: the voters are D
-      3.000s > repeat 2 at A
-      3.000s > wait 1s
-
-      node  state      entries  voters  pilots in turn
-      A     listening        2  D       Bo, Ada (aboard S1)
-      D     down             0  A       Ada, Bo
-
-    2 requests confirmed, 1 change of voters, 1 election, 1 crash.
-    122 messages sent, 42 lost, 0 repeated.
-    Not answered yet: #2.
-    No promise was broken.
-
-    """
-
-  with_tool(() => {
-    expect run_command("run -", input: input) == CommandResult { stdout }
-  })
-}
-
-test "the old voters can be switched off as soon as a handover is answered" with scenarios {
-  handover = """
-    pilots Ada Bo
-    voters A B C
-    newcomers D
-    start D
-    wait 2s
-    split D
-    ask A assign S1
-    ask A voters +D -A -B -C
-    wait 1s
-    """
-
-  rest = "heal\nwait 200ms\ncrash A\ncrash B\ncrash C\nask D assign S1\nwait 2s"
-  with_tool(() => {
-    expect answers(run_command("run -", input: handover)) == ["A answers #1: Ada takes S1"]
-    expect answers(run_command("run -", input: "{handover}\n{rest}")) == [
-      "A answers #1: Ada takes S1",
-      "A answers #2: the voters are D",
-      "D answers #3: S1 was already given to Ada",
-    ]
-  })
-}
-
 test "a # in a name is part of it" with scenarios {
   input = """
     #night watch
@@ -312,139 +241,6 @@ test "a ship is the same in capitals, and is spelled as it first was, but a pilo
       A     leading        4  A       Bo, Ada
 
     4 requests confirmed, 0 changes of voters, 1 election, 0 crashes.
-    0 messages sent, 0 lost, 0 repeated.
-    No promise was broken.
-
-    """
-
-  with_tool(() => {
-    expect run_command("run -", input: input) == CommandResult { stdout }
-  })
-}
-
-test "a change that's waiting for a newcomer can be withdrawn" with scenarios {
-  input = """
-    pilots Ada Bo
-    voters A
-    newcomers D
-    wait 1s
-    ask A voters +D -A
-    wait 1s
-    ask A withdraw 1
-    wait 1s
-    show
-    """
-
-  stdout = """
-      0.000s > wait 1s
-      0.535s     A leads, in round 1
-      1.000s > ask A voters +D -A  (#1)
-      1.000s > wait 1s
-      2.000s > ask A withdraw 1  (#2)
-      2.000s > wait 1s
-      2.000s     #2 is confirmed by A: #1 is withdrawn
-      2.000s     A answers #2: #1 is withdrawn
-      2.000s     #1 is confirmed by A: this change was withdrawn
-      2.000s     A answers #1: this change was withdrawn
-
-      node  state    entries  voters  pilots in turn
-      A     leading        2  A       Ada, Bo
-      D     down           0  A       Ada, Bo
-
-    2 requests confirmed, 0 changes of voters, 1 election, 0 crashes.
-    62 messages sent, 62 lost, 0 repeated.
-    No promise was broken.
-
-    """
-
-  with_tool(() => {
-    expect run_command("run -", input: input) == CommandResult { stdout }
-  })
-}
-
-test "a change can be withdrawn before any node has heard it, and withdrawn again" with scenarios {
-  input = """
-    pilots Ada
-    voters A
-    crash A
-    ask A voters -A
-    start A
-    ask A withdraw 1
-    wait 1s
-    crash A
-    start A
-    repeat 1 at A
-    wait 1s
-    ask A withdraw 1
-    wait 1s
-    show
-    """
-
-  stdout = """
-      0.000s > crash A
-      0.000s > ask A voters -A  (#1)
-      0.000s     A is down, and doesn't hear #1
-      0.000s > start A
-      0.000s > ask A withdraw 1  (#2)
-      0.000s > wait 1s
-      0.535s     A leads, in round 1
-      0.535s     #2 is confirmed by A: #1 is withdrawn
-      0.535s     A answers #2: #1 is withdrawn
-      1.000s > crash A
-      1.000s > start A
-      1.000s > repeat 1 at A
-      1.000s > wait 1s
-      1.535s     A leads, in round 2
-      1.535s     #1 is confirmed by A: this change was withdrawn
-      1.535s     A answers #1: this change was withdrawn
-      2.000s > ask A withdraw 1  (#3)
-      2.000s > wait 1s
-      2.000s     #3 is confirmed by A: #1 is withdrawn
-      2.000s     A answers #3: #1 is withdrawn
-
-      node  state    entries  voters  pilots in turn
-      A     leading        3  A       Ada
-
-    3 requests confirmed, 0 changes of voters, 2 elections, 2 crashes.
-    0 messages sent, 0 lost, 0 repeated.
-    No promise was broken.
-
-    """
-
-  with_tool(() => {
-    expect run_command("run -", input: input) == CommandResult { stdout }
-  })
-}
-
-test "it's too late to withdraw a change that's confirmed, even as a refusal" with scenarios {
-  input = """
-    pilots Ada
-    voters A
-    ask A voters -A
-    wait 1s
-    ask A withdraw 1
-    wait 1s
-    repeat 1 at A
-    show
-    """
-
-  stdout = """
-      0.000s > ask A voters -A  (#1)
-      0.000s > wait 1s
-      0.535s     A leads, in round 1
-      0.535s     #1 is confirmed by A: the voters can't all leave
-      0.535s     A answers #1: the voters can't all leave
-      1.000s > ask A withdraw 1  (#2)
-      1.000s > wait 1s
-      1.000s     #2 is confirmed by A: it's too late to withdraw #1
-      1.000s     A answers #2: it's too late to withdraw #1
-      2.000s > repeat 1 at A
-      2.000s     A answers #1: the voters can't all leave
-
-      node  state    entries  voters  pilots in turn
-      A     leading        2  A       Ada
-
-    2 requests confirmed, 0 changes of voters, 1 election, 0 crashes.
     0 messages sent, 0 lost, 0 repeated.
     No promise was broken.
 

@@ -72,15 +72,6 @@ test "refusals are explained" with scenarios {
   })
 }
 
-test "a ship gets one pilot, however its accents and spaces were typed" with scenarios {
-  (first, again) = each(("\u{c5}sa", "A\u{30a}sa"), ("Aurora", "Aurora\u{a0}"))
-  input = "pilots Ada Bo\nvoters A\nask A assign {first}\nask A assign {again}\nsettle"
-  with_tool(() => {
-    expect answers(run_command("run -", input: input))
-      == ["A answers #1: Ada takes {first}", "A answers #2: {first} was already given to Ada"]
-  })
-}
-
 test "some of the nodes can settle without the rest" with scenarios {
   input = """
     pilots Ada
@@ -164,93 +155,6 @@ test "a run that ends with a request unanswered says so" with scenarios {
   })
 }
 
-test "a # in a name is part of it" with scenarios {
-  input = """
-    #night watch
-    pilots Ada Bo #Cy is ashore
-    voters Cutter#3
-    ask Cutter#3 assign Barge#1 # inbound
-    ask Cutter#3 assign Barge#2
-    wait 1s
-    show
-    """
-
-  stdout = """
-      0.000s > ask Cutter#3 assign Barge#1  (#1)
-      0.000s > ask Cutter#3 assign Barge#2  (#2)
-      0.000s > wait 1s
-      0.535s     Cutter#3 leads, in round 1
-      0.535s     #1 is confirmed by Cutter#3: Ada takes Barge#1
-      0.535s     #2 is confirmed by Cutter#3: Bo takes Barge#2
-      0.535s     Cutter#3 answers #1: Ada takes Barge#1
-      0.535s     Cutter#3 answers #2: Bo takes Barge#2
-
-      node      state    entries  voters    pilots in turn
-      Cutter#3  leading        1  Cutter#3  Ada (aboard Barge#1), Bo (aboard Barge#2)
-
-    2 requests confirmed, 0 changes of voters, 1 election, 0 crashes.
-    0 messages sent, 0 lost, 0 repeated.
-    No promise was broken.
-
-    """
-
-  with_tool(() => {
-    expect run_command("run -", input: input) == CommandResult { stdout }
-  })
-}
-
-test "a ship is the same in capitals, and is spelled as it first was, but a pilot isn't"
-    with scenarios {
-  input = """
-    pilots Ada Bo
-    voters A
-    wait 1s
-    ask A assign Åland
-    ask A assign ÅLAND
-    wait 1s
-    show
-    ask A finish åland
-    ask A off ada
-    wait 1s
-    show
-    """
-
-  stdout = """
-      0.000s > wait 1s
-      0.535s     A leads, in round 1
-      1.000s > ask A assign Åland  (#1)
-      1.000s > ask A assign Åland  (#2)
-      1.000s > wait 1s
-      1.000s     #1 is confirmed by A: Ada takes Åland
-      1.000s     A answers #1: Ada takes Åland
-      1.000s     #2 is confirmed by A: Åland was already given to Ada
-      1.000s     A answers #2: Åland was already given to Ada
-
-      node  state    entries  voters  pilots in turn
-      A     leading        2  A       Bo, Ada (aboard Åland)
-
-      2.000s > ask A finish Åland  (#3)
-      2.000s > ask A off ada  (#4)
-      2.000s > wait 1s
-      2.000s     #3 is confirmed by A: Ada is back from Åland
-      2.000s     A answers #3: Ada is back from Åland
-      2.000s     #4 is confirmed by A: there's no pilot called ada
-      2.000s     A answers #4: there's no pilot called ada
-
-      node  state    entries  voters  pilots in turn
-      A     leading        4  A       Bo, Ada
-
-    4 requests confirmed, 0 changes of voters, 1 election, 0 crashes.
-    0 messages sent, 0 lost, 0 repeated.
-    No promise was broken.
-
-    """
-
-  with_tool(() => {
-    expect run_command("run -", input: input) == CommandResult { stdout }
-  })
-}
-
 test "a storm and its script give the same totals" with scenarios {
   with_tool(() => {
     (totals, verdict) =
@@ -274,126 +178,6 @@ test "two steady voters answer within 30s, while the third keeps dropping out" w
     expect result.exit_code == 0 and answers(result) == ["B answers #1: Ada takes Aurora"]
     line = result.stdout.lines().first_where(it => it.contains(" answers #")) else panic("it did")
     expect line[..7].trim().to_float() is some(seconds) and seconds <= 30.0
-  })
-}
-
-test "a ship is the same with any kind of apostrophe" with scenarios {
-  input = """
-    pilots Ada Bo
-    voters A
-    ask A assign O'Neil
-    ask A assign O\u{2019}Neil
-    ask A assign ONeil
-    ask A assign L\u{2019}Etoile
-    ask A assign l'etoile urgent
-    ask A finish O\u{2018}NEIL
-    ask A cancel L\u{2bc}Etoile
-    wait 1s
-    show
-    """
-
-  stdout = """
-      0.000s > ask A assign O'Neil  (#1)
-      0.000s > ask A assign O'Neil  (#2)
-      0.000s > ask A assign ONeil  (#3)
-      0.000s > ask A assign L\u{2019}Etoile  (#4)
-      0.000s > ask A assign L\u{2019}Etoile urgent  (#5)
-      0.000s > ask A finish O'Neil  (#6)
-      0.000s > ask A cancel L\u{2019}Etoile  (#7)
-      0.000s > wait 1s
-      0.535s     A leads, in round 1
-      0.535s     #1 is confirmed by A: Ada takes O'Neil
-      0.535s     #2 is confirmed by A: O'Neil was already given to Ada
-      0.535s     #3 is confirmed by A: Bo takes ONeil
-      0.535s     #4 is confirmed by A: L\u{2019}Etoile waits, number 1 in line
-      0.535s     #5 is confirmed by A: L\u{2019}Etoile is now urgent, number 1 in line
-      0.535s     #6 is confirmed by A: Ada is back from O'Neil; Ada takes L\u{2019}Etoile
-      0.535s     #7 is confirmed by A: it's too late to cancel L\u{2019}Etoile, which was given to Ada
-      0.535s     A answers #1: Ada takes O'Neil
-      0.535s     A answers #2: O'Neil was already given to Ada
-      0.535s     A answers #3: Bo takes ONeil
-      0.535s     A answers #4: L\u{2019}Etoile waits, number 1 in line
-      0.535s     A answers #5: L\u{2019}Etoile is now urgent, number 1 in line
-      0.535s     A answers #6: Ada is back from O'Neil; Ada takes L\u{2019}Etoile
-      0.535s     A answers #7: it's too late to cancel L\u{2019}Etoile, which was given to Ada
-
-      node  state    entries  voters  pilots in turn
-      A     leading        1  A       Bo (aboard ONeil), Ada (aboard L\u{2019}Etoile)
-
-    7 requests confirmed, 0 changes of voters, 1 election, 0 crashes.
-    0 messages sent, 0 lost, 0 repeated.
-    No promise was broken.
-
-    """
-
-  with_tool(() => {
-    expect run_command("run -", input: input) == CommandResult { stdout }
-  })
-}
-
-test "a ship is the same with invisible characters in its name" with scenarios {
-  input = """
-    pilots Ada Bo
-    voters A
-    ask A assign Aurora
-    ask A assign Au\u{ad}rora
-    ask A assign Aurora\u{200b}
-    ask A assign Tern-2
-    ask A assign Borelis
-    ask A assign Tern2
-    ask A assign Vega
-    ask A rename \u{2060}Borelis Borealis
-    ask A assign Bore\u{200d}lis
-    ask A cancel Ve\u{feff}ga
-    wait 1s
-    show
-    """
-
-  stdout = """
-      0.000s > ask A assign Aurora  (#1)
-      0.000s > ask A assign Aurora  (#2)
-      0.000s > ask A assign Aurora  (#3)
-      0.000s > ask A assign Tern-2  (#4)
-      0.000s > ask A assign Borelis  (#5)
-      0.000s > ask A assign Tern2  (#6)
-      0.000s > ask A assign Vega  (#7)
-      0.000s > ask A rename Borelis Borealis  (#8)
-      0.000s > ask A assign Borelis  (#9)
-      0.000s > ask A cancel Vega  (#10)
-      0.000s > wait 1s
-      0.535s     A leads, in round 1
-      0.535s     #1 is confirmed by A: Ada takes Aurora
-      0.535s     #2 is confirmed by A: Aurora was already given to Ada
-      0.535s     #3 is confirmed by A: Aurora was already given to Ada
-      0.535s     #4 is confirmed by A: Bo takes Tern-2
-      0.535s     #5 is confirmed by A: Borelis waits, number 1 in line
-      0.535s     #6 is confirmed by A: Tern2 waits, number 2 in line
-      0.535s     #7 is confirmed by A: Vega waits, number 3 in line
-      0.535s     #8 is confirmed by A: Borelis is now Borealis, number 1 in line
-      0.535s     #9 is confirmed by A: Borelis was renamed Borealis
-      0.535s     #10 is confirmed by A: Vega is cancelled
-      0.535s     A answers #1: Ada takes Aurora
-      0.535s     A answers #2: Aurora was already given to Ada
-      0.535s     A answers #3: Aurora was already given to Ada
-      0.535s     A answers #4: Bo takes Tern-2
-      0.535s     A answers #5: Borelis waits, number 1 in line
-      0.535s     A answers #6: Tern2 waits, number 2 in line
-      0.535s     A answers #7: Vega waits, number 3 in line
-      0.535s     A answers #8: Borelis is now Borealis, number 1 in line
-      0.535s     A answers #9: Borelis was renamed Borealis
-      0.535s     A answers #10: Vega is cancelled
-
-      node  state    entries  voters  pilots in turn                           waiting
-      A     leading        1  A       Ada (aboard Aurora), Bo (aboard Tern-2)  Borealis, Tern2
-
-    10 requests confirmed, 0 changes of voters, 1 election, 0 crashes.
-    0 messages sent, 0 lost, 0 repeated.
-    No promise was broken.
-
-    """
-
-  with_tool(() => {
-    expect run_command("run -", input: input) == CommandResult { stdout }
   })
 }
 

@@ -2,15 +2,17 @@
 //
 // A test first expects the lines of a report that it's about. Many then compare the whole report
 // with one in reports/, so that no time or count can change unnoticed.
+import server/scenarios { CommandResult }
 import ../main { pilots }
 
 const reports = embed "reports/"
 
 pub data Report { text: Text }
 
-// Plays a script that has no mistake, and breaks no promise.
-pub fn play(script: Str) -> Report {
-  result = pilots("run -", script)
+pub fn play(script: Str) -> Report { report_of(pilots("run -", script)) }
+
+// The run has to have found no mistake, and broken no promise.
+pub fn report_of(result: CommandResult) -> Report {
   expect result.exit_code == 0 and result.stderr == ""
   expect result.stdout.ends_with("No promise was broken.\n")
   Report { text: result.stdout }

@@ -68,3 +68,32 @@ test "a request that was held up in a split gets no pilot for a cancelled ship" 
 
   expect report.text == recorded("cancelling_in_a_split")
 }
+
+test "a cancellation that a renaming overtakes has to be asked again" {
+  report = play("""
+    pilots Ada
+    voters A B C
+    ask A assign S1
+    ask A assign Auroa
+    ask A assign Vega
+    wait 1s
+    split B
+    ask B cancel Auroa
+    ask A rename Auroa Vega
+    ask A rename Auroa S1
+    ask A rename Auroa Aurora
+    wait 1s
+    settle
+    ask B cancel Aurora
+    wait 1s
+    show
+    """)
+
+  expect report.answers_to([4, 7, 8]) == [
+    "A answers #7: Auroa is now Aurora, number 1 in line",
+    "B answers #4: Auroa was renamed Aurora",
+    "B answers #8: Aurora is cancelled",
+  ]
+
+  expect report.text == recorded("cancelling_overtaken")
+}

@@ -113,3 +113,71 @@ test "it's too late to withdraw a change that's confirmed, even as a refusal" {
 
   expect report.text == recorded("voters_withdrawn_too_late")
 }
+
+test "a change is finished by the next leader, though its own crashes on a lossy network" {
+  report = play("""
+    pilots Ada Bo
+    voters A B C
+    newcomers D
+    seed 4
+    network loss 20% repeats 20% delay 10ms..60ms
+    start D
+    ask B assign Aurora
+    wait 2s
+    ask B voters +D -A
+    wait until change proposed
+    crash A
+    ask C assign Borealis
+    wait 3s
+    repeat 1 at D
+    show
+    """)
+
+  expect report.answers_to([2, 3])
+    == ["C answers #3: Bo takes Borealis", "B answers #2: the voters are B, C, D"]
+  expect report.answers_to([1])
+    == ["B answers #1: Ada takes Aurora", "D answers #1: Ada takes Aurora"]
+  expect report.text == recorded("voters_leader_crashes")
+}
+
+test "a newcomer that's cut off from the leader stays out until another voter is asked" {
+  report = play("""
+    pilots Ada Bo
+    voters A B C
+    newcomers D
+    wait 1s
+    start D
+    cut A D
+    ask A voters +D
+    wait 10s
+    show
+    repeat 1 at B
+    wait 10s
+    show
+    """)
+
+  expect report.shown("voters") == [List.filled(4, "A, B, C"), List.filled(4, "A, B, C, D")]
+  expect report.text == recorded("voters_newcomer_cut_off")
+}
+
+test "removing a voter just after another has crashed makes everything wait for that one" {
+  report = play("""
+    pilots Ada Bo
+    voters A B C
+    wait 1s
+    crash C
+    ask A voters -B
+    wait 1s
+    ask B assign Aurora
+    wait 10s
+    show
+    start C
+    wait 2s
+    show
+    """)
+
+  expect report.text.contains("1.028s     #1 is confirmed by A, B: the voters are A, C")
+  expect report.text.contains("12.000s > start C")
+  expect report.text.contains("12.573s     #2 is confirmed by A, C: Ada takes Aurora")
+  expect report.text == recorded("voters_just_crashed")
+}

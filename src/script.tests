@@ -37,6 +37,11 @@ test "comments and blank lines are skipped, and the network's settings have defa
     == [:act(:network(Conditions { least_delay: 2s, most_delay: 2s })), :act(:crash(1))]
 }
 
+test "only LF or CRLF ends a line, so a comment that ends in a lone CR takes the next line" {
+  script = parse("pilots Ada\r\nvoters A\n# A note\rcrash A\r\nheal")
+  expect script.commands == [:act(:heal)]
+}
+
 type NameChar = letter | accented | hash | dash
 
 fn NameChar.text(self) -> Str {

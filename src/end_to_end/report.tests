@@ -117,3 +117,8 @@ test "a message is lost once, if neither of its copies arrives" {
   expect report.text.contains("600 messages sent, 169 lost, 600 repeated.")
   expect report.text == recorded("report_lost_once")
 }
+
+test "a node's message to itself isn't counted as sent, but is as lost if it crashes first" {
+  report = play("pilots Ada\nvoters A\nwait 1s\nask A assign S\ncrash A\nwait 1s")
+  expect report.text.contains("\n0 messages sent, 1 lost, 0 repeated.")
+}

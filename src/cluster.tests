@@ -8,7 +8,7 @@ fn is_one_log(cluster: Cluster) -> Bool {
   logs.all(log => log == longest[..log.size])
 }
 
-test "a crash loses a request that's only waiting, but not one that's confirmed" {
+test "a crash loses a request that's only held, but not one that's confirmed" {
   var cluster = Cluster(Harbor { node_count: 1, founders: [0], pilots: ["Ada", "Bo"] })
   aurora = Request { id: 1, order: :assign("Aurora", :ordinary) }
   _ = cluster.submit(0, aurora)

@@ -1,6 +1,7 @@
 // One station or cutter. It decides when to stand, propose, retry and catch up, and leaves what may
 // be promised or confirmed to its replica. It has no clock, disk or network: whoever runs it passes
 // it ticks, messages and requests, saves `replica.saved`, and then sends what it has to say.
+import ./backlog { Backlog }
 import ./ballots { Ballot, Entry, Promise, Proposal, Tally, Vote }
 import ./book { Answer, Book, Request, has_id, is_withdrawn, replayed, voters_after }
 import ./contacts { Contacts, Stance, Status, timeout_ticks }
@@ -65,10 +66,7 @@ pub type Node {
   pub readonly harbor: Harbor,
   pub readonly applied: Size = 0,  // How many of the log's entries are in the book.
   pub readonly contacts: Contacts = Contacts.new(),
-  waiting: Map<Size, Request> = Map(),  // Not yet confirmed, oldest first.
-  asked_here: Set<Size> = Set(),        // Those of them that this node owes a reply.
-  fresh: Map<Size, Size> = Map(),       // Those that have just come, and at which tick.
-  forwarded_all_at: Size = 0,           // The tick at which it last passed them all on.
+  backlog: Backlog = Backlog.new(),
   pulse: Pulse = Pulse.new(),
   watch: Watch? = none,
   outbox: List<Envelope> = [],
@@ -76,7 +74,7 @@ pub type Node {
 }
   // A node makes nothing up. It only sends what it has said itself or has heard.
   claim every envelope in @outbox { envelope.message.is_in(@replica.saved.diary) }
-  claim every _, request in @waiting { @replica.saved.diary.requests.has(request) }
+  claim every _, request in @backlog.requests { @replica.saved.diary.requests.has(request) }
   claim every from, log_size in @contacts.log_sizes {
     @replica.saved.diary.heard.has(:saved(from, log_size))
   }
@@ -88,7 +86,7 @@ pub type Node {
   claim is_book_for(@book, @harbor, requests_in(@replica.saved.log, @applied))
   claim every method { @book.follows(old @book) }
   // It holds no request that's already in its book, so it never proposes one twice.
-  claim every id, request in @waiting { request.id == id and not @book.answers.has(id) }
+  claim every id, _ in @backlog.requests { not @book.answers.has(id) }
   // It only replies with what's in its book.
   claim every reply in @replies { @book.answers.get(reply.id) == reply.answer }
 
@@ -193,8 +191,7 @@ pub fn Node.submit(edit self, request: Request) {
     return
   }
 
-  @asked_here.add(request.id)
-  @hold([request])
+  @backlog.hold_for_reply(request, @contacts.now)
   @advance()
 }
 
@@ -204,8 +201,7 @@ pub fn Node.tick(edit self) {
   claim @is_up_to_date()
 
   @contacts.tick()
-  now = @contacts.now
-  @fresh.retain((_, came_at) => now - came_at <= timeout_ticks)
+  @backlog.tick(@contacts.now)
   if @pulse.tick(@replica.saved.voters()) { @keep_watch() }
   if @should_stand() or @should_take_turn() { @replica.stand(@contacts.highest_ballot) }
   @advance()
@@ -224,7 +220,7 @@ pub fn Node.tick(edit self) {
     @send([source], :fetch(@applied))
   }
 
-  if @replica.campaign is none { @forward_waiting() } else { @canvass() }
+  if @replica.campaign is none { @forward_backlog() } else { @canvass() }
 }
 
 // Writes a message in the diary, before it's received. It does nothing at run time.
@@ -322,7 +318,7 @@ fn Node.keep_watch(edit self) {
 }
 
 fn Node.is_stuck(self) -> Bool {
-  @watch is some(watch) and watch.beats >= patience_beats and @waiting.has(watch.id)
+  @watch is some(watch) and watch.beats >= patience_beats and @backlog.requests.has(watch.id)
 }
 
 fn Node.can_lead(self, ballot: Ballot) -> Bool {
@@ -346,7 +342,7 @@ fn Node.advance(edit self) {
   if @replica.propose(entry) is not none { @canvass() }
 }
 
-// All that's waiting, apart from changes of voters that the new group isn't ready for. A change
+// The whole backlog, apart from changes of voters that the new group isn't ready for. A change
 // that has been withdrawn, even earlier in this entry, will be refused and so needn't wait.
 fn Node.next_entry(self) -> Entry {
   claim @replica.saved.diary.has_requests(result.requests)
@@ -355,7 +351,7 @@ fn Node.next_entry(self) -> Entry {
   spec confirmed = requests_in(@replica.saved.log, @applied)
   var entry = Entry { requests: [], next_voters: @book.voters }
   var withdrawn_here = Set<Size>()
-  for _, request in @waiting {
+  for _, request in @backlog.requests {
     invariant entry.next_voters == voters_after(@harbor.founders, confirmed + entry.requests)
     invariant every taken in entry.requests { not _rest.has(taken.id) }
     invariant every id: Size {
@@ -406,20 +402,11 @@ fn Node.canvass(edit self) {
 
 // With no leader in reach, it tells everyone who is, since one of them may be able to pass it on.
 // So does a node that's stuck. If the others can't get it confirmed either, they'll be stuck too.
-fn Node.forward_waiting(edit self) {
-  if @waiting.is_empty() { return }
+fn Node.forward_backlog(edit self) {
+  if @backlog.requests.is_empty() { return }
   leaders = @contacts.with_stance(:leading)
-
-  // Once the beat has stopped, no majority is in reach, and the others only keep spare copies. That
-  // can last for days, so it only repeats all N requests every N ticks.
-  is_cut_off = leaders.is_empty() and @pulse.age > timeout_ticks
-  requests = if is_cut_off and @contacts.now - @forwarded_all_at < @waiting.size {
-    @fresh.filter_map((id, _) => @waiting.get(id))
-  } else {
-    @forwarded_all_at = @contacts.now
-    @waiting.values()
-  }
-
+  is_cut_off = leaders.is_empty() and @pulse.has_stopped()
+  requests = @backlog.next_to_forward(@contacts.now, is_cut_off)
   if requests.is_empty() { return }
   recipients = if leaders.is_empty() or @is_stuck() { @contacts.all() } else { leaders }
   @send(recipients.filter(node => node != @id()), :requests(requests))
@@ -429,9 +416,7 @@ fn Node.hold(edit self, requests: [Request]) {
   proved require @replica.saved.diary.has_requests(requests)
 
   for request in requests {
-    if @book.answers.has(request.id) or @waiting.has(request.id) { continue }
-    @waiting[request.id] = request
-    @fresh[request.id] = @contacts.now
+    if not @book.answers.has(request.id) { @backlog.hold(request, @contacts.now) }
   }
 }
 
@@ -467,10 +452,10 @@ fn Node.apply_confirmed(edit self) {
       )
 
       answer = @book.apply(request)
-      if @asked_here.swap_remove(request.id) { @replies.push(Reply { id: request.id, answer }) }
+      if @backlog.take_owed_reply(request.id) { @replies.push(Reply { id: request.id, answer }) }
     }
   }
 
   @applied = @replica.saved.log.size
-  @waiting.retain((id, _) => not @book.answers.has(id))
+  @backlog.drop_answered(@book)
 }

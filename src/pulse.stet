@@ -1,6 +1,7 @@
 // A clock that the nodes keep together, by telling each other which beat they're on. A beat lasts
 // until a majority of the voters has reached it. So it's never shorter than a message takes,
 // however slow the links are, and a minority can neither hurry the clock nor hold it up.
+import ./contacts { timeout_ticks }
 import ./voters { NodeId, is_majority }
 
 // On fast links, this leaves time to repeat a message that's lost.
@@ -11,7 +12,7 @@ const beats_per_turn = 8
 
 pub type Pulse {
   pub readonly beat: Size = 0,
-  pub readonly age: Size = 0,    // In ticks since this node reached that beat.
+  age: Size = 0,                 // In ticks since this node reached that beat.
   reached: Set<NodeId> = Set(),  // Those who have said that they're on it.
 }
 
@@ -28,6 +29,9 @@ pub fn Pulse.tick(edit self, voters: [NodeId]) -> Bool {
   @age += 1
   @age == 1
 }
+
+// That means that no majority is in reach.
+pub fn Pulse.has_stopped(self) -> Bool { @age > timeout_ticks }
 
 // The voters take turns, in the order that they're listed.
 pub fn Pulse.is_turn_of(self, rank: Size, voter_count: Size) -> Bool {

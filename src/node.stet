@@ -14,10 +14,6 @@ import ./voters { NodeId, is_majority }
 // A node that's behind is sent this many entries at a time.
 const page_size = 32
 
-// A node is stuck once a request has waited this long. That leaves time to replace a leader that
-// has simply gone.
-const patience_beats = 8
-
 pub type Message =
   | status(Status)
   | requests(List<Request>)
@@ -57,9 +53,6 @@ pub data Reply { id: Size, answer: Answer }
 // What every node is set up with.
 pub data Harbor { node_count: Size, founders: List<NodeId>, pilots: List<Text> }
 
-// A request that could be confirmed, and how many beats a node has watched it wait.
-data Watch { id: Size, beats: Size = 0 }
-
 pub type Node {
   pub readonly replica: Replica,
   pub readonly book: Book,
@@ -68,7 +61,6 @@ pub type Node {
   pub readonly contacts: Contacts = Contacts.new(),
   backlog: Backlog = Backlog.new(),
   pulse: Pulse = Pulse.new(),
-  watch: Watch? = none,
   outbox: List<Envelope> = [],
   replies: List<Reply> = [],
 }
@@ -202,7 +194,7 @@ pub fn Node.tick(edit self) {
 
   @contacts.tick()
   @backlog.tick(@contacts.now)
-  if @pulse.tick(@replica.saved.voters()) { @keep_watch() }
+  if @pulse.tick(@replica.saved.voters()) { @pulse.keep_watch(@next_entry().requests) }
   if @should_stand() or @should_take_turn() { @replica.stand(@contacts.highest_ballot) }
   @advance()
   log_size = @replica.report_log_size()
@@ -212,7 +204,7 @@ pub fn Node.tick(edit self) {
     log_size,
     promised: @replica.saved.promised,
     beat: @pulse.beat,
-    is_stuck: @is_stuck(),
+    is_stuck: @pulse.is_stuck(@backlog),
   }
 
   @broadcast(:status(status))
@@ -307,20 +299,6 @@ fn Node.should_take_turn(self) -> Bool {
     and is_majority(@contacts.stuck(), voters)
 }
 
-// Watches one request at a time. A change of voters that has to wait is no sign of trouble.
-fn Node.keep_watch(edit self) {
-  due = @next_entry().requests
-  if edit @watch is some(watch) and due.any(request => request.id == watch.id) {
-    watch.beats += 1
-  } else {
-    @watch = due.first().map(request => Watch { id: request.id })
-  }
-}
-
-fn Node.is_stuck(self) -> Bool {
-  @watch is some(watch) and watch.beats >= patience_beats and @backlog.requests.has(watch.id)
-}
-
 fn Node.can_lead(self, ballot: Ballot) -> Bool {
   voters = @replica.saved.voters()
   voters.has(@id()) and ballot >= @contacts.highest_ballot and is_majority(@contacts.all(), voters)
@@ -408,7 +386,12 @@ fn Node.forward_backlog(edit self) {
   is_cut_off = leaders.is_empty() and @pulse.has_stopped()
   requests = @backlog.next_to_forward(@contacts.now, is_cut_off)
   if requests.is_empty() { return }
-  recipients = if leaders.is_empty() or @is_stuck() { @contacts.all() } else { leaders }
+  recipients = if leaders.is_empty() or @pulse.is_stuck(@backlog) {
+    @contacts.all()
+  } else {
+    leaders
+  }
+
   @send(recipients.filter(node => node != @id()), :requests(requests))
 }
 

@@ -209,7 +209,7 @@ test "a leader isn't unseated by a change that has to wait, or by one voter that
 
   expect bench.ask(2, 2, :finish("Aurora")) is none
   bench.run(300)
-  expect bench.nodes.map(node => node.is_stuck()) == [false, false, true, false]
+  expect bench.nodes.map(node => node.pulse.is_stuck(node.backlog)) == [false, false, true, false]
   expect bench.nodes[..3].all(node => node.replica.saved.promised == Ballot { round: 1, owner: 0 })
 }
 

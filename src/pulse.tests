@@ -34,3 +34,15 @@ test "each voter has a turn, and no two at once" {
 
   expect holders == [0, 1, 2, 0].flat_map(rank => List.filled(beats_per_turn, NodeId(rank)))
 }
+
+test "a node is stuck once it has watched one request for eight beats, and still holds it" {
+  request = Request { id: 1, order: :finish("S") }
+  var pulse = Pulse.new(), backlog = Backlog.new()
+  backlog.hold(request, 0)
+  for _ in 0..=8 {
+    expect not pulse.is_stuck(backlog)
+    pulse.keep_watch([request])
+  }
+
+  expect pulse.is_stuck(backlog) and not pulse.is_stuck(Backlog.new())
+}

@@ -195,7 +195,7 @@ pub fn Node.tick(edit self) {
   @contacts.tick()
   @backlog.tick(@contacts.now)
   if @pulse.tick(@replica.saved.voters()) { @pulse.keep_watch(@next_entry().requests) }
-  if @should_stand() or @should_take_turn() { @replica.stand(@contacts.highest_ballot) }
+  if @should_stand() { @replica.stand(@contacts.highest_ballot) }
   @advance()
   log_size = @replica.report_log_size()
   status = Status {
@@ -269,8 +269,6 @@ fn Node.stance(self) -> Stance {
   if @contacts.ticks_without_leader() < timeout_ticks { :following } else { :adrift }
 }
 
-// A voter only stands if a majority has lost its leader, so one that was cut off doesn't unseat a
-// working leader. Each waits a little longer than the one before it, so that they seldom clash.
 fn Node.should_stand(self) -> Bool {
   // Any voter at all stands in the end, so a majority never has to wait for a particular one.
   claim if @replica.saved.voters().has(@id())
@@ -282,8 +280,13 @@ fn Node.should_stand(self) -> Bool {
 
   voters = @replica.saved.voters()
   rank = voters.find(@id()) else return false
-  @replica.campaign is none
-    and @contacts.ticks_without_leader() >= timeout_ticks + 2 * rank
+  @replica.campaign is none and (@has_lost_leader(rank, voters) or @has_turn(rank, voters))
+}
+
+// A majority has to have lost its leader too, so that a voter who was cut off doesn't unseat a
+// working one. Each waits a little longer than the one before it, so that they seldom clash.
+fn Node.has_lost_leader(self, rank: Size, voters: [NodeId]) -> Bool {
+  @contacts.ticks_without_leader() >= timeout_ticks + 2 * rank
     and is_majority(@contacts.with_stance(:adrift), voters)
 }
 
@@ -291,12 +294,8 @@ fn Node.should_stand(self) -> Bool {
 // thing. So while a majority is stuck, each voter stands in its turn, leader or no leader, and
 // again if it's outbid. A steady one then keeps the lead, since any majority includes one who
 // follows it.
-fn Node.should_take_turn(self) -> Bool {
-  voters = @replica.saved.voters()
-  rank = voters.find(@id()) else return false
-  @replica.campaign is none
-    and @pulse.is_turn_of(rank, voters.size)
-    and is_majority(@contacts.stuck(), voters)
+fn Node.has_turn(self, rank: Size, voters: [NodeId]) -> Bool {
+  @pulse.is_turn_of(rank, voters.size) and is_majority(@contacts.stuck(), voters)
 }
 
 fn Node.can_lead(self, ballot: Ballot) -> Bool {

@@ -120,3 +120,12 @@ pub proof fn later_rosters_bear_out(order: Order, answer: Answer, earlier: Roste
   require is_borne_out(order, answer, earlier), later.follows(earlier)
   claim is_borne_out(order, answer, later)
 }
+
+// The name that this answer to this order puts out of use for good, if any.
+pub spec fn dropped_name(order: Order, answer: Answer) -> Text? {
+  match answer {
+    :roster(:cancelled) if order is :cancel(ship) => ship
+    :roster(:renamed(_)) if order is :rename(ship, _) => ship
+    else => none
+  }
+}

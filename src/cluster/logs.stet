@@ -43,6 +43,19 @@ pub proof fn later_books_follow(cluster: Cluster, behind: NodeId, ahead: NodeId)
   history.books_only_grow(long, short.requests.size, long.requests.size)
 }
 
+// Of any two nodes, one's book is the other's at a later time, or the same.
+proof fn one_book_follows(cluster: Cluster, a: NodeId, b: NodeId) {
+  require a < cluster.nodes.size, b < cluster.nodes.size
+  claim cluster.nodes[a].book.follows(cluster.nodes[b].book)
+    or cluster.nodes[b].book.follows(cluster.nodes[a].book)
+
+  if cluster.nodes[a].applied <= cluster.nodes[b].applied {
+    later_books_follow(cluster, a, b)
+  } else {
+    later_books_follow(cluster, b, a)
+  }
+}
+
 // A log holds only requests that someone made.
 pub proof fn requests_were_made(cluster: Cluster, id: NodeId, slot: Size) {
   require id < cluster.nodes.size, slot < cluster.nodes[id].replica.saved.log.size

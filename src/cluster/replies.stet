@@ -16,11 +16,7 @@ pub proof fn replies_agree(cluster: Cluster, a: NodeId, ours: Reply, b: NodeId, 
   require cluster.has_replied(a, ours), cluster.has_replied(b, theirs), ours.id == theirs.id
   claim ours.answer == theirs.answer
 
-  if cluster.nodes[a].applied <= cluster.nodes[b].applied {
-    later_books_follow(cluster, a, b)
-  } else {
-    later_books_follow(cluster, b, a)
-  }
+  one_book_follows(cluster, a, b)
 }
 
 // If a node ever said that a pilot takes a ship, that pilot was next in turn, and is still that
@@ -58,11 +54,7 @@ pub proof fn withdrawals_stand(cluster: Cluster, a: NodeId, reply: Reply, b: Nod
   }
 
   if at < past.requests.size { history.changes_are_answered(past, at) }
-  if cluster.nodes[a].applied <= cluster.nodes[b].applied {
-    later_books_follow(cluster, a, b)
-  } else {
-    later_books_follow(cluster, b, a)
-  }
+  one_book_follows(cluster, a, b)
 }
 
 // What a node has replied about a waiting, renamed or cancelled ship holds in every roster that's
@@ -95,42 +87,19 @@ pub proof fn replies_about_the_line_stand(cluster: Cluster, a: NodeId, reply: Re
   }
 }
 
-// Once any node has said that a ship is cancelled, it has a pilot in no node's roster.
-pub proof fn cancellations_stand(cluster: Cluster, a: NodeId, reply: Reply, b: NodeId) {
-  require cluster.has_replied(a, reply), reply.answer == :roster(:cancelled), b < cluster.nodes.size
+// Once any node has said that a ship is cancelled or renamed, the name that it had has a pilot in
+// no node's roster.
+pub proof fn dropped_names_use_no_turn(cluster: Cluster, a: NodeId, reply: Reply, b: NodeId) {
+  require cluster.has_replied(a, reply), b < cluster.nodes.size
+  require reply.answer is :roster(:cancelled | :renamed(_))
 
   spec past = cluster.nodes[a].history()
   claim any at, request in past.requests {
     past.gave(at, reply.id, reply.answer)
-      and request.order is :cancel(ship)
+      and history.dropped_name(request.order, reply.answer) is some(ship)
       and not cluster.nodes[b].book.roster.jobs.has(ship)
   }
 
-  if cluster.nodes[a].applied <= cluster.nodes[b].applied {
-    replies_about_the_line_stand(cluster, a, reply, b)
-  } else {
-    replies_about_the_line_stand(cluster, a, reply, a)
-    later_books_follow(cluster, b, a)
-  }
-}
-
-// Once any node has said that a ship is renamed, its old name has a pilot in no node's roster.
-pub proof fn old_names_use_no_turn(cluster: Cluster, a: NodeId, reply: Reply, b: NodeId) {
-  require cluster.has_replied(a, reply),
-    reply.answer is :roster(:renamed(_)),
-    b < cluster.nodes.size
-
-  spec past = cluster.nodes[a].history()
-  claim any at, request in past.requests {
-    past.gave(at, reply.id, reply.answer)
-      and request.order is :rename(ship, _)
-      and not cluster.nodes[b].book.roster.jobs.has(ship)
-  }
-
-  if cluster.nodes[a].applied <= cluster.nodes[b].applied {
-    replies_about_the_line_stand(cluster, a, reply, b)
-  } else {
-    replies_about_the_line_stand(cluster, a, reply, a)
-    later_books_follow(cluster, b, a)
-  }
+  replies_about_the_line_stand(cluster, a, reply, a)
+  one_book_follows(cluster, a, b)
 }

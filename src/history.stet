@@ -47,8 +47,10 @@ pub proof fn answers_were_given(history: History, count: Int, id: Size) {
   }
 }
 
-// The request at this place was for a ship that had had no pilot, and this one was next in turn.
-pub spec fn History.was_turn_of(self, at: Int, name: Text) -> Bool {
+// If this answer assigns a pilot, they were next in turn, and the request at this place was for a
+// ship that had had no pilot.
+pub spec fn History.was_in_turn(self, at: Int, answer: Answer) -> Bool {
+  :roster(:assigned(name)) = answer else return true
   0 <= at < @requests.size
     and @requests[at].order is :assign(ship, _)
     and @book_after(at) is some(before)
@@ -58,15 +60,9 @@ pub spec fn History.was_turn_of(self, at: Int, name: Text) -> Bool {
     }
 }
 
-// An answer that assigned a pilot went to the one in turn, and the last book still records that.
-pub proof fn assignments_stand(history: History, at: Int, id: Size, name: Text) {
-  require history.gave(at, id, :roster(:assigned(name)))
-  claim history.was_turn_of(at, name)
-  claim if history.book_after(history.requests.size) is some(book) {
-    history.requests[at].order is :assign(ship, _) and book.roster.jobs.get(ship) == name
-  }
-
-  books_only_grow(history, at + 1, history.requests.size)
+pub proof fn assignments_go_in_turn(history: History, at: Int, id: Size, answer: Answer) {
+  require history.gave(at, id, answer)
+  claim history.was_in_turn(at, answer)
 }
 
 // The voters after the request at this place are the same as before it.
@@ -88,11 +84,12 @@ pub proof fn changes_are_answered(history: History, at: Int) {
   books_only_grow(history, at + 1, history.requests.size)
 }
 
-// The roster bears out this answer to this order. A ship that was told it waits is still in line
-// under its latest name, unless it has got a pilot or been cancelled. One that was told it's
-// cancelled or renamed still is.
+// The roster bears out this answer to this order. A pilot who was said to take a ship is still that
+// ship's pilot. A ship that was told it waits is still in line under its latest name, unless it has
+// got a pilot or been cancelled. One that was told it's cancelled or renamed still is.
 pub spec fn is_borne_out(order: Order, answer: Answer, roster: Roster) -> Bool {
   match answer {
+    :roster(:assigned(pilot)) => order is :assign(ship, _) and roster.jobs.get(ship) == pilot
     :roster(:waits(_) | :now_urgent(_) | :already_waiting(_)) =>
       order is :assign(ship, _) and roster.accounts_for(ship)
     :roster(:cancelled) => order is :cancel(ship) and roster.cancelled.has(ship)

@@ -19,31 +19,6 @@ pub proof fn replies_agree(cluster: Cluster, a: NodeId, ours: Reply, b: NodeId, 
   one_book_follows(cluster, a, b)
 }
 
-// If a node ever said that a pilot takes a ship, that pilot was next in turn, and is still that
-// ship's pilot in the node's roster.
-pub proof fn replied_assignments_stand(cluster: Cluster, id: NodeId, reply: Reply, pilot: Text) {
-  require cluster.has_replied(id, reply), reply.answer == :roster(:assigned(pilot))
-
-  spec past = cluster.nodes[id].history()
-  claim any at, request in past.requests {
-    request.id == reply.id
-      and past.was_turn_of(at, pilot)
-      and request.order is :assign(ship, _)
-      and cluster.nodes[id].book.roster.jobs.get(ship) == pilot
-  }
-
-  replies_were_confirmed(cluster, id, reply)
-  prove every at, request in past.requests {
-    if past.gave(at, reply.id, reply.answer) {
-      past.was_turn_of(at, pilot)
-        and request.order is :assign(ship, _)
-        and cluster.nodes[id].book.roster.jobs.get(ship) == pilot
-    }
-  } by {
-    history.assignments_stand(past, at, reply.id, pilot)
-  }
-}
-
 // Once any node has said that a change is withdrawn, it changes the voters in no node's log.
 pub proof fn withdrawals_stand(cluster: Cluster, a: NodeId, reply: Reply, b: NodeId, at: Size) {
   require cluster.has_replied(a, reply), b < cluster.nodes.size
@@ -57,33 +32,31 @@ pub proof fn withdrawals_stand(cluster: Cluster, a: NodeId, reply: Reply, b: Nod
   one_book_follows(cluster, a, b)
 }
 
-// What a node has replied about a waiting, renamed or cancelled ship holds in every roster that's
-// as far on.
-pub proof fn replies_about_the_line_stand(cluster: Cluster, a: NodeId, reply: Reply, b: NodeId) {
+// A pilot whom a node said was assigned was next in turn. And what it has replied about any ship
+// holds in every roster that's as far on, including its own.
+pub proof fn replies_about_ships_stand(cluster: Cluster, a: NodeId, reply: Reply, b: NodeId) {
   require cluster.has_replied(a, reply), b < cluster.nodes.size
   require cluster.nodes[a].applied <= cluster.nodes[b].applied
 
   spec past = cluster.nodes[a].history()
-  spec roster = cluster.nodes[b].book.roster
+  spec (ours, theirs) = (cluster.nodes[a].book.roster, cluster.nodes[b].book.roster)
   claim any at, request in past.requests {
     past.gave(at, reply.id, reply.answer)
-      and history.is_borne_out(request.order, reply.answer, roster)
+      and past.was_in_turn(at, reply.answer)
+      and history.is_borne_out(request.order, reply.answer, theirs)
   }
 
   replies_were_confirmed(cluster, a, reply)
   later_books_follow(cluster, a, b)
   prove every at, request in past.requests {
     if past.gave(at, reply.id, reply.answer) {
-      history.is_borne_out(request.order, reply.answer, roster)
+      past.was_in_turn(at, reply.answer)
+        and history.is_borne_out(request.order, reply.answer, theirs)
     }
   } by {
+    history.assignments_go_in_turn(past, at, reply.id, reply.answer)
     history.answers_are_borne_out(past, at, reply.id, reply.answer)
-    history.later_rosters_bear_out(
-      request.order,
-      reply.answer,
-      cluster.nodes[a].book.roster,
-      roster,
-    )
+    history.later_rosters_bear_out(request.order, reply.answer, ours, theirs)
   }
 }
 
@@ -100,6 +73,6 @@ pub proof fn dropped_names_use_no_turn(cluster: Cluster, a: NodeId, reply: Reply
       and not cluster.nodes[b].book.roster.jobs.has(ship)
   }
 
-  replies_about_the_line_stand(cluster, a, reply, a)
+  replies_about_ships_stand(cluster, a, reply, a)
   one_book_follows(cluster, a, b)
 }

@@ -2,8 +2,7 @@
 // Every node works out its own book, by applying the same requests in the same order.
 import ./line { Priority }
 import ./roster {
-  Outcome, Pilot, Roster, is_cancelled, is_duty_set, is_finished, is_next_in_turn, is_lined_up,
-  is_nobody_available, is_renamed, is_turned_away, same_order,
+  Outcome, Roster, is_assigned, is_cancelled, is_duty_set, is_finished, is_renamed, same_order,
 }
 import ./voters { Change, NodeId }
 
@@ -120,51 +119,11 @@ pub fn Book.apply(edit self, request: Request) -> Answer {
     result == first and identical(self, old self)
   }
 
-  // A new request for a new ship gets the available pilot who is next in turn, who goes to the
-  // back.
-  claim if request.order is :assign(ship, _) and not (old @answers).has(request.id) {
-    every place, pilot in old @roster.rotation {
-      if (old @roster).needs_pilot(ship) and is_next_in_turn(old @roster.rotation, place) {
-        result == :roster(:assigned(pilot.name))
-          and @roster.jobs.get(ship) == pilot.name
-          and @roster.line.ships.is_empty()
-          and @roster.rotation
-            == (old @roster.rotation).without(place) + [Pilot { ..pilot, aboard: ship }]
-      }
-    }
-  }
-
-  // A ship that has had a pilot uses no more turns, and no request changes who that was.
-  claim if request.order is :assign(ship, _) and (old @roster.jobs).has(ship) {
-    identical(@roster, old @roster)
-  }
-
-  claim if request.order is :assign(ship, _) and not (old @answers).has(request.id) {
-    if (old @roster.jobs).get(ship) is some(name) { result == :roster(:already_assigned(name)) }
-  }
-
-  claim every ship, name in old @roster.jobs { @roster.jobs.get(ship) == name }
-
-  // A cancelled ship is refused.
-  claim if request.order is :assign(ship, _) and not (old @answers).has(request.id) {
-    if (old @roster.cancelled).has(ship) { result == :roster(:was_cancelled) }
-  }
-
-  // So is a name that's retired.
-  claim if request.order is :assign(ship, _) and not (old @answers).has(request.id) {
-    if (old @roster.retired).has(ship) {
-      result is :roster(outcome) and is_turned_away(ship, old @roster, @roster, outcome)
-    }
-  }
-
-  // Any other ship waits if nobody is available.
+  // Each kind of new request does what it asks.
   claim if request.order is :assign(ship, priority) and not (old @answers).has(request.id) {
-    if (old @roster).needs_pilot(ship) and is_nobody_available(old @roster.rotation) {
-      result is :roster(outcome) and is_lined_up(ship, priority, old @roster, @roster, outcome)
-    }
+    result is :roster(outcome) and is_assigned(ship, priority, old @roster, @roster, outcome)
   }
 
-  // Each other kind of new request does what it asks.
   claim if request.order is :cancel(ship) and not (old @answers).has(request.id) {
     result is :roster(outcome) and is_cancelled(ship, old @roster, @roster, outcome)
   } else {

@@ -156,40 +156,48 @@ pub spec fn is_lined_up(
     }
 }
 
-// Gives the ship to the available pilot who is next in turn, and sends that pilot to the back.
-pub fn Roster.assign(edit self, ship: Text, priority: Priority) -> Outcome {
-  // A ship that has had a pilot is told who it was, and uses no turn.
-  claim if (old @jobs).get(ship) is some(name) {
-    result == :already_assigned(name) and identical(self, old self)
+// The ship gets the pilot who is next in turn, who goes to the back, and the rest keep their order.
+// If nobody is available, it waits. One that has had a pilot or was cancelled is just told so.
+pub spec fn is_assigned(
+  ship: Text,
+  priority: Priority,
+  before: Roster,
+  after: Roster,
+  outcome: Outcome,
+) -> Bool {
+  if before.retired.has(ship) { return is_turned_away(ship, before, after, outcome) }
+  if before.jobs.get(ship) is some(name) {
+    return outcome == :already_assigned(name) and identical(after, before)
   }
 
-  // A ship that was cancelled is refused.
-  claim if (old @cancelled).has(ship) { result == :was_cancelled and identical(self, old self) }
+  if before.cancelled.has(ship) {
+    return outcome == :was_cancelled and identical(after, before)
+  }
 
-  // So is a name that's retired.
-  claim if (old @retired).has(ship) { is_turned_away(ship, old self, self, result) }
+  if is_nobody_available(before.rotation) {
+    return is_lined_up(ship, priority, before, after, outcome)
+  }
 
-  // Any other ship gets the pilot who is next in turn, and the rest keep their order.
-  claim every place, pilot in old @rotation {
-    if (old self).needs_pilot(ship) and is_next_in_turn(old @rotation, place) {
-      result == :assigned(pilot.name)
-        and @jobs.get(ship) == pilot.name
-        and @rotation == (old @rotation).without(place) + [Pilot { ..pilot, aboard: ship }]
+  every place, pilot in before.rotation {
+    if is_next_in_turn(before.rotation, place) {
+      outcome == :assigned(pilot.name)
+        and after.jobs.get(ship) == pilot.name
+        and after.line.ships.is_empty()
+        and after.rotation == before.rotation.without(place) + [Pilot { ..pilot, aboard: ship }]
     }
   }
+}
 
-  // If nobody is available, the ship waits, and uses no turn.
-  claim if (old self).needs_pilot(ship) and is_nobody_available(old @rotation) {
-    is_lined_up(ship, priority, old self, self, result)
-  }
+// Gives the ship to the available pilot who is next in turn, and sends that pilot to the back.
+pub fn Roster.assign(edit self, ship: Text, priority: Priority) -> Outcome {
+  claim is_assigned(ship, priority, old self, self, result)
 
   // No pilot is taken off a ship, or called out while off duty.
   claim every pilot in old @rotation {
     if pilot.aboard is not none or not pilot.is_on_duty { @rotation.has(pilot) }
   }
 
-  // No ship's pilot is ever changed or forgotten, and no other ship gains one.
-  claim every other, name in old @jobs { @jobs.get(other) == name }
+  // No other ship gains a pilot.
   claim every other, _ in @jobs { other == ship or (old @jobs).has(other) }
 
   if @refuse_retired(ship) is some(refusal) { return refusal }

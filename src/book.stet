@@ -113,60 +113,53 @@ pub spec fn replayed(pilots: [Text], founders: [NodeId], requests: [Request]) ->
   (try replayed(pilots, founders, requests[..requests.size - 1])).after(last)
 }
 
+// The voters are just as the change asks, unless it was withdrawn or would leave none.
+spec fn is_changed(id: Size, change: Change, before: Book, after: Book, answer: Answer) -> Bool {
+  if before.withdrawn.has(id) { return answer == :change_withdrawn }
+  if change.wanted(before.voters).is_empty() { return answer == :no_voters_left }
+  after.voters == change.wanted(before.voters) and answer == :voters(after.voters)
+}
+
+// A withdrawal is in time unless its change came first. It withdraws no other, and undoes none.
+spec fn is_called_off(id: Size, before: Book, after: Book, answer: Answer) -> Bool {
+  if before.answers.has(id) and not before.withdrawn.has(id) {
+    return answer == :too_late(id) and after.withdrawn == before.withdrawn
+  }
+
+  answer == :withdrawn(id) and every other: Size {
+    after.withdrawn.has(other) == (other == id or before.withdrawn.has(other))
+  }
+}
+
+// The rule for each kind of new request.
+spec fn is_carried_out(request: Request, before: Book, after: Book, answer: Answer) -> Bool {
+  (was, now) = (before.roster, after.roster)
+  match (request.order, answer) {
+    (:assign(ship, priority), :roster(outcome)) => is_assigned(ship, priority, was, now, outcome)
+    (:cancel(ship), :roster(outcome)) => is_cancelled(ship, was, now, outcome)
+    (:rename(ship, new_name), :roster(outcome)) => is_renamed(ship, new_name, was, now, outcome)
+    (:finish(ship), :roster(outcome)) => is_finished(ship, was, now, outcome)
+    (:set_duty(name, is_on), :roster(outcome)) => is_duty_set(name, is_on, was, now, outcome)
+    (:change_voters(change), _) => is_changed(request.id, change, before, after, answer)
+    (:withdraw(id), _) => is_called_off(id, before, after, answer)
+    else => false
+  }
+}
+
 pub fn Book.apply(edit self, request: Request) -> Answer {
-  // A repeated request gets its first answer, and changes nothing.
+  // A repeated request gets its first answer, and changes nothing. A new one does what it asks.
   claim if (old @answers).get(request.id) is some(first) {
     result == first and identical(self, old self)
-  }
-
-  // Each kind of new request does what it asks.
-  claim if request.order is :assign(ship, priority) and not (old @answers).has(request.id) {
-    result is :roster(outcome) and is_assigned(ship, priority, old @roster, @roster, outcome)
-  }
-
-  claim if request.order is :cancel(ship) and not (old @answers).has(request.id) {
-    result is :roster(outcome) and is_cancelled(ship, old @roster, @roster, outcome)
   } else {
-    identical(@roster.cancelled, old @roster.cancelled)
+    is_carried_out(request, old self, self, result)
   }
 
-  claim if request.order is :rename(ship, new_name) and not (old @answers).has(request.id) {
-    result is :roster(outcome) and is_renamed(ship, new_name, old @roster, @roster, outcome)
-  } else {
-    identical(@roster.retired, old @roster.retired)
-  }
-
-  claim if request.order is :finish(ship) and not (old @answers).has(request.id) {
-    result is :roster(outcome) and is_finished(ship, old @roster, @roster, outcome)
-  }
-
-  claim if request.order is :set_duty(name, is_on_duty) and not (old @answers).has(request.id) {
-    result is :roster(outcome) and is_duty_set(name, is_on_duty, old @roster, @roster, outcome)
-  }
-
-  claim if request.order is :change_voters(change) and not (old @answers).has(request.id) {
-    if (old @withdrawn).has(request.id) {
-      result == :change_withdrawn
-    } else if change.wanted(old @voters).is_empty() {
-      result == :no_voters_left
-    } else {
-      @voters == change.wanted(old @voters) and result == :voters(@voters)
-    }
-  }
-
-  // A withdrawal is in time unless its change came first. Nothing else withdraws one, or undoes
-  // that.
-  claim if request.order is :withdraw(id) and not (old @answers).has(request.id) {
-    if (old @answers).has(id) and not (old @withdrawn).has(id) {
-      result == :too_late(id) and @withdrawn == old @withdrawn
-    } else {
-      result == :withdrawn(id) and every other: Size {
-        @withdrawn.has(other) == (other == id or (old @withdrawn).has(other))
-      }
-    }
-  } else {
-    @withdrawn == old @withdrawn
-  }
+  // No request does the work of another kind.
+  claim request.order is :cancel(_) or identical(@roster.cancelled, old @roster.cancelled)
+  claim request.order is :rename(_, _) or identical(@roster.retired, old @roster.retired)
+  claim request.order is :withdraw(_) or @withdrawn == old @withdrawn
+  claim request.order is :change_voters(_) or @voters == old @voters
+  claim if request.order is :change_voters(_) | :withdraw(_) { identical(@roster, old @roster) }
 
   // Nobody gains or loses a place, and no ship is served, unless the answer is an assignment.
   claim if result is not :roster(:assigned(_) | :released(_, some(_)) | :duty_set(some(_))) {
@@ -187,14 +180,8 @@ pub fn Book.apply(edit self, request: Request) -> Answer {
   // No ship is lost or overtaken.
   claim @roster.follows(old @roster) and @roster.is_fair_after(old @roster)
 
-  // A refusal changes neither the roster nor the voters, and no request changes both.
+  // A refusal changes neither the roster nor the voters.
   claim if is_refusal(result) { @roster == old @roster and @voters == old @voters }
-  claim if request.order is :withdraw(_) { identical(@roster, old @roster) }
-  claim if request.order is :change_voters(_) {
-    identical(@roster, old @roster)
-  } else {
-    @voters == old @voters
-  }
 
   // Each answer is remembered for good, and none is made up.
   claim @answers.get(request.id) == result

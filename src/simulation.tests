@@ -9,6 +9,12 @@ fn five_nodes(seed: Int) -> Simulation {
   simulation
 }
 
+// Every node votes, and no time has passed.
+fn all_voting(count: Size, seed: Int = 1) -> Simulation {
+  founders = List.filled_by(count, node => NodeId(node))
+  Simulation(Harbor { node_count: count, founders, pilots: ["Ada"] }, seed)
+}
+
 fn Simulation.play(edit self, actions: [Action]) {
   for action in actions { @perform(action) }
 }
@@ -327,8 +333,7 @@ type Timing = from_the_start | after_an_election | during_a_vote
 test "any bare majority answers at each of its nodes, with no repeats and no help from the rest" {
   voter_count = each(1..=5)
   group = each(bare_majorities(voter_count))
-  founders = List.filled_by(voter_count, node => NodeId(node))
-  var simulation = Simulation(Harbor { node_count: voter_count, founders, pilots: ["Ada"] }, 1)
+  var simulation = all_voting(voter_count)
   match each(Timing.all) {
     :from_the_start => {}
     :after_an_election => simulation.perform(:wait(1s))
@@ -338,7 +343,9 @@ test "any bare majority answers at each of its nodes, with no repeats and no hel
   if each("crashed", "cut off") == "cut off" {
     simulation.perform(:split(group))
   } else {
-    simulation.play(founders.filter(node => not group.has(node)).map(node => :crash(node)))
+    for node in 0..voter_count {
+      if not group.has(node) { simulation.perform(:crash(node)) }
+    }
   }
 
   earlier = simulation.request_count()
@@ -378,20 +385,18 @@ test "settling some nodes doesn't mend a cut between two of the others" {
 
 test "in a larger group, the bare majority that's last in line to lead keeps working" {
   voter_count = each(6, 7, 9, 13)
-  founders = List.filled_by(voter_count, node => NodeId(node))
-  var simulation = Simulation(Harbor { node_count: voter_count, founders, pilots: ["Ada"] }, 1)
+  var simulation = all_voting(voter_count)
   first_left = (voter_count - 1) / 2
-  simulation.play(founders[..first_left].map(node => :crash(node)))
+  for node in 0..first_left { simulation.perform(:crash(node)) }
   simulation.play([:ask(voter_count - 1, :assign("Aurora", :ordinary)), :wait(2s)])
   expect simulation.unanswered() == [] and simulation.jobs(first_left) == ["Ada Aurora"]
 }
 
 // With the real patience, it takes some 600 voters for this to matter.
 test "settling allows for the wait behind each voter that's left out" {
-  founders = List.filled_by(15, node => NodeId(node))
-  var simulation = Simulation(Harbor { node_count: 15, founders, pilots: ["Ada"] }, 1)
+  var simulation = all_voting(15)
   simulation.perform(:ask(14, :assign("Aurora", :ordinary)))
-  simulation.settle(founders[7..], patience: 800ms)
+  simulation.settle(simulation.all_nodes()[7..], patience: 800ms)
   expect simulation.unanswered() == [] and simulation.now > 1200ms
 }
 
@@ -473,17 +478,17 @@ test "a lost message never arrives" {
 }
 
 type OneOfFive = NodeId where it < 5
-type Some = List<OneOfFive> where 1 <= it.size <= 4
+type Group = List<OneOfFive> where 1 <= it.size <= 4
 
 type Move =
   | cut(OneOfFive, OneOfFive)
-  | split(Some)
+  | split(Group)
   | heal
   | crash(OneOfFive)
   | start(OneOfFive)
-  | settle(Some)
+  | settle(Group)
 
-// Each move is followed by that many ticks and arrivals.
+// Each move comes with a number that says how long to run after it.
 type Moves = List<(Move, u8)> where it.size <= 12
 
 fn Move.action(self) -> Action {
@@ -499,9 +504,30 @@ fn Move.action(self) -> Action {
 
 fn is_in(group: [OneOfFive], node: NodeId) -> Bool { group.any(member => member == node) }
 
-// These two say what state the moves have left things in, going by README.md.
-fn is_down(moves: [Move], node: NodeId) -> Bool {
-  for move in reverse moves {
+// Says which messages should get through, going by the moves so far and by README.md.
+type Forecast {
+  moves: List<Move> = [],
+  doomed: Set<PacketId> = Set(),  // Their link was cut, even if it has been healed since.
+}
+
+fn Forecast.make(edit self, move: Move, edit simulation: Simulation) {
+  // The move may heal a cut, which doesn't save the messages that are in it.
+  for packet, envelope in simulation.cluster.packets {
+    if @is_cut(envelope.from, envelope.to) { @doomed.add(packet) }
+  }
+
+  simulation.perform(move.action())
+  @moves.push(move)
+}
+
+// A copy of this message that's due now should fail to arrive.
+fn Forecast.is_missed(self, packet: PacketId, simulation: Simulation) -> Bool {
+  envelope = simulation.cluster.packets[packet]
+  @doomed.has(packet) or @is_cut(envelope.from, envelope.to) or @is_down(envelope.to)
+}
+
+fn Forecast.is_down(self, node: NodeId) -> Bool {
+  for move in reverse @moves {
     match move {
       :crash(crashed) if crashed == node => return true
       :start(started) if started == node => return false
@@ -513,8 +539,8 @@ fn is_down(moves: [Move], node: NodeId) -> Bool {
   false
 }
 
-fn is_cut(moves: [Move], a: NodeId, b: NodeId) -> Bool {
-  for move in reverse moves {
+fn Forecast.is_cut(self, a: NodeId, b: NodeId) -> Bool {
+  for move in reverse @moves {
     match move {
       :cut(x, y) if a != b and ((a == x and b == y) or (a == y and b == x)) => return true
       :split(group) | :settle(group) if is_in(group, a) != is_in(group, b) => return true
@@ -528,20 +554,13 @@ fn is_cut(moves: [Move], a: NodeId, b: NodeId) -> Bool {
 }
 
 test "a message arrives just if its link was whole all the way, and its node is up" (moves: Moves) {
-  var simulation = five_nodes(1), made = List<Move>(), doomed = Set<PacketId>()
+  var simulation = five_nodes(1), forecast = Forecast {}
   simulation.play([:network(Conditions { least_delay: 1ms, most_delay: 200ms }), :wait(100ms)])
   for (move, task_count) in moves {
-    simulation.perform(move.action())
-    made.push(move)
-    for done in 0..=Int(task_count) {
-      for packet, envelope in simulation.cluster.packets {
-        if is_cut(made, envelope.from, envelope.to) { doomed.add(packet) }
-      }
-
-      if done == task_count { break }
+    forecast.make(move, edit simulation)
+    for _ in 0..Int(task_count) {
       next = simulation.schedule.peek() else panic("each node has a tick planned")
-      is_lost = next.task is :arrive(packet, ..)
-        and (doomed.has(packet) or is_down(made, simulation.cluster.packets[packet].to))
+      is_lost = next.task is :arrive(packet, ..) and forecast.is_missed(packet, simulation)
       lost = simulation.totals.lost
       _ = simulation.run_next(next.due)
       expect (simulation.totals.lost > lost) == is_lost
@@ -551,19 +570,16 @@ test "a message arrives just if its link was whole all the way, and its node is 
 
 test "a message is lost, once, just if none of its copies arrives" (moves: Moves) {
   set_time_limit(120s)
-  var simulation = five_nodes(1), made = List<Move>()
-  var doomed = Set<PacketId>(), missed = Set<PacketId>(), arrived = Set<PacketId>()
+  var simulation = five_nodes(1), forecast = Forecast {}
+  var missed = Set<PacketId>(), arrived = Set<PacketId>()
   simulation.perform(:network(Conditions { repeats: 50, most_delay: 200ms }))
   for (move, hundredths) in moves {
     if move is :settle(_) { continue }  // It would let copies arrive unseen.
-    simulation.perform(move.action())
-    made.push(move)
+    forecast.make(move, edit simulation)
     deadline = simulation.now + Int(hundredths) * 10ms
     while simulation.schedule.peek() is some(next) and next.due <= deadline {
       if next.task is :arrive(packet, ..) {
-        (from, to) =
-          (simulation.cluster.packets[packet].from, simulation.cluster.packets[packet].to)
-        if doomed.has(packet) or is_cut(made, from, to) or is_down(made, to) {
+        if forecast.is_missed(packet, simulation) {
           missed.add(packet)
         } else {
           arrived.add(packet)
@@ -573,18 +589,14 @@ test "a message is lost, once, just if none of its copies arrives" (moves: Moves
       _ = simulation.run_next(deadline)
     }
 
-    on_their_way = simulation.cluster.packets
-    for packet, envelope in on_their_way {
-      if is_cut(made, envelope.from, envelope.to) { doomed.add(packet) }
-    }
-
-    expect simulation.totals.lost
-      == missed.count(packet => not arrived.has(packet) and not on_their_way.has(packet))
+    expect simulation.totals.lost == missed.count(
+      packet => not arrived.has(packet) and not simulation.cluster.packets.has(packet)
+    )
   }
 }
 
 // Each request is made at the first of its nodes and repeated at the rest, after a move.
-type Requests = List<(Move, Some)> where it.size <= 6
+type Requests = List<(Move, Group)> where it.size <= 6
 
 test "a majority that settles answers all that was put to any of its nodes" (requests: Requests) {
   var simulation = five_nodes(1)
@@ -646,8 +658,7 @@ test "a steady majority keeps answering, however the rest come and go" (
   (voter_count, delay) = (each(3, 5), each(10ms, 300ms))
   majorities = bare_majorities(voter_count)
   steady = majorities[Int(choice) % majorities.size]
-  founders = List.filled_by(voter_count, node => NodeId(node))
-  var simulation = Simulation(Harbor { node_count: voter_count, founders, pilots: ["Ada"] }, seed)
+  var simulation = all_voting(voter_count, seed)
   simulation.perform(:network(Conditions { least_delay: delay, most_delay: delay }))
   for node in steady {
     simulation.perform(:ask(node, :assign("Ship-{node}", :ordinary)))

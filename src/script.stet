@@ -4,6 +4,7 @@ import unicode
 import ./book { Order }
 import ./network { Conditions, Percent }
 import ./node { Harbor }
+import ./ship_names { ShipNames }
 import ./simulation { Action, Milestone }
 import ./voters { Change, NodeId }
 
@@ -18,7 +19,8 @@ pub data Script {
 
 pub data Invalid { line_number: Int, reason: Text }
 
-type Problem { reason: Text }
+// What's wrong with one line.
+pub data Problem { reason: Text }
 
 // What has been read so far.
 type Parser {
@@ -27,8 +29,8 @@ type Parser {
   founders: List<NodeId> = [],
   seed: Int = 1,
   commands: List<Command> = [],
-  orders: List<Order> = [],        // One for each request.
-  ships: Map<Text, Text> = Map(),  // Each one's first spelling, by its `ship_key`.
+  orders: List<Order> = [],  // One for each request.
+  ships: ShipNames = ShipNames.new(),
 }
 
 pub fn parse(text: Str) -> Script {
@@ -125,47 +127,20 @@ fn Parser.action(edit self, words: [Str]) -> Action {
 
 fn Parser.order(edit self, words: [Str]) -> Order {
   match words {
-    ["assign", ship] => :assign(@ship(ship), :ordinary)
-    ["assign", ship, "urgent"] => :assign(@ship(ship), :urgent)
-    ["cancel", ship] => :cancel(@ship(ship))
-    ["rename", ship, new_name] => renaming(@ship(ship), @ship(new_name))
-    ["finish", ship] => :finish(@ship(ship))
+    ["assign", ship] => :assign(@ships.spelling(ship), :ordinary)
+    ["assign", ship, "urgent"] => :assign(@ships.spelling(ship), :urgent)
+    ["cancel", ship] => :cancel(@ships.spelling(ship))
+    ["rename", ship, new_name] => {
+      (from, to) = @ships.renaming(ship, new_name)
+      :rename(from, to)
+    }
+    ["finish", ship] => :finish(@ships.spelling(ship))
     ["on", pilot] => :set_duty(pilot, true)
     ["off", pilot] => :set_duty(pilot, false)
     ["voters", _, ..] => :change_voters(@change(words[1..]))
     ["withdraw", id] => :withdraw(@change_id(id))
     else => fail not_understood(words)
   }
-}
-
-fn renaming(ship: Text, new_name: Text) -> Order {
-  if ship == new_name { fail Problem { reason: "{ship} is listed twice" } }
-
-  // The answer would read as if the ship had become urgent.
-  if ship_key(new_name) == "urgent" { fail Problem { reason: "a ship can't be renamed urgent" } }
-  :rename(ship, new_name)
-}
-
-// The nodes compare names exactly, so they're only ever given one spelling of each ship.
-fn Parser.ship(edit self, name: Str) -> Text {
-  key = ship_key(name)
-
-  // A line with just this ship would be shown as if it were empty.
-  if key.is_empty() or key == "-" { fail Problem { reason: "{name} can't be a ship's name" } }
-  @ships.get_or_insert(key, name)
-}
-
-// What's invisible goes first, since it may stand between a letter and its accents. Those are taken
-// apart, since some letters only have a composed form in one case. Unicode's folding leaves out
-// Turkish, where ı goes with I, and İ with i.
-fn ship_key(name: Str) -> Text {
-  var plain = ""
-  for char in name.chars {
-    if unicode.is_default_ignorable(char) { continue }
-    plain.push_char(if char is '\u{2018}' | '\u{2019}' | '\u{2bc}' { '\'' } else { char })
-  }
-
-  unicode.fold_simple(unicode.nfd(plain)).replace("ı", "i").replace("i\u{307}", "i")
 }
 
 fn Parser.change(self, words: [Str]) -> Change {

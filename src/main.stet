@@ -2,8 +2,8 @@
 import cli
 import io
 import system
+import ./parser
 import ./report
-import ./script
 import ./simulation { Totals }
 import ./storm
 
@@ -39,7 +39,7 @@ fn run(file: cli.FileOrDash) -> u8 {
 
   bytes = io.reader_or_stdin(file.path()).read_all() catch e { return complain("{e}") }
   text = bytes.utf8() else return complain("the script isn't UTF-8")
-  parsed = script.parse(text) catch e { return complain("line {e.line_number}: {e.reason}") }
+  parsed = parser.parse(text) catch e { return complain("line {e.line_number}: {e.reason}") }
   if report.play(parsed, line => Console.print(line)) { 0 } else { 1 }
 }
 

@@ -1,6 +1,7 @@
 import ./ballots { Ballot }
 import ./network { Conditions }
 import ./node { Harbor }
+import ./parser
 
 // No script can have this harbor, where nothing is ever confirmed because nobody votes.
 test "a broken promise ends the story" {
@@ -40,7 +41,7 @@ test "a node is shown as leading just if the story has told of its election" (se
 
 // What this run's report says after its requests, or none if the script is refused.
 fn outcome_of(requests: Str) -> List<Text>? {
-  parsed = script.parse("pilots Ada\nvoters A\nask A off Ada\n{requests}\nwait 1s\nshow") catch _ {
+  parsed = parser.parse("pilots Ada\nvoters A\nask A off Ada\n{requests}\nwait 1s\nshow") catch _ {
     return none
   }
 

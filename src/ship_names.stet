@@ -1,7 +1,7 @@
 // The rules for ships' names in a script. The nodes compare names exactly, so they're only ever
 // given one spelling of each ship.
 import unicode
-import ./script { Problem }
+import ./parser { Problem }
 
 pub type ShipNames { first_spellings: Map<Text, Text> = Map() }  // By `ship_key`.
 

@@ -1,5 +1,5 @@
 // These tests go through whole scripts, so they also check that every request uses the rules.
-import ./script { parse, problem_with }
+import ./parser { parse, problem_with }
 
 // The ships that a script asks a pilot for, cancels or finishes with, as the nodes are given them.
 fn ships_in(requests: [Text]) -> List<Text> {

@@ -1,3 +1,5 @@
+import ./parser
+
 test "no storm breaks a promise" (seed: u32) {
   set_time_limit(120s)
   storm = blow(seed, 25)
@@ -6,7 +8,7 @@ test "no storm breaks a promise" (seed: u32) {
 
 test "a storm's script gives the same run again" {
   storm = blow(each(1..4), 25)
-  read_back = script.parse(storm.script.text())
+  read_back = parser.parse(storm.script.text())
   expect read_back == storm.script
   var replay = Simulation(read_back.harbor, read_back.seed)
   for command in read_back.commands {

@@ -1,36 +1,104 @@
 # pilots
 
-Shore stations and cutters keep one agreed rotation of harbor pilots, and one line of waiting ships,
-while voters join, leave, crash and lose contact. This program has the rules that each node follows, a
-repeatable simulation that loses, delays and repeats their messages, and a command that drives it.
+Harbor pilots guide ships into port, and take the jobs in turn from a shared roster. Each shore station and
+each cutter, a boat that carries pilots out, keeps a copy of that roster and of the line of waiting ships.
+The stations and cutters are called nodes. Any node can ask for a pilot, and the request is confirmed once
+a majority of the voting nodes agrees.
 
-    stet build && cp tmp/main tmp/pilots
+This program has the rules that each node follows, and runs them on a simulated network. You write a script
+in which messages get lost, nodes crash and the voters change. The program plays it, reports what happened,
+and checks that the nodes kept their promises, such as that they never confirm rival rosters.
 
-    tmp/pilots run examples/turns.txt        # turns and repeats, over a poor radio link
-    tmp/pilots run examples/split.txt        # a split halfway through a change of voters
-    tmp/pilots storm --runs 1000             # check the promises in 1,000 random runs
-    tmp/pilots script 7 | tmp/pilots run -   # watch the storm whose seed is 7
+## A first run
 
-It exits with 1 if a promise was broken, and with 2 for a mistake in its input.
+Build the program, and play the script in examples/first.txt:
 
-## Scripts
+```
+stet build && cp tmp/main tmp/pilots
+tmp/pilots run examples/first.txt
+```
 
-A script begins by setting up the harbor. Names are single words. A `#` starts a comment at the start
-of a line or after any kind of space. Elsewhere it's part of the word, as in `Barge#2`.
+In that script, three ships ask for two pilots, and the node that leads the voting crashes along the way:
 
-Ships' names are compared letter by letter without regard to case, in any alphabet. The apostrophes `‘`,
-`’` and `ʼ` count as `'`. The invisible characters that Unicode calls default ignorable, such as a soft
-hyphen or a zero-width space, are left out, except that a mark that changes the direction of text is a
-mistake in the script. The report spells each ship as the script first did. In pilots' and nodes' names,
-case, apostrophes and invisible characters all count.
+```
+pilots Ada Bo
+voters Head Quay Tern
+ask Quay assign Aurora
+wait 1s
+crash Head
+ask Tern assign Borealis
+ask Tern assign Calypso
+wait 2s
+ask Quay finish Aurora
+wait 1s
+show
+```
 
-Going letter by letter has a limit. `Straße` and `STRASSE` are two ships, and so are names that lose an
-accent in capitals. `Kır` and `Kir` are one, since `KIR` is the capital form of both. Any other names that
-look alike are two ships, and can use two turns: `O'Neil` and `O´Neil`, names with different kinds of
-dash, or one with a Latin `A` and one with a Cyrillic `А`.
+This is its report, which is the same every time:
 
-It's a mistake for a ship's name to be `-` or wholly invisible, or to rename a ship `urgent`, since the
-report would be misleading. Those checks go by how names are compared.
+```
+  0.000s > ask Quay assign Aurora  (#1)
+  0.000s > wait 1s
+  0.557s     Head leads, in round 1
+  0.585s     #1 is confirmed by Head, Quay: Ada takes Aurora
+  0.602s     Quay answers #1: Ada takes Aurora
+  1.000s > crash Head
+  1.000s > ask Tern assign Borealis  (#2)
+  1.000s > ask Tern assign Calypso  (#3)
+  1.000s > wait 2s
+  1.616s     Quay leads, in round 2
+  1.643s     #2 is confirmed by Quay, Tern: Bo takes Borealis
+  1.643s     #3 is confirmed by Quay, Tern: Calypso waits, number 1 in line
+  1.658s     Tern answers #2: Bo takes Borealis
+  1.658s     Tern answers #3: Calypso waits, number 1 in line
+  3.000s > ask Quay finish Aurora  (#4)
+  3.000s > wait 1s
+  3.019s     #4 is confirmed by Quay, Tern: Ada is back from Aurora; Ada takes Calypso
+  3.019s     Quay answers #4: Ada is back from Aurora; Ada takes Calypso
+
+  node  state    entries  voters            pilots in turn
+  Head  down           1  Head, Quay, Tern  Bo, Ada (aboard Aurora)
+  Quay  leading        3  Head, Quay, Tern  Bo (aboard Borealis), Ada (aboard Calypso)
+  Tern  voting         3  Head, Quay, Tern  Bo (aboard Borealis), Ada (aboard Calypso)
+
+4 requests confirmed, 0 changes of voters, 2 elections, 1 crash.
+459 messages sent, 135 lost, 0 repeated.
+No promise was broken.
+```
+
+Each line begins with the simulated time. A line with `>` is an action from the script, and the others are
+what came of it. The table is each node's own copy of the roster. Head's is behind, since Head is down.
+
+There are two longer examples. The program can also make up runs full of random faults, called storms.
+
+```
+tmp/pilots run examples/turns.txt        # turns and repeats, over a poor radio link
+tmp/pilots run examples/split.txt        # a split halfway through a change of voters
+tmp/pilots storm --runs 1000             # check the promises in 1,000 storms
+tmp/pilots script 7 | tmp/pilots run -   # watch the storm whose seed is 7
+```
+
+The program exits with 1 if a promise was broken, and with 2 for a mistake in its input.
+
+## What's proved, in short
+
+These promises are proved for the code that the nodes run, with any number of nodes, and however messages
+are lost, delayed or repeated:
+
+- No two nodes confirm rival rosters, even if the network splits halfway through a change of voters.
+- What has been confirmed survives every crash and change of voters, and no two answers to a request differ.
+- Each ship gets the available pilot who is next in turn. If there's none, the ship joins the line, which
+  loses no ship and is served from the front.
+- A repeated request never uses a second turn.
+
+It's only tested that requests get answered at all. Reading a script, telling that two spellings are one
+ship, simulating the network and printing the report are only tested too. The last two sections of this
+page have the details, and what the proofs assume.
+
+## Writing a script
+
+Names are single words. A `#` starts a comment at the start of a line or after any kind of space.
+Elsewhere it's part of the word, as in `Barge#2`. A script begins by setting up the harbor.
 
 | Line | Meaning |
 |-|-|
@@ -43,15 +111,15 @@ Its actions follow. Time only passes in `wait` and `settle`.
 
 | Line | Meaning |
 |-|-|
-| `ask Quay assign Aurora` | Ask Quay for a pilot for the ship Aurora. If none is available, it waits at the back of the line. Asking again says how it stands now. Requests are numbered from 1. |
+| `ask Quay assign Aurora` | Ask Quay for a pilot for the ship Aurora. The first who is on duty and not aboard a ship takes it, and goes to the back. Any who are passed over keep their places. If none is available, the ship waits at the back of the line. Asking again says how it stands now. Requests are numbered from 1. |
 | `ask Quay assign Aurora urgent` | The same, but it waits behind only the urgent ships. An ordinary ship that's already waiting moves there. |
-| `ask Quay cancel Aurora` | Call off a ship for good, unless it has had a pilot. It needn't have been asked for yet. |
+| `ask Quay cancel Aurora` | Call off a ship for good, unless it has had a pilot, even one who has finished. It needn't have been asked for yet. |
 | `ask Quay rename Auroa Aurora` | Correct a waiting ship's name. It keeps its place and its urgency. The old name is retired, and any new request that has it is told what replaced it. The new name can't be one that's retired, is waiting, has had a pilot or is cancelled. |
-| `ask Quay finish Aurora` | That ship's pilot is back, and free again. If they're on duty, they take the first ship in line. |
+| `ask Quay finish Aurora` | That ship's pilot is back, and free again. If they're on duty, they take the first ship in line. If no pilot is aboard that ship, nothing changes. |
 | `ask Quay off Ada`, `ask Quay on Ada` | Take a pilot off duty, or put them back on. One who becomes available takes the first ship in line. |
 | `ask Quay voters +Osprey -Head` | Have any number of voters join and leave at once. The answer "the voters are …" only comes once a majority of them, or of later voters, has saved the change. |
-| `ask Quay withdraw 3` | Call off request 3, an earlier change of voters, unless it's confirmed first. |
-| `repeat 2 at Tern` | Make request 2 again, at any node. |
+| `ask Quay withdraw 3` | Call off request 3, unless it's confirmed first. It's a mistake if that isn't an earlier change of voters. |
+| `repeat 2 at Tern` | Make request 2 again, at any node. It gets its first answer, even if that was a refusal or things have changed since. |
 | `crash Head`, `start Head` | Stop a node, or start it with only what it saved. |
 | `split Head Quay` | Cut these nodes off from all the others. |
 | `cut Head Quay`, `heal` | Cut one link, or mend all splits and cuts. |
@@ -62,31 +130,83 @@ Its actions follow. Time only passes in `wait` and `settle`.
 | `settle Quay Tern` | The same for just these nodes, which are cut off from the rest. If they include a majority of the voters, they have to answer all but the changes of voters that need the rest. If not, they only have to catch up with each other. Either way, they have to answer a confirmed change if they include a majority of its voters, or of later ones. |
 | `show` | Print each node's own copy, and whether it's down, listening, voting, standing for leader or leading. If any copy has a ship waiting, a last column has each node's line. |
 
+NOTES.md has the finer rules, such as when a change of voters has to wait.
+
+### Ships' names
+
+A ship's name stands for one call at the port. Once a ship has had a pilot or been cancelled, its next call
+needs another name, such as `Aurora-2`.
+
+Capitals don't matter in a ship's name, in any alphabet. The apostrophes `‘`, `’` and `ʼ` count as `'`.
+Invisible characters, such as a soft hyphen or a zero-width space, are left out. Those are the ones that
+Unicode calls default ignorable, except that a mark that changes the direction of text is a mistake in the
+script. The report spells each ship as the script first did. In pilots' and nodes' names, capitals,
+apostrophes and invisible characters all count.
+
+It's a mistake for a ship's name to be `-` or wholly invisible, or to rename a ship `urgent`, since the
+report would be misleading. That goes for any spelling of those names.
+
+## Limits
+
+- Any node counts as in contact for half a second after it was last heard. So a change of voters can come
+  to rely on one that has only just gone down, whether it's a newcomer or a voter. Among A, B and C,
+  `crash C` and then at once `ask A voters -B` makes everything wait for C.
+- A newcomer that's cut off from just the leader stays out if only the leader was asked. Repeating the
+  request at another voter lets it in.
+- A `cancel` that a renaming overtakes cancels nothing, and has to be asked again under the new name.
+- Ships' names are compared letter by letter. So `Straße` and `STRASSE` are two ships, and so are names
+  that lose an accent in capitals. `Kır` and `Kir` are one, since `KIR` is the capital form of both.
+- Any other names that look alike are two ships, and can use two turns. Examples are `O'Neil` and `O´Neil`,
+  names with different kinds of dash, and one with a Latin `A` and one with a Cyrillic `А`.
+- Only LF or CRLF ends a line of a script, so a comment that ends in a lone CR takes the next line too.
+- A node's message to itself isn't counted as sent, but is counted as lost if that node crashes first.
+
+Logs are never shortened, so memory grows with a run, and so does the time that each crash takes to
+replay and audit one. A storm of 5,000 moves takes about a second, and one of 40,000 about a minute.
+
+A split takes about as long to run whichever side holds the requests: some 20 seconds for a simulated day
+with five voters, which slow/split_day.sh checks. A change of voters that has to wait is looked at again at
+every step, so 300 of them that wait for an hour take about 25 seconds.
+
+Joining the back of the line takes constant time, but finding, moving, renaming or removing a waiting ship
+takes time in proportion to the line's length. With three nodes, 40,000 ships join in 0.2 seconds. Serving
+them all takes about 2 seconds, asking again for each or cancelling each 3, and making each urgent 7.
+Renaming each takes a little over twice as long as cancelling each.
+
 ## How it works
 
 The nodes agree on a log by Multi-Paxos, one slot at a time. Each entry holds a batch of requests and
 names the voters for the next slot. So no slot ever has two voting groups, and any change of voters
-takes one entry. Every running node follows the log, whether or not it votes. One that's behind
-fetches 32 entries at a time, and checks each one's tally against the voters that the one before named.
-Nodes keep telling each other how long their logs are, which is how one knows that new voters have
-saved their change.
+takes one entry. Every running node follows the log and takes requests, whether or not it votes. One
+that's behind fetches 32 entries at a time, and checks each one's tally against the voters that the one
+before named. Nodes keep telling each other how long their logs are, which is how one knows that new
+voters have saved their change.
 
 A voter stands for leader when a majority has lost theirs. If a majority is stuck with a request all the
 same, the voters take turns to stand until one gets it confirmed. They time that by a shared beat, which
 is as slow as the links are, and which stops when no majority is in contact.
 
-In src/, `replica` has the voting rules, `node` has elections, retries and catching up, `pulse` has the
-beat, and `roster`, `line` and `book` have the harbor's rules. `cluster` holds the nodes and their
-messages, `simulation` runs it, and `audit` checks it. `diary`, `agreement` and `history` are only there
-for the proofs.
+| Where | What's there |
+|-|-|
+| `roster`, `line` and `book` in src/ | The harbor's rules. |
+| `replica` | The voting rules. |
+| `node`, `backlog`, `contacts` and `pulse` | Elections, retries and catching up, with a node's unconfirmed requests, what it has heard from the others, and the beat. |
+| `cluster`, `network` and `simulation` | All the nodes and their messages, and what runs them. |
+| `audit` and `model` | The check of each run. The model is kept apart from the harbor's rules, so that one slip can't change both. |
+| `parser`, `ship_names`, `script`, `storm` and `report` | Reading, writing, making up and playing scripts. |
+| `diary`, `agreement`, `history` and src/cluster/ | Proofs, which aren't built into the program. |
+| src/end_to_end/ | Tests of the whole command, with a file for each subject. Each module's own tests are beside it. |
+| test/ and slow/ | Scripts that run the built program on large inputs. Those in slow/ are run by hand. |
 
-## What's proved
+`stet prove` checks the proofs, and `stet test --scripts` runs the tests.
+
+## What's proved, in detail
 
 These hold for the code that the simulation runs, with any number of nodes, and any order of requests,
-deliveries, losses, repeats, crashes and changes of voters. The main claims are in src/cluster.stet
-and on `Book.apply`.
+deliveries, losses, repeats, crashes and changes of voters. The main claims are in src/cluster.stet, in
+src/cluster/ and on `Book.apply`.
 
-Logs and voters:
+### Logs and voters
 
 - No two nodes confirm different entries for the same slot. Two nodes that have applied as many
   entries have the same roster, voters and remembered answers.
@@ -97,8 +217,10 @@ Logs and voters:
   changed just as the requests in the earlier entries asked, leaving out any that were withdrawn first.
 - The voters that a node lists for `show` are the ones whose votes it counts.
 
-What a station is told. Here the "later rosters" are those of the node that replied, from then on, and of
-every node whose log is at least as long as that node's:
+### What a station is told
+
+Here the "later rosters" are those of the node that replied, from then on, and of every node whose log is
+at least as long as that node's.
 
 - A node only replies to a request that's in its log, and with the answer that it got there.
 - Two replies to one request are the same, whoever gave them and whenever.
@@ -113,7 +235,7 @@ every node whose log is at least as long as that node's:
   all the entries before it in their saved logs.
 - Once any node has replied that a change is withdrawn, that change alters the voters in no node's log.
 
-Applying a request:
+### Applying a request
 
 - A new request for a new ship gives it the first pilot in the rotation who is on duty and not aboard
   a ship. That pilot goes to the back, and the rest keep their order.
@@ -140,7 +262,7 @@ Applying a request:
 - The order of turns only changes when a pilot takes a ship. A refusal changes neither the roster, its
   line nor the voters.
 
-Two smaller things:
+### Two smaller things
 
 - Any voter, wherever it is in the list, decides to stand for leader once its own records say that it
   has waited long enough and that a majority has no leader. Keeping those records, and that it then
@@ -148,9 +270,11 @@ Two smaller things:
 - `run` and `storm` exit with 0 only if no action reported a broken promise, and the audit at the end
   passed. That the audit notices a broken promise is only tested.
 
-**Where the proofs stop.** They assume what the simulation provides: nobody forges or alters a message,
-and what a node saves in a step is saved whole before it sends anything, and is never lost. A request
-is known by its number, and a pilot by name, so those have to be distinct.
+### Where the proofs stop
+
+They assume what the simulation provides: nobody forges or alters a message, and what a node saves in a
+step is saved whole before it sends anything, and is never lost. A request is known by its number, and a
+pilot by name, so those have to be distinct.
 
 A ship is known by its exact name. So one that's asked for as both `Auroa` and `Aurora` counts as two, and
 can use two turns, unless it was renamed before the second request was confirmed. That a script's
@@ -187,26 +311,3 @@ rhythms or miss whole kinds of message. Slower links, and more unsteady voters, 
 The wait for newcomers, that a withdrawal ends it, and that no other answer waits for a handover, are
 only tested. So are the simulated faults, the audit itself, reading scripts (with their comments and
 spellings), the printed report, and that a seed always gives the same run.
-
-## Limits
-
-- Any node counts as in contact for half a second after it was last heard. So a change of voters can come
-  to rely on one that has only just gone down, whether it's a newcomer or a voter. Among A, B and C,
-  `crash C` and then at once `ask A voters -B` makes everything wait for C.
-- A newcomer that's cut off from just the leader stays out if only the leader was asked. Repeating the
-  request at another voter lets it in.
-- A `cancel` that a renaming overtakes cancels nothing, and has to be asked again under the new name.
-- Only LF or CRLF ends a line of a script, so a comment that ends in a lone CR takes the next line too.
-- A node's message to itself isn't counted as sent, but is counted as lost if that node crashes first.
-
-Logs are never shortened, so memory grows with a run, and so does the time that each crash takes to
-replay and audit one. A storm of 5,000 moves takes about a second, and one of 40,000 about a minute.
-
-A split takes about as long to run whichever side holds the requests: some 20 seconds for a simulated day
-with five voters, which slow/split_day.sh checks. A change of voters that has to wait is looked at again at
-every step, so 300 of them that wait for an hour take about 25 seconds.
-
-Joining the back of the line takes constant time, but finding, moving, renaming or removing a waiting ship
-takes time in proportion to the line's length. With three nodes, 40,000 ships join in 0.2 seconds. Serving
-them all takes about 2 seconds, asking again for each or cancelling each 3, and making each urgent 7.
-Renaming each takes a little over twice as long as cancelling each.

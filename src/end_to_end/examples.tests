@@ -1,15 +1,22 @@
-// The scripts in examples/ do what their comments say.
+// The scripts in examples/ do what their comments and README.md say.
 import server/scenarios
 import ../main { pilots }
 import ./playing { Report, report_of }
 
 with scenarios
 
+const readme: Str = embed "../../README.md"
+const first: Str = embed "../../examples/first.txt"
 const turns: [u8] = embed "../../examples/turns.txt"
 const split: [u8] = embed "../../examples/split.txt"
 
 fn play_file(script: [u8]) -> Report {
   report_of(pilots("run script", files: [("script", script)]))
+}
+
+test "README.md shows the first example and its whole report" {
+  expect readme.contains("```\n{first}```")
+  expect readme.contains("```\n{play_file(first).text}```")
 }
 
 test "the example of turns and repeats" {

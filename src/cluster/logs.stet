@@ -52,7 +52,7 @@ proof fn one_book_follows(cluster: Cluster, a: NodeId, b: NodeId) {
   if cluster.nodes[a].applied <= cluster.nodes[b].applied {
     later_books_follow(cluster, a, b)
   } else {
-    later_books_follow(cluster, b, a)
+    later_books_follow(cluster, b, a)  // It's b that's behind.
   }
 }
 

@@ -54,6 +54,7 @@ pub proof fn replies_about_ships_stand(cluster: Cluster, a: NodeId, reply: Reply
         and history.is_borne_out(request.order, reply.answer, theirs)
     }
   } by {
+    // The answer was right when it was given, and each later roster still bears it out.
     history.assignments_go_in_turn(past, at, reply.id, reply.answer)
     history.answers_are_borne_out(past, at, reply.id, reply.answer)
     history.later_rosters_bear_out(request.order, reply.answer, ours, theirs)
